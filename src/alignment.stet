@@ -1,0 +1,109 @@
+// Merges the presses and the chip times into one sequence, keeping the order of each.
+
+// What a noted bib says about the chip that a press belongs to.
+pub type Hint = any_chip | only(Size) | no_chip
+
+// A press, with its time moved to the race clock.
+pub data Estimate { time: Int, hint: Hint = :any_chip }
+
+// Somebody crossed the line, according to the mat, the button or both. A press alone may also be
+// a slip of the finger.
+pub data Crossing { time: Int, press: Size?, chip: Size? }
+
+type Step = pair | press_alone | chip_alone
+
+// The best step for one press, at each of the chips that are near enough to pair with it.
+type Band { first_chip: Size, steps: List<Step> }
+
+// Both lists have to be in order of time. A press and a chip are paired only if they're within
+// `tolerance` of each other.
+pub fn align(presses: [Estimate], chips: [Int], tolerance: Int) -> List<Crossing> {
+  bands = plan(presses, chips, tolerance)
+  var crossings = List<Crossing>(), press = 0, chip = 0
+  while press < presses.size or chip < chips.size {
+    step: Step = if press == presses.size {
+      :chip_alone
+    } else if chip == chips.size {
+      :press_alone
+    } else {
+      bands[press].step_at(chip)
+    }
+
+    match step {
+      :pair => {
+        crossings.push(Crossing { time: chips[chip], press, chip })
+        press += 1
+        chip += 1
+      }
+      :chip_alone => {
+        crossings.push(Crossing { time: chips[chip], press: none, chip })
+        chip += 1
+      }
+      :press_alone => {
+        // The order of the presses is surer than their times, so an estimate is held between its
+        // neighbors.
+        var time = presses[press].time
+        if chip < chips.size { time = min(time, chips[chip]) }
+        if crossings.last() is some(previous) { time = max(time, previous.time) }
+        crossings.push(Crossing { time, press, chip: none })
+        press += 1
+      }
+    }
+  }
+
+  crossings
+}
+
+fn Band.step_at(self, chip: Size) -> Step {
+  if chip < @first_chip { return :chip_alone }
+  if chip - @first_chip < @steps.size { @steps[chip - @first_chip] } else { :press_alone }
+}
+
+// Finds the steps with the highest total gain, by dynamic programming from the last press back.
+fn plan(presses: [Estimate], chips: [Int], tolerance: Int) -> List<Band> {
+  var bands = List<Band>()
+
+  // best[c] is the most that the presses done so far can gain from the chips from c on. Below
+  // `reached` it's the same as at `reached`, and isn't filled in.
+  var best = List.filled(chips.size + 1, 0), reached = chips.size
+  for press in reverse presses {
+    first = chips.partition_point(time => time < press.time - tolerance)
+    end = chips.partition_point(time => time <= press.time + tolerance)
+    for chip in first..reached { best[chip] = best[reached] }
+    reached = first
+
+    var steps = List.filled(end - first, Step.pair), after_pair = best[end]
+    for chip in reverse first..end {
+      paired = gain(press, chip, chips[chip], tolerance).map(points => points + after_pair)
+      (press_alone, chip_alone) = (best[chip], best[chip + 1])
+      after_pair = press_alone
+      best[chip] = max(paired else 0, max(press_alone, chip_alone))
+      steps[chip - first] = if paired == best[chip] {
+        :pair
+      } else if press_alone == chip_alone {
+        if press.time < chips[chip] { :press_alone } else { :chip_alone }
+      } else {
+        if press_alone > chip_alone { :press_alone } else { :chip_alone }
+      }
+    }
+
+    bands.push(Band { first_chip: first, steps })
+  }
+
+  bands.reversed()
+}
+
+// A pair that a noted bib confirms counts for this many perfect ones, on top of its own gain.
+const noted_bonus = 8
+
+// What it's worth to pair a press with a chip that's within the tolerance, or none if a noted bib
+// rules that out.
+fn gain(press: Estimate, chip: Size, chip_time: Int, tolerance: Int) -> Int? {
+  perfect = tolerance * tolerance + 1
+  closeness = perfect - (press.time - chip_time).pow(2)
+  match press.hint {
+    :any_chip => closeness
+    :only(noted) => if noted == chip { closeness + noted_bonus * perfect } else { none }
+    :no_chip => none
+  }
+}
