@@ -1,0 +1,66 @@
+import random
+
+const tolerance = 1500
+
+// Returns the chip times of a field whose finishes peak at four hours.
+fn field(edit rng: random.Rng, size: Int) -> List<Int> {
+  List
+    .filled_by(size, _ => (14_400_000.0 * (0.15 * rng.normal()).exp()).to_int() else panic("fits"))
+    .sorted()
+}
+
+fn shown(clock: BackupClock, time: Int) -> Int {
+  (clock.offset + F64(time) * (1.0 + clock.drift)).round().to_int() else panic("it fits")
+}
+
+test "finds the offset and the drift with no noted bibs, despite missed and extra presses" {
+  size = each(30, 3000)
+  truth = each(
+    BackupClock { offset: -7_000_000.0, drift: 0.000_137 },
+    BackupClock { offset: 32_400_000.0, drift: -0.004_21 },
+  )
+  var rng = random.new(size), presses = List<Int>()
+  chips = field(edit rng, size)
+  for chip in chips {
+    if rng.chance(0.9) { presses.push(shown(truth, chip + rng.between(-300, 300))) }
+    if rng.chance(0.1) { presses.push(shown(truth, chip + rng.between(0, 20_000))) }
+  }
+
+  clock = find(presses.sorted(), chips, [], tolerance) else panic("no clock was found")
+  expect chips.all(chip => (clock.race_time(shown(truth, chip)) - chip).abs() <= 200)
+}
+
+test "finishers at even intervals need a noted bib" {
+  chips = List.filled_by(20, n => 9_000_000 + n * 10_000)
+  presses = chips[1..].map(chip => chip + 555_000)
+  expect find(presses, chips, [], tolerance) is none
+  expect find(presses, chips, [Guess { press: presses[4], chip: chips[5] }], tolerance)
+    == BackupClock { offset: 555_000.0, drift: 0.0 }
+}
+
+test "a wrongly noted bib doesn't move the clock" {
+  chips = [9_000_000, 9_031_000, 9_140_000, 9_187_000, 9_420_000, 9_800_000]
+  wrong = Guess { press: chips[1], chip: chips[4] }
+  expect find(chips, chips, [wrong], tolerance) == BackupClock { offset: 0.0, drift: 0.0 }
+}
+
+test "finishers who are seconds apart don't set a drift" {
+  noted = [Guess { press: 100, chip: 9_000_000 }, Guess { press: 3900, chip: 9_004_000 }]
+  clock = find([100, 3900], [9_000_000, 9_004_000], noted, tolerance) else panic("no clock")
+  expect clock.drift.abs() < 0.000_2
+}
+
+test "the presses of another race fit no clock" {
+  size = each(8, 30, 1000)
+  var rng = random.new(each(1, 2))
+  (presses, chips) = (field(edit rng, size), field(edit rng, size))
+  noted =
+    List.filled_by(size / 8, n => Guess { press: presses[n * 8], chip: chips[rng.below(size)] })
+  expect find(presses, chips, noted, tolerance) is none
+}
+
+test "too few times fit no clock" {
+  expect find([], [], [], tolerance) is none
+  expect find([5000], [], [], tolerance) is none
+  expect find([5000], [7000], [Guess { press: 5000, chip: 7000 }], tolerance) is none
+}
