@@ -7,13 +7,16 @@ import ./race_time
 import ./report
 import ./results
 
+type Tolerance = Duration where 1ms <= it <= 1m, "must be from 1ms to 1m"
+
 // Aligns a race's chip reads with its backup timer, and writes the results.
 data Options {
-  runners: cli.File,      // CSV with the columns bib, name and category
-  chips: cli.File,        // CSV with the columns bib and time
-  presses: cli.File,      // CSV with the columns time and bib, in the order of pressing
-  out: cli.File,          // the folder to write to
-  gun: Text = "0:00:00",  // what the mat's clock showed at the start
+  runners: cli.File,            // CSV with the columns bib, name and category
+  chips: cli.File,              // CSV with the columns bib and time
+  presses: cli.File,            // CSV with the columns time and bib, in the order of pressing
+  out: cli.File,                // the folder to write to
+  gun: Text = "0:00:00",        // what the mat's clock showed at the start
+  tolerance: Tolerance = 1.5s,  // how far a press may be from its finisher
 }
 
 Options is cli.Cli {
@@ -58,11 +61,16 @@ fn save(options: Options, results_csv: Str) {
   io.save(results_path, results_csv)
 }
 
-fn run(options: Options) {
+// Returns the exit code.
+fn run(options: Options) -> u8 {
   recorded = load_race(options)
-  save(options, report.results_csv(recorded, results.finishes(recorded))) catch io.Error(e) {
+  outcome = results.work_out(recorded, options.tolerance.ms())
+  save(options, report.results_csv(recorded, outcome.finishes)) catch io.Error(e) {
     fail Failure.write_failed(e.unquoted())
   }
+
+  Console.print(report.summary(recorded, outcome))
+  if outcome.clock is none { 1 } else { 0 }
 }
 
 fn report_error(exit_code: u8, message: Str) -> u8 {
@@ -72,11 +80,9 @@ fn report_error(exit_code: u8, message: Str) -> u8 {
 fn main() -> u8 {
   options = cli.read<Options>("chiptimes") catch e { return cli.report(e) }
   run(options) catch failure {
-    return match failure {
+    match failure {
       :bad_input(message) => report_error(2, message)
       :write_failed(message) => report_error(3, message)
     }
   }
-
-  0
 }

@@ -22,8 +22,26 @@ fn refusal(message: Str) -> CommandResult {
 
 test "the example race" with scenarios {
   with_example(() => {
-    expect run_command(example_command) == CommandResult {}
+    expect run_command(example_command) == CommandResult {
+      stdout: """
+        Backup clock: offset -1:59:59.911 at the gun, gains 0.41 s an hour
+        Presses: 15, of which 14 support a finisher
+        Finishers: 16, of whom 2 had their time recovered
+        Runners with no time: 1
+
+        """,
+    }
+
     expect read_file("out/results.csv") == example_results
+  })
+}
+
+test "with no usable presses, the chip times are written and the exit code is 1" with scenarios {
+  with_example(() => {
+    write_file("presses.csv", "time,bib\n")
+    run = run_command(example_command)
+    expect run.exit_code == 1 and run.stdout.starts_with("Backup clock: not found")
+    expect read_file("out/results.csv") is some(text) and text.count(",chip,") == 14
   })
 }
 
@@ -33,6 +51,7 @@ test "bad input is refused, and nothing is written" with scenarios {
       == refusal("x: no such file or folder")
     expect run_command("runners.csv chips.csv presses.csv --out out --gun 9")
       == refusal("--gun must be H:MM:SS")
+    expect run_command("{example_command} --tolerance 0s").exit_code == 2
     write_file("presses.csv", "time,bib\n0:00:02\n0:00:01\n")
     expect run_command(example_command)
       == refusal("presses.csv: line 3: this press is earlier than the one before it")

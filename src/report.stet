@@ -1,13 +1,14 @@
 // Formats what the command writes.
 import csv
+import ./backup_clock { BackupClock }
 import ./race { Race }
 import ./race_time
-import ./results { Finish }
+import ./results { Finish, Results }
 
 // Lists the finishers, and then the runners who have no time.
 pub fn results_csv(race: Race, finishes: [Finish]) -> Text {
   var sheet = csv.Writer.for_people(',', line_ending: :lf)
-  sheet.write_row(["place", "bib", "name", "category", "time", "source"])
+  sheet.write_row(["place", "bib", "name", "category", "time", "source", "press"])
   for at, finish in finishes {
     runner = race.runners.get(finish.bib) else panic("only runners are given a finish")
     sheet.write_row([
@@ -17,14 +18,35 @@ pub fn results_csv(race: Race, finishes: [Finish]) -> Text {
       runner.categories.join(";"),
       race_time.show(finish.time),
       finish.source.name,
+      finish.press.map(press => "{press + 1}") else "",
     ])
   }
 
   finished = Set.of(finishes.map(finish => finish.bib))
   for bib, runner in race.runners {
     if finished.has(bib) { continue }
-    sheet.write_row(["", bib, runner.name, runner.categories.join(";"), "", "none"])
+    sheet.write_row(["", bib, runner.name, runner.categories.join(";"), "", "none", ""])
   }
 
   sheet.take_text()
+}
+
+// The lines that are printed after a run.
+pub fn summary(race: Race, outcome: Results) -> Text {
+  finishes = outcome.finishes
+  recovered = finishes.count(finish => finish.source == :backup)
+  used = finishes.count(finish => finish.press is not none)
+  """
+    Backup clock: {outcome.clock.map(describe_clock) else "not found, so no press was used"}
+    Presses: {race.presses.size}, of which {used} support a finisher
+    Finishers: {finishes.size}, of whom {recovered} had their time recovered
+    Runners with no time: {race.runners.size - finishes.size}
+    """
+}
+
+fn describe_clock(clock: BackupClock) -> Text {
+  offset = clock.offset.round().to_int() else panic("an offset is within the clocks' range")
+  direction = if clock.drift < 0.0 { "loses" } else { "gains" }
+  hourly = (clock.drift.abs() * 3600.0).to_fixed(2)
+  "offset {race_time.show(offset)} at the gun, {direction} {hourly} s an hour"
 }

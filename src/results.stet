@@ -1,14 +1,67 @@
 // Works out who finished when, and where each time came from.
+import ./alignment { Crossing, Estimate }
+import ./backup_clock { BackupClock, Guess }
 import ./chips { Chips }
+import ./notes { Note }
 import ./race { Race }
 
-pub type Source = chip
+pub type Source = chip | backup
 
-pub data Finish { bib: Text, time: Int, source: Source }
+// The time counts from the gun. `press` is the position of the press that supports it.
+pub data Finish { bib: Text, time: Int, source: Source, press: Size? }
 
-// Returns the finishers in order.
-pub fn finishes(race: Race) -> List<Finish> {
-  Chips(race.reads, race.gun).list
-    .filter(chip => race.runners.has(chip.bib))
-    .map(chip => Finish { bib: chip.bib, time: chip.time, source: :chip })
+// The finishers in order, and the evidence for them. Without a clock the presses can't be used, so
+// there are no notes, and the crossings only have chips.
+pub data Results {
+  finishes: List<Finish>,
+  chips: Chips,
+  clock: BackupClock?,
+  notes: List<Note>,
+  crossings: List<Crossing>,
+}
+
+// `tolerance` is how far a press may be from the moment that its runner crossed.
+pub fn work_out(race: Race, tolerance: Int) -> Results {
+  valid = Chips(race.reads, race.gun)
+  clock = find_clock(race, valid, tolerance)
+  var compared = List<Note>(), estimates = List<Estimate>()
+  if clock is some(found) {
+    compared = notes.compare(race, valid, found, tolerance)
+    for at, press in race.presses {
+      estimates.push(Estimate { time: found.race_time(press.time), hint: compared[at].hint() })
+    }
+  }
+
+  crossings = alignment.align(estimates, valid.times(), tolerance)
+  finishes = name_finishers(race, valid, crossings)
+  Results { finishes, chips: valid, clock, notes: compared, crossings }
+}
+
+fn find_clock(race: Race, valid: Chips, tolerance: Int) -> BackupClock? {
+  noted = race.presses.filter_map(press => {
+    chip = try valid.positions.get(try press.bib)
+    Guess { press: press.time, chip: valid.list[chip].time }
+  })
+
+  backup_clock.find(race.presses.map(press => press.time), valid.times(), noted, tolerance)
+}
+
+// Keeps the crossings that are known to be a runner's.
+fn name_finishers(race: Race, valid: Chips, crossings: [Crossing]) -> List<Finish> {
+  var finishes = List<Finish>(), recovered = Set<Text>()
+  for crossing in crossings {
+    Crossing { time, press, .. } = crossing
+    if crossing.chip is some(chip) {
+      bib = valid.list[chip].bib
+      if race.runners.has(bib) { finishes.push(Finish { bib, time, source: :chip, press }) }
+    } else if press is some(at) and race.presses[at].bib is some(bib) {
+      is_missing = race.runners.has(bib) and not valid.positions.has(bib) and not recovered.has(bib)
+      if is_missing and time >= 0 {
+        recovered.add(bib)
+        finishes.push(Finish { bib, time, source: :backup, press })
+      }
+    }
+  }
+
+  finishes
 }

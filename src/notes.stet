@@ -1,0 +1,32 @@
+// Compares each noted bib with the chip times.
+import ./alignment { Hint }
+import ./backup_clock { BackupClock }
+import ./chips { Chips }
+import ./race { Race }
+
+// A number in a case is a position in the list of chips.
+pub type Note =
+  | blank
+  | unknown          // Neither a runner nor a chip has this bib.
+  | missed           // The runner has no chip time.
+  | agrees(Size)     // The runner's chip crossed at this press.
+  | conflicts(Size)  // The runner's chip crossed at some other time.
+
+// Returns a note for each press.
+pub fn compare(race: Race, chips: Chips, clock: BackupClock, tolerance: Int) -> List<Note> {
+  race.presses.map(press => {
+    bib = press.bib else return Note.blank
+    chip = chips.positions.get(bib)
+      else return if race.runners.has(bib) { Note.missed } else { Note.unknown }
+    distance = (clock.race_time(press.time) - chips.list[chip].time).abs()
+    if distance <= tolerance { Note.agrees(chip) } else { Note.conflicts(chip) }
+  })
+}
+
+pub fn Note.hint(self) -> Hint {
+  match self {
+    :blank | :unknown | :conflicts(_) => :any_chip
+    :missed => :no_chip
+    :agrees(chip) => :only(chip)
+  }
+}

@@ -1,0 +1,44 @@
+import ./sample { race_with, tolerance }
+
+// Shows the finishers other than the steady ones, to a tenth of a second, with their press numbers.
+fn finishers(race: Race) -> Text {
+  work_out(race, tolerance).finishes
+    .filter(finish => not finish.bib[0].is_digit())
+    .map(finish => {
+      press = finish.press.map(at => " #{at + 1}") else ""
+      "{finish.bib}@{(F64(finish.time) / 1000.0).to_fixed(1)} {finish.source.name}{press}"
+    })
+    .join(", ")
+}
+
+test "a noted bib recovers a time that the mat missed" {
+  expect finishers(race_with("", "a@900")) == "a@900.0 backup #5"
+}
+
+test "a press with no bib recovers nobody, and nor does an unknown bib" {
+  expect finishers(race_with("", "@900 q@950")) == ""
+}
+
+test "a chip time stands, wherever its bib was noted" {
+  expect finishers(race_with("a@900", "a@900.7")) == "a@900.0 chip #5"
+  expect finishers(race_with("a@900", "a@950")) == "a@900.0 chip"
+}
+
+test "a press that recovers one runner doesn't support the one beside them" {
+  expect finishers(race_with("a@900.2", "b@900")) == "b@900.0 backup #5, a@900.2 chip"
+}
+
+test "a runner who is noted twice finishes once" {
+  expect finishers(race_with("", "a@900 a@950")) == "a@900.0 backup #5"
+}
+
+test "nobody finishes before the gun" { expect finishers(race_with("", "a@-5")) == "" }
+
+test "a read from before the gun doesn't stop a time from being recovered" {
+  expect finishers(Race { ..race_with("a@5", "a@900"), gun: 10_000 }) == "a@890.0 backup #5"
+}
+
+test "without a clock, the chip times are still given" {
+  race = Race { ..race_with("a@900", ""), presses: [race.Press { time: 5000, bib: "b" }] }
+  expect finishers(race) == "a@900.0 chip"
+}
