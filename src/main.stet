@@ -1,4 +1,4 @@
-// The command: reads the three files and saves the results. Only this module uses files.
+// The command: reads the three files and saves two. Only this module uses files.
 import cli
 import io
 import system
@@ -6,10 +6,11 @@ import ./race { BadInput, Race }
 import ./race_time
 import ./report
 import ./results
+import ./review
 
 type Tolerance = Duration where 1ms <= it <= 1m, "must be from 1ms to 1m"
 
-// Aligns a race's chip reads with its backup timer, and writes the results.
+// Aligns a race's chip reads with its backup timer, and writes results.csv and review.csv.
 data Options {
   runners: cli.File,            // CSV with the columns bib, name and category
   chips: cli.File,              // CSV with the columns bib and time
@@ -53,11 +54,16 @@ fn refuse_to_overwrite_inputs(options: Options, output: Path) {
   }
 }
 
-fn save(options: Options, results_csv: Str) {
+// The review list is saved first, so that a crash never leaves new results without theirs.
+fn save(options: Options, results_csv: Str, review_csv: Str) {
   folder = options.out.path()
   results_path: Path = "{folder}/results.csv"
+  review_path: Path = "{folder}/review.csv"
   io.make_folders(folder)
+  _lock = io.lock("{folder}/")
+  refuse_to_overwrite_inputs(options, review_path)
   refuse_to_overwrite_inputs(options, results_path)
+  io.save(review_path, review_csv)
   io.save(results_path, results_csv)
 }
 
@@ -65,11 +71,13 @@ fn save(options: Options, results_csv: Str) {
 fn run(options: Options) -> u8 {
   recorded = load_race(options)
   outcome = results.work_out(recorded, options.tolerance.ms())
-  save(options, report.results_csv(recorded, outcome.finishes)) catch io.Error(e) {
+  items = review.list(recorded, outcome)
+  results_csv = report.results_csv(recorded, outcome.finishes, items)
+  save(options, results_csv, report.review_csv(items)) catch io.Error(e) {
     fail Failure.write_failed(e.unquoted())
   }
 
-  Console.print(report.summary(recorded, outcome))
+  Console.print(report.summary(recorded, outcome, items))
   if outcome.clock is none { 1 } else { 0 }
 }
 

@@ -1,10 +1,11 @@
 // These tests run the real main on a simulated machine.
-import server/scenarios { CommandResult, read_file, run_command, write_file }
+import server/scenarios { CommandResult, check_concurrent, read_file, run_command, write_file }
 
 const runners_csv: Str = embed "../example/runners.csv"
 const chips_csv: Str = embed "../example/chips.csv"
 const presses_csv: Str = embed "../example/presses.csv"
 const example_results: Str = embed "../example/expected/results.csv"
+const example_review: Str = embed "../example/expected/review.csv"
 const example_command = "runners.csv chips.csv presses.csv --gun 9:00:00 --out out"
 
 fn with_example(scene: fn()) {
@@ -28,11 +29,13 @@ test "the example race" with scenarios {
         Presses: 15, of which 14 support a finisher
         Finishers: 16, of whom 2 had their time recovered
         Runners with no time: 1
+        Items to review: 1
 
         """,
     }
 
     expect read_file("out/results.csv") == example_results
+    expect read_file("out/review.csv") == example_review
   })
 }
 
@@ -61,12 +64,25 @@ test "bad input is refused, and nothing is written" with scenarios {
 
 test "an input is never overwritten" with scenarios {
   with_example(() => {
-    name = "results.csv"
+    name = each("results.csv", "review.csv")
     write_file(name, chips_csv)
     expect run_command("runners.csv {name} presses.csv --out .")
       == refusal("{name} would be overwritten, so choose another --out")
     expect read_file(name) == chips_csv
   })
+}
+
+test "new results aren't saved unless their review list is" with scenarios {
+  with_example(() => {
+    write_file("out/review.csv/in_the_way", "")
+    expect run_command(example_command).exit_code == 3
+    expect read_file("out/results.csv") is none
+  })
+}
+
+test "two runs at once leave both files from the same run" with scenarios {
+  other = example_command.replace("9:00:00", "8:59:00")
+  with_example(() => check_concurrent(example_command, other))
 }
 
 test "a folder that can't be written ends with 3" with scenarios {

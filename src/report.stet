@@ -4,11 +4,17 @@ import ./backup_clock { BackupClock }
 import ./race { Race }
 import ./race_time
 import ./results { Finish, Results }
+import ./review_item { Item, Reason }
 
 // Lists the finishers, and then the runners who have no time.
-pub fn results_csv(race: Race, finishes: [Finish]) -> Text {
+pub fn results_csv(race: Race, finishes: [Finish], items: [Item]) -> Text {
+  var reasons = Map<Text, List<Reason>>()
+  for item in items {
+    for bib in item.bibs { reasons.get_or_insert(bib, []).push_unique(item.reason) }
+  }
+
   var sheet = csv.Writer.for_people(',', line_ending: :lf)
-  sheet.write_row(["place", "bib", "name", "category", "time", "source", "press"])
+  sheet.write_row(["place", "bib", "name", "category", "time", "source", "press", "review"])
   for at, finish in finishes {
     runner = race.runners.get(finish.bib) else panic("only runners are given a finish")
     sheet.write_row([
@@ -19,20 +25,38 @@ pub fn results_csv(race: Race, finishes: [Finish]) -> Text {
       race_time.show(finish.time),
       finish.source.name,
       finish.press.map(press => "{press + 1}") else "",
+      reason_names(reasons, finish.bib),
     ])
   }
 
   finished = Set.of(finishes.map(finish => finish.bib))
   for bib, runner in race.runners {
     if finished.has(bib) { continue }
-    sheet.write_row(["", bib, runner.name, runner.categories.join(";"), "", "none", ""])
+    category = runner.categories.join(";")
+    sheet.write_row(["", bib, runner.name, category, "", "none", "", reason_names(reasons, bib)])
+  }
+
+  sheet.take_text()
+}
+
+fn reason_names(reasons: Map<Text, List<Reason>>, bib: Str) -> Text {
+  found = reasons.get(bib) else return ""
+  found.map(reason => reason.name).join(" ")
+}
+
+pub fn review_csv(items: [Item]) -> Text {
+  var sheet = csv.Writer.for_people(',', line_ending: :lf)
+  sheet.write_row(["reason", "time", "bibs", "detail"])
+  for item in items {
+    time = item.time.map(race_time.show) else ""
+    sheet.write_row([item.reason.name, time, item.bibs.join(" "), item.detail])
   }
 
   sheet.take_text()
 }
 
 // The lines that are printed after a run.
-pub fn summary(race: Race, outcome: Results) -> Text {
+pub fn summary(race: Race, outcome: Results, items: [Item]) -> Text {
   finishes = outcome.finishes
   recovered = finishes.count(finish => finish.source == :backup)
   used = finishes.count(finish => finish.press is not none)
@@ -41,6 +65,7 @@ pub fn summary(race: Race, outcome: Results) -> Text {
     Presses: {race.presses.size}, of which {used} support a finisher
     Finishers: {finishes.size}, of whom {recovered} had their time recovered
     Runners with no time: {race.runners.size - finishes.size}
+    Items to review: {items.size}
     """
 }
 
