@@ -2,9 +2,10 @@
 import ./alignment { Hint }
 import ./backup_clock { BackupClock }
 import ./chips { Chips }
+import ./exchanges { Exchanges }
 import ./race { Race }
 
-// A number in a case is a position in the list of chips.
+// A number in a case is the position of the chip that the runner wore.
 pub type Note =
   | blank
   | unknown          // Neither a runner nor a chip has this bib.
@@ -13,11 +14,18 @@ pub type Note =
   | conflicts(Size)  // The runner's chip crossed at some other time.
 
 // Returns a note for each press.
-pub fn compare(race: Race, chips: Chips, clock: BackupClock, tolerance: Int) -> List<Note> {
+pub fn compare(
+  race: Race,
+  chips: Chips,
+  exchanged: Exchanges,
+  clock: BackupClock,
+  tolerance: Int,
+) -> List<Note> {
   race.presses.map(press => {
     bib = press.bib else return Note.blank
-    chip = chips.positions.get(bib)
+    issued = chips.positions.get(bib)
       else return if race.runners.has(bib) { Note.missed } else { Note.unknown }
+    chip = exchanged.partner(issued)
     distance = (clock.race_time(press.time) - chips.list[chip].time).abs()
     if distance <= tolerance { Note.agrees(chip) } else { Note.conflicts(chip) }
   })

@@ -2,10 +2,11 @@
 import ./alignment { Crossing, Estimate }
 import ./backup_clock { BackupClock, Guess }
 import ./chips { Chips }
+import ./exchanges { Exchanges }
 import ./notes { Note }
 import ./race { Race }
 
-pub type Source = chip | backup
+pub type Source = chip | exchanged_chip | backup
 
 // The time counts from the gun. `press` is the position of the press that supports it.
 pub data Finish { bib: Text, time: Int, source: Source, press: Size? }
@@ -16,6 +17,7 @@ pub data Results {
   finishes: List<Finish>,
   chips: Chips,
   clock: BackupClock?,
+  exchanged: Exchanges,
   notes: List<Note>,
   crossings: List<Crossing>,
 }
@@ -24,17 +26,18 @@ pub data Results {
 pub fn work_out(race: Race, tolerance: Int) -> Results {
   valid = Chips(race.reads, race.gun)
   clock = find_clock(race, valid, tolerance)
-  var compared = List<Note>(), estimates = List<Estimate>()
+  var exchanged = Exchanges(), compared = List<Note>(), estimates = List<Estimate>()
   if clock is some(found) {
-    compared = notes.compare(race, valid, found, tolerance)
+    exchanged = exchanges.find(race, valid, found, tolerance)
+    compared = notes.compare(race, valid, exchanged, found, tolerance)
     for at, press in race.presses {
       estimates.push(Estimate { time: found.race_time(press.time), hint: compared[at].hint() })
     }
   }
 
   crossings = alignment.align(estimates, valid.times(), tolerance)
-  finishes = name_finishers(race, valid, crossings)
-  Results { finishes, chips: valid, clock, notes: compared, crossings }
+  finishes = name_finishers(race, valid, exchanged, crossings)
+  Results { finishes, chips: valid, clock, exchanged, notes: compared, crossings }
 }
 
 fn find_clock(race: Race, valid: Chips, tolerance: Int) -> BackupClock? {
@@ -47,13 +50,20 @@ fn find_clock(race: Race, valid: Chips, tolerance: Int) -> BackupClock? {
 }
 
 // Keeps the crossings that are known to be a runner's.
-fn name_finishers(race: Race, valid: Chips, crossings: [Crossing]) -> List<Finish> {
+fn name_finishers(
+  race: Race,
+  valid: Chips,
+  exchanged: Exchanges,
+  crossings: [Crossing],
+) -> List<Finish> {
   var finishes = List<Finish>(), recovered = Set<Text>()
   for crossing in crossings {
     Crossing { time, press, .. } = crossing
     if crossing.chip is some(chip) {
-      bib = valid.list[chip].bib
-      if race.runners.has(bib) { finishes.push(Finish { bib, time, source: :chip, press }) }
+      issued = exchanged.partner(chip)
+      bib = valid.list[issued].bib
+      source: Source = if issued == chip { :chip } else { :exchanged_chip }
+      if race.runners.has(bib) { finishes.push(Finish { bib, time, source, press }) }
     } else if press is some(at) and race.presses[at].bib is some(bib) {
       is_missing = race.runners.has(bib) and not valid.positions.has(bib) and not recovered.has(bib)
       if is_missing and time >= 0 {

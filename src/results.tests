@@ -38,6 +38,27 @@ test "a read from before the gun doesn't stop a time from being recovered" {
   expect finishers(Race { ..race_with("a@5", "a@900"), gun: 10_000 }) == "a@890.0 backup #5"
 }
 
+test "two runners who were noted at each other's chip times get the times that they ran" {
+  expect finishers(race_with("a@900 x@1500", "x@900.3 a@1499.8"))
+    == "x@900.0 exchanged_chip #5, a@1500.0 exchanged_chip #6"
+}
+
+test "an exchange is found in a crowd" {
+  expect finishers(race_with("b@899.6 a@900 y@900.4 x@1500", "@899.8 x@900.3 @900.6 a@1500"))
+    == "b@899.6 chip #5, x@900.0 exchanged_chip #6, y@900.4 chip #7, a@1500.0 exchanged_chip #8"
+}
+
+test "chip times stand unless an exchange is certain" {
+  race = each(
+    race_with("a@900 x@1500", "x@900 @1500"),                    // Only one of them was noted.
+    race_with("a@900 x@902", "x@900 a@902"),                     // They were close together.
+    race_with("a@900 x@1500", "x@900 a@1500 a@1600"),            // One was also noted elsewhere.
+    race_with("a@900 x@1500 y@1500.5", "x@900 y@900.5 a@1500"),  // Two others fit.
+    race_with("q@900 x@1500", "x@900 q@1500"),                   // One isn't a runner.
+  )
+  expect work_out(race, tolerance).finishes.all(finish => finish.source == :chip)
+}
+
 test "without a clock, the chip times are still given" {
   race = Race { ..race_with("a@900", ""), presses: [race.Press { time: 5000, bib: "b" }] }
   expect finishers(race) == "a@900.0 chip"

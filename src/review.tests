@@ -28,6 +28,11 @@ test "a read that may be the real finish is listed once" {
   expect reviewed(Race { ..race_with("a@5 a@6 b@5 b@900", ""), gun: 10_000 }) == "read_before_gun a"
 }
 
+test "both runners of an exchange are listed" {
+  expect reviewed(race_with("a@900 x@1500", "x@900 a@1500"))
+    == "exchanged_chips x, exchanged_chips a"
+}
+
 test "without a clock, the missed runners who were noted are listed" {
   presses: List<Press> = [Press { time: 5000, bib: "a" }, Press { time: 6000, bib: "b" }]
   expect reviewed(Race { ..race_with("a@900", ""), presses }) == "no_clock, unused_note b"

@@ -3,6 +3,7 @@
 // The most urgent reasons come first, and the list is in this order.
 pub type Reason =
   | no_clock
+  | exchanged_chips
   | unused_note
   | unknown_chip
   | unknown_bib
