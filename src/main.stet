@@ -70,8 +70,9 @@ fn save(options: Options, results_csv: Str, review_csv: Str) {
 // Returns the exit code.
 fn run(options: Options) -> u8 {
   recorded = load_race(options)
-  outcome = results.work_out(recorded, options.tolerance.ms())
-  items = review.list(recorded, outcome)
+  tolerance = options.tolerance.ms()
+  outcome = results.work_out(recorded, tolerance)
+  items = review.list(recorded, outcome, tolerance)
   results_csv = report.results_csv(recorded, outcome.finishes, items)
   save(options, results_csv, report.review_csv(items)) catch io.Error(e) {
     fail Failure.write_failed(e.unquoted())

@@ -1,12 +1,14 @@
 // Gathers all that an official should look at before the results are final.
+import ./doubts
 import ./loose_ends
 import ./race { Race }
 import ./race_time { show }
 import ./results { Finish, Results }
 import ./review_item { Item }
 
-pub fn list(race: Race, outcome: Results) -> List<Item> {
+pub fn list(race: Race, outcome: Results, tolerance: Int) -> List<Item> {
   var items = loose_ends.of_reads(race, outcome) + loose_ends.of_presses(race, outcome)
+  items += doubts.about_chips(race, outcome, tolerance) + doubts.about_clock(outcome)
   for finish in outcome.finishes {
     if finish.source == :exchanged_chip { items.push(exchange_item(outcome, finish)) }
   }

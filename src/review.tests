@@ -4,7 +4,7 @@ import ./sample { race_with, tolerance }
 
 // Shows each item's reason and bibs.
 fn reviewed(race: Race) -> Text {
-  list(race, results.work_out(race, tolerance))
+  list(race, results.work_out(race, tolerance), tolerance)
     .map(item => item.reason.name + item.bibs.map(bib => " {bib}").join(""))
     .join(", ")
 }
@@ -31,6 +31,35 @@ test "a read that may be the real finish is listed once" {
 test "both runners of an exchange are listed" {
   expect reviewed(race_with("a@900 x@1500", "x@900 a@1500"))
     == "exchanged_chips x, exchanged_chips a"
+}
+
+test "a bib that's noted at another's chip is a possible exchange" {
+  expect reviewed(race_with("a@900 x@1500", "x@900 @1500")) == "possible_exchange x a"
+}
+
+test "so is a missed runner beside a chip that has no press" {
+  expect reviewed(race_with("a@900", "b@900")) == "possible_exchange b a"
+  expect reviewed(race_with("a@900", "@900 b@900.5")) == ""
+}
+
+test "a bib that contradicts its chip, with nobody to exchange with, is a conflict" {
+  expect reviewed(race_with("a@900", "a@950")) == "bib_conflict a, unclaimed_press"
+  expect reviewed(race_with("a@900 x@1500", "x@900 x@1500")) == "bib_conflict x"
+}
+
+test "a time that's recovered after the timer jumped is listed" {
+  race = race_with("a@2500 x@2600", "@2520 b@2570 @2620")
+  expect reviewed(race) == "unsure_clock b, unclaimed_press, unclaimed_press"
+}
+
+test "so is one where the presses pair up, but the noted bibs don't" {
+  race = race_with("a@2600 x@2620", "b@2570 a@2620")
+  expect reviewed(race) == "possible_exchange a x, unsure_clock b"
+}
+
+test "so is one that's far beyond the last chip time" {
+  expect reviewed(race_with("", "a@4500")) == ""
+  expect reviewed(race_with("", "a@4700")) == "unsure_clock a"
 }
 
 test "without a clock, the missed runners who were noted are listed" {

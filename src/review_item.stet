@@ -4,6 +4,9 @@
 pub type Reason =
   | no_clock
   | exchanged_chips
+  | possible_exchange
+  | bib_conflict
+  | unsure_clock
   | unused_note
   | unknown_chip
   | unknown_bib
