@@ -2,6 +2,7 @@
 import cli
 import io
 import system
+import ./prizes { Prizes }
 import ./race { BadInput, Race }
 import ./race_time
 import ./report
@@ -18,6 +19,8 @@ data Options {
   out: cli.File,                // the folder to write to
   gun: Text = "0:00:00",        // what the mat's clock showed at the start
   tolerance: Tolerance = 1.5s,  // how far a press may be from its finisher
+  overall_prizes: Size = 3,     // how many places win a prize overall
+  category_prizes: Size = 3,    // how many win one in each category
 }
 
 Options is cli.Cli {
@@ -72,7 +75,8 @@ fn run(options: Options) -> u8 {
   recorded = load_race(options)
   tolerance = options.tolerance.ms()
   outcome = results.work_out(recorded, tolerance)
-  items = review.list(recorded, outcome, tolerance)
+  places = Prizes { overall: options.overall_prizes, per_category: options.category_prizes }
+  items = review.list(recorded, outcome, places, tolerance)
   results_csv = report.results_csv(recorded, outcome.finishes, items)
   save(options, results_csv, report.review_csv(items)) catch io.Error(e) {
     fail Failure.write_failed(e.unquoted())

@@ -29,13 +29,26 @@ test "the example race" with scenarios {
         Presses: 15, of which 14 support a finisher
         Finishers: 16, of whom 2 had their time recovered
         Runners with no time: 1
-        Items to review: 3
+        Items to review: 4
 
         """,
     }
 
     expect read_file("out/results.csv") == example_results
     expect read_file("out/review.csv") == example_review
+  })
+}
+
+test "the options say how many places win" with scenarios {
+  with_example(() => {
+    // Ana Costa is 5th and 2nd in F. Ivan Petrov is 8th and 5th in M.
+    (options, expected) = each(
+      ("--category-prizes 1", 0),
+      ("--category-prizes 1 --overall-prizes 5", 1),
+      ("--category-prizes 5", 2),
+    )
+    expect run_command("{example_command} {options}").exit_code == 0
+    expect read_file("out/review.csv") is some(text) and text.count("\nprize,") == expected
   })
 }
 

@@ -1,19 +1,44 @@
 // Gathers all that an official should look at before the results are final.
 import ./doubts
 import ./loose_ends
+import ./prizes { Prizes }
 import ./race { Race }
 import ./race_time { show }
 import ./results { Finish, Results }
 import ./review_item { Item }
 
-pub fn list(race: Race, outcome: Results, tolerance: Int) -> List<Item> {
+pub fn list(race: Race, outcome: Results, places: Prizes, tolerance: Int) -> List<Item> {
   var items = loose_ends.of_reads(race, outcome) + loose_ends.of_presses(race, outcome)
   items += doubts.about_chips(race, outcome, tolerance) + doubts.about_clock(outcome)
   for finish in outcome.finishes {
     if finish.source == :exchanged_chip { items.push(exchange_item(outcome, finish)) }
   }
 
+  doubted = Set.of(items.filter(item => item.reason.doubts_chip).flat_map(item => item.bibs))
+  items += prize_items(race, outcome.finishes, places, doubted, tolerance)
   items.sorted_by(item => (Int(item.reason), item.time else 0))
+}
+
+fn prize_items(
+  race: Race,
+  finishes: [Finish],
+  places: Prizes,
+  doubted: Set<Text>,
+  tolerance: Int,
+) -> List<Item> {
+  // One tolerance is for the press, and the other for the clock and the hold between neighbors.
+  margin = 2 * tolerance
+  var items = List<Item>()
+  for at, finish in finishes {
+    if finish.source != :backup { continue }
+    groups = prizes.at_stake(race, finishes, at, places, doubted, margin)
+    if groups.is_empty() { continue }
+    names = groups.map(group => group.describe()).join(" and ")
+    detail = "This time was recovered from a press, and could affect a prize {names}."
+    items.push(Item { reason: :prize, time: finish.time, bibs: [finish.bib], detail })
+  }
+
+  items
 }
 
 fn exchange_item(outcome: Results, finish: Finish) -> Item {

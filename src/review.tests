@@ -1,10 +1,10 @@
-import ./race { Press }
+import ./race { Press, Runner }
 import ./results
 import ./sample { race_with, tolerance }
 
 // Shows each item's reason and bibs.
-fn reviewed(race: Race) -> Text {
-  list(race, results.work_out(race, tolerance), tolerance)
+fn reviewed(race: Race, overall: Size = 0, per_category: Size = 0) -> Text {
+  list(race, results.work_out(race, tolerance), Prizes { overall, per_category }, tolerance)
     .map(item => item.reason.name + item.bibs.map(bib => " {bib}").join(""))
     .join(", ")
 }
@@ -60,6 +60,34 @@ test "so is one where the presses pair up, but the noted bibs don't" {
 test "so is one that's far beyond the last chip time" {
   expect reviewed(race_with("", "a@4500")) == ""
   expect reviewed(race_with("", "a@4700")) == "unsure_clock a"
+}
+
+test "a recovered time in a winning place is listed, and one below them isn't" {
+  fifth = race_with("", "a@900")
+  expect reviewed(fifth, overall: 5) == "prize a" and reviewed(fifth, overall: 4) == ""
+  expect reviewed(fifth, per_category: 5) == "prize a" and reviewed(fifth, per_category: 4) == ""
+}
+
+test "a chip time in a winning place isn't listed" {
+  expect reviewed(race_with("x@900", "x@900"), overall: 100, per_category: 100) == ""
+}
+
+test "each of a runner's categories counts, and only its own runners fill its places" {
+  var race = race_with("x@800", "y@900")
+  expect reviewed(race, per_category: 1) == ""
+  race.runners["y"] = Runner { name: "y", categories: ["F", "F60"] }
+  expect reviewed(race, per_category: 1) == "prize y"
+}
+
+test "a recovered time that's close behind the last winner is listed" {
+  expect reviewed(race_with("x@900", "x@900 y@903"), per_category: 1) == "prize y"
+  expect reviewed(race_with("x@900", "x@900 y@903.001"), per_category: 1) == ""
+}
+
+test "a place isn't safely taken by a recovered time, or by a chip that's in doubt" {
+  expect reviewed(race_with("", "x@900 y@1000"), per_category: 1) == "prize x, prize y"
+  expect reviewed(race_with("x@900 a@1500", "a@900 y@1000 @1500"), per_category: 1)
+    == "prize y, possible_exchange a x"
 }
 
 test "without a clock, the missed runners who were noted are listed" {

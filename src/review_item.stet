@@ -1,18 +1,21 @@
 // One row of the review list.
 
 // The most urgent reasons come first, and the list is in this order.
-pub type Reason =
-  | no_clock
-  | exchanged_chips
-  | possible_exchange
-  | bib_conflict
-  | unsure_clock
-  | unused_note
-  | unknown_chip
-  | unknown_bib
-  | read_again
-  | read_before_gun
-  | unclaimed_press
+// `doubts_chip` says that the chip times of the item's bibs may turn out not to be theirs.
+pub table Reason    | doubts_chip: Bool {
+  no_clock          | false
+  prize             | false
+  exchanged_chips   | true
+  possible_exchange | true
+  bib_conflict      | true
+  unsure_clock      | false
+  unused_note       | false
+  unknown_chip      | false
+  unknown_bib       | false
+  read_again        | true
+  read_before_gun   | false
+  unclaimed_press   | false
+}
 
 pub data Item {
   reason: Reason,

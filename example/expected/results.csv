@@ -3,7 +3,7 @@ place,bib,name,category,time,source,press,review
 2,12,Luis Ortega,M,2:36:47.900,chip,2,
 3,13,Tom Becker,M,2:44:10.500,chip,3,
 4,21,Mei Ito,F,2:49:33.100,chip,4,
-5,22,Ana Costa,F,2:53:20.551,backup,5,
+5,22,Ana Costa,F,2:53:20.551,backup,5,prize
 6,14,Sam Okafor,M,2:58:41.000,chip,,
 7,23,Ruth Adler,F,3:07:15.800,chip,6,
 8,15,Ivan Petrov,M,3:19:02.534,backup,7,
