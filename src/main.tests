@@ -29,7 +29,7 @@ test "the example race" with scenarios {
         Presses: 15, of which 14 support a finisher
         Finishers: 16, of whom 2 had their time recovered
         Runners with no time: 1
-        Items to review: 4
+        Items to review: 5
 
         """,
     }

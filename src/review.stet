@@ -1,4 +1,5 @@
 // Gathers all that an official should look at before the results are final.
+import ./crowds
 import ./doubts
 import ./loose_ends
 import ./prizes { Prizes }
@@ -10,6 +11,7 @@ import ./review_item { Item }
 pub fn list(race: Race, outcome: Results, places: Prizes, tolerance: Int) -> List<Item> {
   var items = loose_ends.of_reads(race, outcome) + loose_ends.of_presses(race, outcome)
   items += doubts.about_chips(race, outcome, tolerance) + doubts.about_clock(outcome)
+  items += crowds.list(race, outcome, tolerance)
   for finish in outcome.finishes {
     if finish.source == :exchanged_chip { items.push(exchange_item(outcome, finish)) }
   }

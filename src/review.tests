@@ -90,6 +90,29 @@ test "a place isn't safely taken by a recovered time, or by a chip that's in dou
     == "prize y, possible_exchange a x"
 }
 
+test "three finishers within the tolerance are a crowd" {
+  expect reviewed(race_with("a@900 b@901 x@901.5", "@900 @901 @901.5")) == "crowd a b x"
+  expect reviewed(race_with("a@900 b@901 x@901.6", "@900 @901 @901.6")) == ""
+  expect reviewed(race_with("a@900 b@900", "@900 @900")) == ""
+}
+
+test "a crowd with a missed press, a recovered time or an extra press is a mismatch" {
+  expect reviewed(race_with("a@900 b@900.5 x@901", "@900 @901")) == "crowd_mismatch a b x"
+  expect reviewed(race_with("a@900 x@901", "@900 b@900.5 @901")) == "crowd_mismatch a b x"
+  expect reviewed(race_with("a@900 x@901", "@900 @900.5 @901"))
+    == "crowd_mismatch a x, unclaimed_press"
+}
+
+test "crowds that overlap are one" {
+  expect reviewed(race_with("a@900 b@901 x@901.2 y@902.4 z@904", "")) == "crowd_mismatch a b x y"
+}
+
+test "a long crowd is listed in even pieces, with nobody left out" {
+  race = race_with(List.filled_by(45, n => "q{n}@{900 + n / 3}").join(" "), "")
+  pieces = crowds.list(race, results.work_out(race, tolerance), tolerance)
+  expect pieces.map(item => item.bibs.size) == [15, 15, 15]
+}
+
 test "without a clock, the missed runners who were noted are listed" {
   presses: List<Press> = [Press { time: 5000, bib: "a" }, Press { time: 6000, bib: "b" }]
   expect reviewed(Race { ..race_with("a@900", ""), presses }) == "no_clock, unused_note b"

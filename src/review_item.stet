@@ -14,12 +14,14 @@ pub table Reason    | doubts_chip: Bool {
   unknown_bib       | false
   read_again        | true
   read_before_gun   | false
+  crowd_mismatch    | false
   unclaimed_press   | false
+  crowd             | false
 }
 
 pub data Item {
   reason: Reason,
   time: Int? = none,      // from the gun
-  bibs: List<Text> = [],  // those whose results may change
+  bibs: List<Text> = [],  // the runners whom it concerns
   detail: Text,
 }

@@ -8,9 +8,9 @@ place,bib,name,category,time,source,press,review
 7,23,Ruth Adler,F,3:07:15.800,chip,6,
 8,15,Ivan Petrov,M,3:19:02.534,backup,7,
 9,24,Noor Haddad,F,3:26:55.300,exchanged_chip,8,exchanged_chips
-10,17,Ben Walsh,M,3:29:58.700,chip,9,
-11,25,Eva Lind,F,3:29:59.200,chip,,
-12,18,Raj Mehta,M,3:29:59.900,chip,10,
+10,17,Ben Walsh,M,3:29:58.700,chip,9,crowd_mismatch
+11,25,Eva Lind,F,3:29:59.200,chip,,crowd_mismatch
+12,18,Raj Mehta,M,3:29:59.900,chip,10,crowd_mismatch
 13,16,Karim Haddad,M,3:48:26.600,exchanged_chip,11,exchanged_chips
 14,26,Joy Mensah,F,4:05:09.000,chip,12,
 15,19,Paul Girard,M,4:31:44.400,chip,14,
