@@ -41,12 +41,17 @@ pub fn work_out(race: Race, tolerance: Int) -> Results {
 }
 
 fn find_clock(race: Race, valid: Chips, tolerance: Int) -> BackupClock? {
-  noted = race.presses.filter_map(press => {
-    chip = try valid.positions.get(try press.bib)
-    Guess { press: press.time, chip: valid.list[chip].time }
-  })
+  // Each bib gives one guess, so that a mistake counts once however often it's repeated.
+  var noted = Map<Size, Guess>()
+  for press in race.presses {
+    bib = press.bib else continue
+    chip = valid.positions.get(bib) else continue
+    if not noted.has(chip) {
+      noted[chip] = Guess { press: press.time, chip: valid.list[chip].time }
+    }
+  }
 
-  backup_clock.find(race.presses.map(press => press.time), valid.times(), noted, tolerance)
+  backup_clock.find(race.presses.map(press => press.time), valid.times(), noted.values(), tolerance)
 }
 
 // Keeps the crossings that are known to be a runner's.

@@ -63,3 +63,11 @@ test "without a clock, the chip times are still given" {
   race = Race { ..race_with("a@900", ""), presses: [race.Press { time: 5000, bib: "b" }] }
   expect finishers(race) == "a@900.0 chip"
 }
+
+test "a bib that's noted over and over doesn't outvote the others on the clock" {
+  race = race_with(
+    "y@900 a@902.8",
+    "a@900 a@900 a@900 b@900 y@902.1 y@902.1 y@902.1 y@902.1 y@902.1 y@904.2 y@904.2 y@904.2 a@905.6",
+  )
+  expect finishers(race).contains("b@900.0 backup")
+}
