@@ -14,7 +14,7 @@ const longest_item = 20
 
 pub fn list(race: Race, outcome: Results, tolerance: Int) -> List<Item> {
   var items = List<Item>()
-  for crowd in find(outcome.crossings.map(crossing => crossing.time), tolerance) {
+  for crowd in find(outcome.crossings, tolerance) {
     size = crowd.end - crowd.first
     even_size = size.ceil_div(size.ceil_div(longest_item))
     for piece in outcome.crossings[crowd.first..crowd.end].chunks(even_size) {
@@ -25,14 +25,21 @@ pub fn list(race: Race, outcome: Results, tolerance: Int) -> List<Item> {
   items
 }
 
+// The positions of the presses that are in a crowd.
+pub fn presses_in(crossings: [Crossing], tolerance: Int) -> Set<Size> {
+  Set.of(find(crossings, tolerance).flat_map(crowd => {
+    crossings[crowd.first..crowd.end].filter_map(crossing => crossing.press)
+  }))
+}
+
 type Crowd { first: Size, end: Size }
 
 // Crowds that have a crossing in common are joined.
-fn find(times: [Int], tolerance: Int) -> List<Crowd> {
+fn find(crossings: [Crossing], tolerance: Int) -> List<Crowd> {
   var crowds = List<Crowd>()
-  for end in crowd_size..=times.size {
+  for end in crowd_size..=crossings.size {
     first = end - crowd_size
-    if times[end - 1] - times[first] > tolerance { continue }
+    if crossings[end - 1].time - crossings[first].time > tolerance { continue }
     if edit crowds.last() is some(previous) and first < previous.end {
       previous.end = end
     } else {

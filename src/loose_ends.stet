@@ -37,7 +37,9 @@ pub fn of_reads(race: Race, outcome: Results) -> List<Item> {
   items
 }
 
-pub fn of_presses(race: Race, outcome: Results) -> List<Item> {
+// In a crowd nobody can tell which press is the extra one, so the `crowded` presses are left to the
+// item for their crowd.
+pub fn of_presses(race: Race, outcome: Results, crowded: Set<Size>) -> List<Item> {
   if outcome.clock is none { return without_clock(race, outcome) }
 
   var items = List<Item>()
@@ -56,7 +58,7 @@ pub fn of_presses(race: Race, outcome: Results) -> List<Item> {
       }
     }
 
-    if crossing.chip is none and note != :missed {
+    if crossing.chip is none and note != :missed and not crowded.has(press) {
       detail = "Press {number} has no chip. It's an extra press, or a finisher who has no time."
       items.push(Item { reason: :unclaimed_press, time, detail })
     }

@@ -9,7 +9,8 @@ import ./results { Finish, Results }
 import ./review_item { Item }
 
 pub fn list(race: Race, outcome: Results, places: Prizes, tolerance: Int) -> List<Item> {
-  var items = loose_ends.of_reads(race, outcome) + loose_ends.of_presses(race, outcome)
+  crowded = crowds.presses_in(outcome.crossings, tolerance)
+  var items = loose_ends.of_reads(race, outcome) + loose_ends.of_presses(race, outcome, crowded)
   items += doubts.about_chips(race, outcome, tolerance) + doubts.about_clock(outcome)
   items += crowds.list(race, outcome, tolerance)
   for finish in outcome.finishes {

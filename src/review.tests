@@ -99,8 +99,7 @@ test "three finishers within the tolerance are a crowd" {
 test "a crowd with a missed press, a recovered time or an extra press is a mismatch" {
   expect reviewed(race_with("a@900 b@900.5 x@901", "@900 @901")) == "crowd_mismatch a b x"
   expect reviewed(race_with("a@900 x@901", "@900 b@900.5 @901")) == "crowd_mismatch a b x"
-  expect reviewed(race_with("a@900 x@901", "@900 @900.5 @901"))
-    == "crowd_mismatch a x, unclaimed_press"
+  expect reviewed(race_with("a@900 x@901", "@900 @900.5 @901")) == "crowd_mismatch a x"
 }
 
 test "crowds that overlap are one" {
