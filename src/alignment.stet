@@ -15,12 +15,27 @@ type Step = pair | press_alone | chip_alone
 // The best step for one press, at each of the chips that are near enough to pair with it.
 type Band { first_chip: Size, steps: List<Step> }
 
+pub spec fn keeps_press_order(crossings: [Crossing]) -> Bool {
+  every j in 0..crossings.size {
+    every i in 0..j {
+      if crossings[i].press is some(first) and crossings[j].press is some(second) { first < second }
+    }
+  }
+}
+
 // Both lists have to be in order of time. A press and a chip are paired only if they're within
 // `tolerance` of each other.
 pub fn align(presses: [Estimate], chips: [Int], tolerance: Int) -> List<Crossing> {
+  claim keeps_press_order(result)
+
   bands = plan(presses, chips, tolerance)
   var crossings = List<Crossing>(), press = 0, chip = 0
   while press < presses.size or chip < chips.size {
+    invariant keeps_press_order(crossings)
+    invariant every done in crossings {
+      if done.press is some(earlier) { earlier < press }
+    }
+
     step: Step = if press == presses.size {
       :chip_alone
     } else if chip == chips.size {

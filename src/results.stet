@@ -22,8 +22,26 @@ pub data Results {
   crossings: List<Crossing>,
 }
 
+// Going down the results, each press is a later one. So no press is there twice, or out of order.
+spec fn presses_rise(finishes: [Finish]) -> Bool {
+  every j in 0..finishes.size {
+    every i in 0..j {
+      if finishes[i].press is some(first) and finishes[j].press is some(second) { first < second }
+    }
+  }
+}
+
+spec fn was_noted(race: Race, finish: Finish) -> Bool {
+  finish.press is some(at) and at < race.presses.size and race.presses[at].bib == finish.bib
+}
+
 // `tolerance` is how far a press may be from the moment that its runner crossed.
 pub fn work_out(race: Race, tolerance: Int) -> Results {
+  claim presses_rise(result.finishes)
+  claim every finish in result.finishes {
+    if finish.source == :backup { was_noted(race, finish) }
+  }
+
   valid = Chips(race.reads, race.gun)
   clock = find_clock(race, valid, tolerance)
   var exchanged = Exchanges(), compared = List<Note>(), estimates = List<Estimate>()
@@ -61,8 +79,21 @@ fn name_finishers(
   exchanged: Exchanges,
   crossings: [Crossing],
 ) -> List<Finish> {
+  proved require alignment.keeps_press_order(crossings)
+  claim presses_rise(result)
+  claim every finish in result {
+    if finish.source == :backup { was_noted(race, finish) }
+  }
+
   var finishes = List<Finish>(), recovered = Set<Text>()
-  for crossing in crossings {
+  for done, crossing in crossings {
+    invariant presses_rise(finishes)
+    invariant every finish in finishes {
+      every i in done..crossings.size {
+        if finish.press is some(first) and crossings[i].press is some(second) { first < second }
+      }
+    }
+
     Crossing { time, press, .. } = crossing
     if crossing.chip is some(chip) {
       issued = exchanged.partner(chip)
