@@ -23,15 +23,48 @@ pub spec fn keeps_press_order(crossings: [Crossing]) -> Bool {
   }
 }
 
+// Each chip crosses once, in order, and at its own time.
+pub spec fn keeps_chips(crossings: [Crossing], chips: [Int], count: Int) -> Bool {
+  (every chip in 0..count {
+    any crossing in crossings { crossing.chip == chip }
+  })
+    and (every crossing in crossings {
+      if crossing.chip is some(chip) { chip < count and chips.get(chip) == crossing.time }
+    })
+    and every j in 0..crossings.size {
+      every i in 0..j {
+        if crossings[i].chip is some(first) and crossings[j].chip is some(second) { first < second }
+      }
+    }
+}
+
+pub spec fn times_rise(crossings: [Crossing]) -> Bool {
+  every j in 0..crossings.size {
+    every i in 0..j { crossings[i].time <= crossings[j].time }
+  }
+}
+
 // Both lists have to be in order of time. A press and a chip are paired only if they're within
 // `tolerance` of each other.
 pub fn align(presses: [Estimate], chips: [Int], tolerance: Int) -> List<Crossing> {
+  proved require every j in 0..chips.size {
+    every i in 0..j { chips[i] <= chips[j] }
+  }
+
   claim keeps_press_order(result)
+  claim keeps_chips(result, chips, chips.size)
+  claim times_rise(result)
 
   bands = plan(presses, chips, tolerance)
   var crossings = List<Crossing>(), press = 0, chip = 0
   while press < presses.size or chip < chips.size {
     invariant keeps_press_order(crossings)
+    invariant 0 <= chip <= chips.size and keeps_chips(crossings, chips, chip)
+    invariant times_rise(crossings)
+    invariant if chip < chips.size {
+      every done in crossings { done.time <= chips[chip] }
+    }
+
     invariant every done in crossings {
       if done.press is some(earlier) { earlier < press }
     }

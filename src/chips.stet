@@ -8,11 +8,51 @@ pub type Chips {
   pub readonly list: List<Chip>,            // in order of time
   pub readonly positions: Map<Text, Size>,  // where each bib is in the list
 }
+  claim every bib, at in @positions { at < @list.size and @list[at].bib == bib }
+  claim every at, chip in @list { @positions.get(chip.bib) == at }
+  claim every j in 0..@list.size {
+    every i in 0..j { @list[i].time <= @list[j].time }
+  }
+
+pub spec fn has_valid_read(reads: [Read], gun: Int, bib: Text) -> Bool {
+  any read in reads { read.bib == bib and read.time >= gun }
+}
+
+pub spec fn is_valid_time(reads: [Read], gun: Int, bib: Text, time: Int) -> Bool {
+  time >= 0
+    and (any read in reads { read.bib == bib and read.time - gun == time })
+    and every read in reads {
+      if read.bib == bib and read.time >= gun { time <= read.time - gun }
+    }
+}
 
 // A chip's valid time is its earliest read at or after the gun. Ties keep the order of the reads.
 pub fn Chips.new(reads: [Read], gun: Int) -> Chips {
+  claim every read in reads {
+    if read.time >= gun { result.positions.has(read.bib) }
+  }
+
+  claim every chip in result.list { is_valid_time(reads, gun, chip.bib, chip.time) }
+
   var list = List<Chip>(), positions = Map<Text, Size>()
-  for read in reads.sorted_by(read => read.time) {
+  in_order = reads.sorted_by(read => read.time)
+  for done, read in in_order {
+    invariant every bib, at in positions { at < list.size and list[at].bib == bib }
+    invariant every at, chip in list { positions.get(chip.bib) == at }
+    invariant every j in 0..list.size {
+      every i in 0..j { list[i].time <= list[j].time }
+    }
+
+    invariant every chip in list {
+      every i in done..in_order.size { chip.time <= in_order[i].time - gun }
+    }
+
+    invariant every i in 0..done {
+      if in_order[i].time >= gun { positions.has(in_order[i].bib) }
+    }
+
+    invariant every chip in list { is_valid_time(in_order, gun, chip.bib, chip.time) }
+
     if read.time < gun or positions.has(read.bib) { continue }
     positions[read.bib] = list.size
     list.push(Chip { bib: read.bib, time: read.time - gun })

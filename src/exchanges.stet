@@ -5,6 +5,7 @@ import ./race { Race }
 
 // The numbers are positions in the list of chips.
 pub type Exchanges { partners: Map<Size, Size> }
+  claim every chip, other in @partners { @partners.get(other) == chip }
 
 pub fn Exchanges.new() -> Exchanges { Exchanges { partners: Map() } }
 
@@ -22,9 +23,13 @@ type Sighting { chip: Size, time: Int }
 
 // Two runners exchanged chips if each was noted at the other's chip time, and nobody else fits.
 pub fn find(race: Race, chips: Chips, clock: BackupClock, tolerance: Int) -> Exchanges {
+  claim every chip in 0..chips.list.size { result.partner(chip) < chips.list.size }
+
   strays = stray_sightings(race, chips, clock, tolerance)
   var found = Exchanges()
   for stray in strays {
+    invariant every _, other in found.partners { other < chips.list.size }
+
     [other] = mirrors(stray, strays, chips, tolerance) else continue
     if mirrors(other, strays, chips, tolerance).size == 1 { found.add(stray.chip, other.chip) }
   }
@@ -35,6 +40,8 @@ pub fn find(race: Race, chips: Chips, clock: BackupClock, tolerance: Int) -> Exc
 // The runners who were noted just once, and far from their chip time, in the order of their chips.
 // Nearer than twice the tolerance, two bibs may only have been written down in the wrong order.
 fn stray_sightings(race: Race, chips: Chips, clock: BackupClock, tolerance: Int) -> List<Sighting> {
+  claim every stray in result { stray.chip < chips.list.size }
+
   var seen = Map<Text, List<Int>>()
   for press in race.presses {
     bib = press.bib else continue

@@ -1,7 +1,7 @@
 // Works out who finished when, and where each time came from.
 import ./alignment { Crossing, Estimate }
 import ./backup_clock { BackupClock, Guess }
-import ./chips { Chips }
+import ./chips { Chips, has_valid_read, is_valid_time }
 import ./exchanges { Exchanges }
 import ./notes { Note }
 import ./race { Race }
@@ -35,11 +35,36 @@ spec fn was_noted(race: Race, finish: Finish) -> Bool {
   finish.press is some(at) and at < race.presses.size and race.presses[at].bib == finish.bib
 }
 
+spec fn is_ranked(finishes: [Finish]) -> Bool {
+  every j in 0..finishes.size {
+    every i in 0..j {
+      finishes[i].time <= finishes[j].time and finishes[i].bib != finishes[j].bib
+    }
+  }
+}
+
+// The time really came from where the finish says that it did.
+spec fn has_true_source(race: Race, finish: Finish) -> Bool {
+  match finish.source {
+    :chip => is_valid_time(race.reads, race.gun, finish.bib, finish.time)
+    :exchanged_chip => any read in race.reads {
+      read.bib != finish.bib and is_valid_time(race.reads, race.gun, read.bib, finish.time)
+    }
+    :backup => was_noted(race, finish) and not has_valid_read(race.reads, race.gun, finish.bib)
+  }
+}
+
 // `tolerance` is how far a press may be from the moment that its runner crossed.
 pub fn work_out(race: Race, tolerance: Int) -> Results {
   claim presses_rise(result.finishes)
-  claim every finish in result.finishes {
-    if finish.source == :backup { was_noted(race, finish) }
+  claim is_ranked(result.finishes)
+  claim every finish in result.finishes { has_true_source(race, finish) }
+
+  // Every runner whose chip was read from the gun on has a result, and it isn't an estimate.
+  claim every read in race.reads {
+    if read.time >= race.gun and race.runners.has(read.bib) {
+      any finish in result.finishes { finish.bib == read.bib and finish.source != :backup }
+    }
   }
 
   valid = Chips(race.reads, race.gun)
@@ -72,6 +97,24 @@ fn find_clock(race: Race, valid: Chips, tolerance: Int) -> BackupClock? {
   backup_clock.find(race.presses.map(press => press.time), valid.times(), noted.values(), tolerance)
 }
 
+// This is `has_true_source` in terms of the valid chips.
+spec fn is_from(race: Race, valid: Chips, finish: Finish) -> Bool {
+  match finish.source {
+    :chip => any chip in valid.list { chip.bib == finish.bib and chip.time == finish.time }
+    :exchanged_chip => any chip in valid.list {
+      chip.bib != finish.bib and chip.time == finish.time
+    }
+    :backup => was_noted(race, finish) and not valid.positions.has(finish.bib)
+  }
+}
+
+// If this chip was issued to a runner, they have a time from the mat.
+spec fn is_listed(race: Race, valid: Chips, issued: Size, finishes: [Finish]) -> Bool {
+  chip = valid.list.get(issued) else return false
+  not race.runners.has(chip.bib)
+    or any finish in finishes { finish.bib == chip.bib and finish.source != :backup }
+}
+
 // Keeps the crossings that are known to be a runner's.
 fn name_finishers(
   race: Race,
@@ -80,14 +123,37 @@ fn name_finishers(
   crossings: [Crossing],
 ) -> List<Finish> {
   proved require alignment.keeps_press_order(crossings)
+  proved require alignment.times_rise(crossings)
+  proved require alignment.keeps_chips(crossings, valid.times(), valid.list.size)
+  proved require every chip in 0..valid.list.size { exchanged.partner(chip) < valid.list.size }
   claim presses_rise(result)
-  claim every finish in result {
-    if finish.source == :backup { was_noted(race, finish) }
-  }
+  claim is_ranked(result)
+  claim every finish in result { is_from(race, valid, finish) }
+  claim every issued in 0..valid.list.size { is_listed(race, valid, issued, result) }
 
   var finishes = List<Finish>(), recovered = Set<Text>()
   for done, crossing in crossings {
     invariant presses_rise(finishes)
+    invariant is_ranked(finishes)
+    invariant every finish in finishes { is_from(race, valid, finish) }
+    invariant every i in 0..done {
+      if crossings[i].chip is some(chip) {
+        is_listed(race, valid, exchanged.partner(chip), finishes)
+      }
+    }
+
+    invariant every finish in finishes {
+      every i in done..crossings.size { finish.time <= crossings[i].time }
+    }
+
+    invariant every finish in finishes {
+      if valid.positions.get(finish.bib) is some(issued) {
+        every i in done..crossings.size { crossings[i].chip != exchanged.partner(issued) }
+      } else {
+        recovered.has(finish.bib)
+      }
+    }
+
     invariant every finish in finishes {
       every i in done..crossings.size {
         if finish.press is some(first) and crossings[i].press is some(second) { first < second }
@@ -107,6 +173,12 @@ fn name_finishers(
         finishes.push(Finish { bib, time, source: :backup, press })
       }
     }
+  }
+
+  prove every issued in 0..valid.list.size { is_listed(race, valid, issued, finishes) } by {
+    spec worn = exchanged.partner(issued)
+    prove any crossing in crossings { crossing.chip == worn }
+    prove exchanged.partner(worn) == issued
   }
 
   finishes
