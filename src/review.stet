@@ -2,21 +2,39 @@
 import ./crowds
 import ./doubts
 import ./loose_ends
-import ./prizes { Prizes }
+import ./prizes { Prizes, could_affect_prize, wins_prize }
 import ./race { Race }
 import ./race_time { show }
 import ./results { Finish, Results }
-import ./review_item { Item }
+import ./review_item { Item, Reason }
+
+spec fn has_item(items: [Item], reason: Reason, bib: Text) -> Bool {
+  any item in items { item.reason == reason and item.bibs.has(bib) }
+}
 
 pub fn list(race: Race, outcome: Results, places: Prizes, tolerance: Int) -> List<Item> {
+  claim every at, finish in outcome.finishes {
+    if finish.source == :backup
+        and could_affect_prize(race, outcome.finishes[..at], finish, places, 2 * tolerance) {
+      has_item(result, :prize, finish.bib)
+    }
+  }
+
+  claim every at, finish in outcome.finishes {
+    if finish.source == :backup and wins_prize(race, outcome.finishes[..at], finish, places) {
+      has_item(result, :prize, finish.bib)
+    }
+  }
+
+  claim every finish in outcome.finishes {
+    if finish.source == :exchanged_chip { has_item(result, :exchanged_chips, finish.bib) }
+  }
+
   crowded = crowds.presses_in(outcome.crossings, tolerance)
   var items = loose_ends.of_reads(race, outcome) + loose_ends.of_presses(race, outcome, crowded)
   items += doubts.about_chips(race, outcome, tolerance) + doubts.about_clock(outcome)
   items += crowds.list(race, outcome, tolerance)
-  for finish in outcome.finishes {
-    if finish.source == :exchanged_chip { items.push(exchange_item(outcome, finish)) }
-  }
-
+  items += exchange_items(outcome)
   doubted = Set.of(items.filter(item => item.reason.doubts_chip).flat_map(item => item.bibs))
   items += prize_items(race, outcome.finishes, places, doubted, tolerance)
   items.sorted_by(item => (Int(item.reason), item.time else 0))
@@ -29,6 +47,19 @@ fn prize_items(
   doubted: Set<Text>,
   tolerance: Int,
 ) -> List<Item> {
+  claim every at, finish in finishes {
+    if finish.source == :backup
+        and could_affect_prize(race, finishes[..at], finish, places, 2 * tolerance) {
+      has_item(result, :prize, finish.bib)
+    }
+  }
+
+  claim every at, finish in finishes {
+    if finish.source == :backup and wins_prize(race, finishes[..at], finish, places) {
+      has_item(result, :prize, finish.bib)
+    }
+  }
+
   // One tolerance is for the press, and the other for the clock and the hold between neighbors.
   margin = 2 * tolerance
   var items = List<Item>()
@@ -44,7 +75,19 @@ fn prize_items(
   items
 }
 
+fn exchange_items(outcome: Results) -> List<Item> {
+  claim every finish in outcome.finishes {
+    if finish.source == :exchanged_chip { has_item(result, :exchanged_chips, finish.bib) }
+  }
+
+  outcome.finishes
+    .filter(finish => finish.source == :exchanged_chip)
+    .map(finish => exchange_item(outcome, finish))
+}
+
 fn exchange_item(outcome: Results, finish: Finish) -> Item {
+  claim result.reason == :exchanged_chips and result.bibs.has(finish.bib)
+
   issued = outcome.chips.positions.get(finish.bib) else panic("an exchanged chip was read")
   other = outcome.chips.list[outcome.exchanged.partner(issued)].bib
   detail = "Bibs {finish.bib} and {other} were each noted at the other's chip time, so "
