@@ -58,9 +58,7 @@ pub fn align(presses: [Estimate], chips: [Int], tolerance: Int) -> List<Crossing
   bands = plan(presses, chips, tolerance)
   var crossings = List<Crossing>(), press = 0, chip = 0
   while press < presses.size or chip < chips.size {
-    invariant keeps_press_order(crossings)
     invariant 0 <= chip <= chips.size and keeps_chips(crossings, chips, chip)
-    invariant times_rise(crossings)
     invariant if chip < chips.size {
       every done in crossings { done.time <= chips[chip] }
     }

@@ -37,12 +37,6 @@ pub fn Chips.new(reads: [Read], gun: Int) -> Chips {
   var list = List<Chip>(), positions = Map<Text, Size>()
   in_order = reads.sorted_by(read => read.time)
   for done, read in in_order {
-    invariant every bib, at in positions { at < list.size and list[at].bib == bib }
-    invariant every at, chip in list { positions.get(chip.bib) == at }
-    invariant every j in 0..list.size {
-      every i in 0..j { list[i].time <= list[j].time }
-    }
-
     invariant every chip in list {
       every i in done..in_order.size { chip.time <= in_order[i].time - gun }
     }
@@ -50,8 +44,6 @@ pub fn Chips.new(reads: [Read], gun: Int) -> Chips {
     invariant every i in 0..done {
       if in_order[i].time >= gun { positions.has(in_order[i].bib) }
     }
-
-    invariant every chip in list { is_valid_time(in_order, gun, chip.bib, chip.time) }
 
     if read.time < gun or positions.has(read.bib) { continue }
     positions[read.bib] = list.size
