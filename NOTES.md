@@ -17,3 +17,27 @@
 4. A recovered time that could affect a prize always goes to review.
 5. Nobody gets a backup time unless their bib was noted at that press.
 6. Nobody gets another chip's time without it going to review.
+
+## Other rules
+- Bibs and categories are compared exactly, after trimming spaces, so 007 isn't 7.
+- Columns are found by name in any case, and others are ignored. A row may leave off its last cells.
+- A malformed row, a bib that's listed twice, or a press that's earlier than the one before it stops
+  the run, and nothing is written. A clock that passes midnight has to go on to 24:00:00, and hours
+  go up to 999.
+- The backup clock has one offset and one drift, and drifts of up to 0.5% are searched. It's believed
+  if most noted bibs fit it, or if it explains twice as many isolated finishers as any other clock.
+  That takes at least two noted bibs, or three isolated finishers.
+- A press whose noted bib has no chip time is kept for that runner, and never pairs with a chip.
+- A runner with no chip time who is noted twice gets the earlier press, and the later goes to review.
+  A press from before the gun gives no time.
+- A press with no bib never gives anybody a time, even if only one runner is missing.
+- A recovered time is moved, by at most the tolerance, where it would otherwise pass the chip time of
+  the press before or after it.
+- Times are swapped only if each runner was noted just once, more than twice the tolerance from their
+  own chip time, and no third runner fits.
+- Places aren't shared. Equal chip times keep the order of the chips file.
+- A press alone counts as a crossing in a crowd. Crowds that overlap are joined, and then listed in
+  pieces of at most 20 crossings.
+- review.csv is saved before results.csv, and both replace those of an earlier run. An input file is
+  never overwritten.
+- A cell that a spreadsheet would run as a formula is written with a ' before it.
