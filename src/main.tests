@@ -52,6 +52,52 @@ test "the options say how many places win" with scenarios {
   })
 }
 
+// The row of results.csv for this bib, from its source on.
+fn result_of(bib: Str) -> Text {
+  sheet = read_file("out/results.csv") else panic("the results weren't written")
+  row = sheet.lines().first_where(line => line.split(',').get(1) == bib) else panic("no such row")
+  row.split(',').list()[5..].join(",")
+}
+
+test "the tolerance says how far a press may be from its finisher" with scenarios {
+  with_example(() => {
+    // Sam Okafor's press comes 2 s late.
+    write_file("presses.csv", presses_csv.replace("1:07:17", "0:58:44.30,\n1:07:17"))
+    (option, expected) = each(("", "chip,,"), (" --tolerance 3s", "chip,6,"))
+    expect run_command(example_command + option).exit_code == 0
+    expect result_of("14") == expected
+  })
+}
+
+test "the tolerance sets the margin for a prize" with scenarios {
+  with_example(() => {
+    // Mei Ito wins F, 3.5 s ahead of Ana Costa's recovered time.
+    write_file("chips.csv", chips_csv.replace("11:49:33.1", "11:53:17.0"))
+    write_file("presses.csv", presses_csv.replace("0:49:34.40", "0:53:18.30"))
+    (option, expected) = each(("", "backup,5,"), (" --tolerance 2s", "backup,5,prize"))
+    expect run_command("{example_command} --category-prizes 1{option}").exit_code == 0
+    expect result_of("22") == expected
+  })
+}
+
+test "the tolerance says what's a crowd" with scenarios {
+  with_example(() => {
+    // Eva Lind is the second of three who finish in 1.2 s.
+    (tolerance, expected) = each(("1200ms", "chip,,crowd_mismatch"), ("1199ms", "chip,,"))
+    expect run_command("{example_command} --tolerance {tolerance}").exit_code == 0
+    expect result_of("25") == expected
+  })
+}
+
+test "a crowd doesn't hide a prize in the results" with scenarios {
+  with_example(() => {
+    write_file("chips.csv", chips_csv.replace("11:58:41.0", "11:53:20.1\n28,11:53:21.0"))
+    write_file("presses.csv", presses_csv.replace("21.83,22", "21.4\n0:53:21.83,22\n0:53:22.3"))
+    expect run_command(example_command).exit_code == 0
+    expect result_of("22") == "backup,6,prize crowd_mismatch"
+  })
+}
+
 test "with no usable presses, the chip times are written and the exit code is 1" with scenarios {
   with_example(() => {
     write_file("presses.csv", "time,bib\n")

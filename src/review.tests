@@ -90,6 +90,21 @@ test "a place isn't safely taken by a recovered time, or by a chip that's in dou
     == "prize y, possible_exchange a x"
 }
 
+test "every doubt about a chip keeps it from filling a winning place" {
+  (reads, presses, expected) = each(
+    ("x@900 x@1100", "x@900", "prize y, read_again x"),
+    ("x@900", "x@1100", "prize y, bib_conflict x, unclaimed_press"),
+    ("x@900 a@1100", "@900 x@1100", "prize y, possible_exchange x a"),
+    ("a@900 x@1100", "x@900 a@1100", "prize y, exchanged_chips x, exchanged_chips a"),
+  )
+  expect reviewed(race_with(reads, "{presses} y@1000"), per_category: 1) == expected
+}
+
+test "a crowd casts no doubt on a chip" {
+  (presses, expected) = each(("@900 @900.5 @901", "crowd x a b"), ("", "crowd_mismatch x a b"))
+  expect reviewed(race_with("x@900 a@900.5 b@901", "{presses} y@1000"), per_category: 1) == expected
+}
+
 test "three finishers within the tolerance are a crowd" {
   expect reviewed(race_with("a@900 b@901 x@901.5", "@900 @901 @901.5")) == "crowd a b x"
   expect reviewed(race_with("a@900 b@901 x@901.6", "@900 @901 @901.6")) == ""
