@@ -33,6 +33,10 @@
 - A press with no bib never gives anybody a time, even if only one runner is missing.
 - A recovered time is moved, by at most the tolerance, where it would otherwise pass the chip time of
   the press before or after it.
+- A recovered time is `unsure_clock` if it was moved by over a third of the tolerance, or if it's
+  further from the paired presses than they span. It also is if, before it or after it, most of the
+  4 nearest presses have no chip, most of the 4 nearest noted chips are elsewhere, or a clock that's
+  one tolerance away fits the presses nearly as well.
 - Times are swapped only if each runner was noted just once, more than twice the tolerance from their
   own chip time, and no third runner fits.
 - Places aren't shared. Equal chip times keep the order of the chips file.

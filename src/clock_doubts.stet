@@ -1,4 +1,6 @@
 // Finds the recovered times around which too little confirms the backup clock.
+import ./alignment { Estimate }
+import ./chips { Chips }
 import ./results { Results }
 import ./review_item { Item }
 
@@ -9,7 +11,10 @@ type Check { press: Size, fits: Bool }
 const nearby_checks = 4
 
 // Lists the recovered times where the clock can't be trusted, as when the timer was restarted.
-pub fn list(outcome: Results) -> List<Item> {
+pub fn list(outcome: Results, tolerance: Int) -> List<Item> {
+  recovered = outcome.finishes.filter(finish => finish.source == :backup)
+  if recovered.is_empty() { return [] }
+
   var pairings = List<Check>(), sightings = List<Check>(), paired_times = List<Int>()
   for crossing in outcome.crossings {
     press = crossing.press else continue
@@ -24,12 +29,16 @@ pub fn list(outcome: Results) -> List<Item> {
     }
   }
 
+  contest = Contest(outcome.estimates, outcome.chips, tolerance)
   var items = List<Item>()
-  for finish in outcome.finishes {
-    if finish.source != :backup { continue }
+  for finish in recovered {
     press = finish.press else panic("a recovered time has a press")
-    is_sure = mostly_fit(pairings, press) and mostly_fit(sightings, press)
-    if is_sure and is_in_reach(paired_times, finish.time) { continue }
+    is_sure =
+      mostly_fit(pairings, press) and mostly_fit(sightings, press) and contest.is_won_at(press)
+
+    // A neighbor's chip time that moves a time this far contradicts the clock.
+    is_dragged = 3 * (finish.time - outcome.estimates[press].time).abs() > tolerance
+    if is_sure and not is_dragged and is_in_reach(paired_times, finish.time) { continue }
     detail =
       "Too little confirms the backup clock around press {press + 1}, so this time may be off."
     items.push(Item { reason: :unsure_clock, time: finish.time, bibs: [finish.bib], detail })
@@ -51,4 +60,60 @@ fn is_in_reach(paired_times: [Int], time: Int) -> Bool {
   (some(first), some(last)) = (paired_times.first(), paired_times.last()) else return false
   span = last - first
   first - span <= time <= last + span
+}
+
+// Compares the clock with two rivals, one tolerance ahead of it and one behind. In a busy race,
+// every clock finds a chip for most presses. A wrong clock then fits about as well as its rivals,
+// and only the right one fits clearly better. This needs no noted bibs.
+//
+// Each list is a running total of the misfit, as `running_misfit` gives it.
+type Contest { own: List<Int>, rivals: List<List<Int>>, tolerance: Int }
+
+// Each side of a press is followed until a rival's misfit is that of this many presses with no
+// chip. The busier the race, the less each press shows, and the more of them that takes.
+const contest_length = 50
+
+fn Contest.new(presses: [Estimate], chips: Chips, tolerance: Int) -> Contest {
+  // In a crowd, a bib that's noted a little out of turn leaves its neighbors without their chips,
+  // which isn't the clock's fault. A rival is held to the noted bibs, since they speak against it.
+  unpinned = presses.map(press => {
+    if press.hint is :only(_) { Estimate { time: press.time } } else { press }
+  })
+
+  rivals = [-tolerance, tolerance].map(shift => {
+    shifted = presses.map(press => Estimate { ..press, time: press.time + shift })
+    running_misfit(shifted, chips, tolerance)
+  })
+
+  Contest { own: running_misfit(unpinned, chips, tolerance), rivals, tolerance }
+}
+
+// The total misfit before each press, and after the last. A press's misfit is the square of its
+// distance from its chip, or of the tolerance if it should have a chip and has none.
+fn running_misfit(presses: [Estimate], chips: Chips, tolerance: Int) -> List<Int> {
+  var total = 0, totals: List<Int> = [0]
+  for crossing in alignment.align(presses, chips.times(), tolerance) {
+    at = crossing.press else continue
+    if crossing.chip is not none {
+      total += (presses[at].time - crossing.time).pow(2)
+    } else if presses[at].hint != :no_chip {
+      total += tolerance.pow(2)
+    }
+
+    totals.push(total)
+  }
+
+  totals
+}
+
+// True if the clock has at most two thirds of each rival's misfit, both before the press and after.
+fn Contest.is_won_at(self, press: Size) -> Bool {
+  length = contest_length * @tolerance.pow(2)
+  @rivals.all(rival => {
+    first = rival.partition_point(total => total < rival[press] - length)
+    last = rival.partition_point(total => total <= rival[press] + length) - 1
+    [(first, press), (press, last)].all(
+      ((from, to)) => 3 * (@own[to] - @own[from]) <= 2 * (rival[to] - rival[from])
+    )
+  })
 }

@@ -12,13 +12,14 @@ pub type Source = chip | exchanged_chip | backup
 pub data Finish { bib: Text, time: Int, source: Source, press: Size? }
 
 // The finishers in order, and the evidence for them. Without a clock the presses can't be used, so
-// there are no notes, and the crossings only have chips.
+// there are no notes or estimates, and the crossings only have chips.
 pub data Results {
   finishes: List<Finish>,
   chips: Chips,
   clock: BackupClock?,
   exchanged: Exchanges,
   notes: List<Note>,
+  estimates: List<Estimate>,
   crossings: List<Crossing>,
 }
 
@@ -80,7 +81,7 @@ pub fn work_out(race: Race, tolerance: Int) -> Results {
 
   crossings = alignment.align(estimates, valid.times(), tolerance)
   finishes = name_finishers(race, valid, exchanged, crossings)
-  Results { finishes, chips: valid, clock, exchanged, notes: compared, crossings }
+  Results { finishes, chips: valid, clock, exchanged, notes: compared, estimates, crossings }
 }
 
 fn find_clock(race: Race, valid: Chips, tolerance: Int) -> BackupClock? {

@@ -33,7 +33,7 @@ pub fn list(race: Race, outcome: Results, places: Prizes, tolerance: Int) -> Lis
 
   crowded = crowds.presses_in(outcome.crossings, tolerance)
   var items = loose_ends.of_reads(race, outcome) + loose_ends.of_presses(race, outcome, crowded)
-  items += doubts.about_chips(race, outcome, tolerance) + clock_doubts.list(outcome)
+  items += doubts.about_chips(race, outcome, tolerance) + clock_doubts.list(outcome, tolerance)
   items += crowds.list(race, outcome, tolerance)
   items += exchange_items(outcome)
   doubted = Set.of(items.filter(item => item.reason.doubts_chip).flat_map(item => item.bibs))

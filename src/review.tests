@@ -57,6 +57,23 @@ test "so is one where the presses pair up, but the noted bibs don't" {
   expect reviewed(race) == "possible_exchange a x, unsure_clock b"
 }
 
+test "so is one where a clock that's a tolerance away fits the presses as well" {
+  // The presses on one side of b are each near a chip, but all early or all late.
+  (reads, presses, expected) = each(
+    ("a@2600 x@2620", "b@2570 @2600.3 @2620.3", ""),
+    ("a@2600 x@2620", "b@2570 @2601.4 @2621.4", "unsure_clock b"),
+    ("a@2600 x@2620", "b@2570 @2598.6 @2618.6", "unsure_clock b"),
+    ("a@20 x@40", "@21.4 @41.4 b@70", "unsure_clock b"),
+  )
+  expect reviewed(race_with(reads, presses)) == expected
+}
+
+test "so is one that a neighbor's chip moves by over a third of the tolerance" {
+  expect reviewed(race_with("a@900.5", "@900 b@900")) == ""
+  expect reviewed(race_with("a@900.6", "@900 b@900")) == "unsure_clock b"
+  expect reviewed(race_with("a@899.4", "b@900 @900")) == "unsure_clock b"
+}
+
 test "so is one that's far beyond the last chip time" {
   expect reviewed(race_with("", "a@4500")) == ""
   expect reviewed(race_with("", "a@4700")) == "unsure_clock a"

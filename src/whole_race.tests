@@ -9,31 +9,48 @@ import ./sample { race_with, tolerance }
 
 const places = Prizes { overall: 3, per_category: 3 }
 
-// Runner n has the bib n, and really finished at times[n].
-type Simulation { race: Race, times: List<Int>, chips_worn: List<Int> }
+// Runner n has the bib n, and really finished at times[n]. Their press came delays[n] after that.
+type Simulation { race: Race, times: List<Int>, delays: List<F64>, chips_worn: List<Int> }
 
 fn reading(time: F64) -> Reading {
   Reading.of(time.round().to_int() else panic("it fits")) else panic("it fits")
 }
 
-// The mat and the button each miss 4% of the field, and 3% get a second press. A fifth of the bibs
-// are noted, and a runner in fifty wears another's chip. From `jump_at` on, the timer is 40 s
-// behind.
-fn simulate_race(seed: Int, size: Int, jump_at: Int = Int.max_value()) -> Simulation {
+// Whose bibs the crew notes. With `missed_only`, no noted bib has a chip time to check the clock
+// by.
+type Noting = a_fifth | missed_only
+
+// From the race time `at` on, the timer is this many milliseconds ahead.
+type Jump { at: Int = 0, ahead: F64 = 0.0 }
+
+const halfway = 14_400_000
+
+// The mat and the button each miss 4% of the field, and 3% get a second press. A runner in fifty
+// wears another's chip.
+fn simulate_race(
+  seed: Int,
+  size: Int,
+  noting: Noting = :a_fifth,
+  jump: Jump = Jump {},
+) -> Simulation {
   var rng = random.new(seed), race = Race { runners: Map(), reads: [], presses: [] }
-  times = List.filled_by(size, _ => Int(reading(14_400_000.0 * (0.15 * rng.normal()).exp())))
+  times = List.filled_by(size, _ => Int(reading(F64(halfway) * (0.15 * rng.normal()).exp())))
   var chips_worn = List.filled_by(size, n => n)
   for n in 0..size / 100 { chips_worn.swap(2 * n, 2 * n + 1) }
   drift = 0.000_2 * rng.normal()
+  var delays = List<F64>()
   for n, time in times {
     race.runners["{n}"] = Runner { name: "", categories: ["C{n % 10}"] }
-    if rng.chance(0.96) {
+    is_read = rng.chance(0.96)
+    if is_read {
       race.reads.push(Read { bib: "{chips_worn[n]}", time: reading(F64(time)) })
     }
 
-    offset = if time < jump_at { 500_000.0 } else { 460_000.0 }
-    pressed = offset + F64(time) * (1.0 + drift) + 200.0 * rng.normal()
-    bib: Text? = if rng.chance(0.2) { "{n}" } else { none }
+    offset = 500_000.0 + if time < jump.at { 0.0 } else { jump.ahead }
+    delays.push(200.0 * rng.normal())
+    pressed = offset + F64(time) * (1.0 + drift) + delays[n]
+    is_noted = if noting == :a_fifth { rng.chance(0.2) } else { not is_read and chips_worn[n] == n }
+    bib: Text? = if is_noted { "{n}" } else { none }
     if rng.chance(0.96) { race.presses.push(Press { time: reading(pressed), bib }) }
     if rng.chance(0.03) {
       race.presses.push(Press { time: reading(pressed + 300.0), bib: none })
@@ -41,13 +58,13 @@ fn simulate_race(seed: Int, size: Int, jump_at: Int = Int.max_value()) -> Simula
   }
 
   race.presses.sort_by(press => press.time)
-  Simulation { race, times, chips_worn }
+  Simulation { race, times, delays, chips_worn }
 }
 
 fn number(bib: Str) -> Int { bib.to_int() else panic("a simulated bib is a number") }
 
 test "a simulated race is timed as it was run" {
-  Simulation { race, times, chips_worn } = simulate_race(each(1..=4), each(60, 600, 4000))
+  Simulation { race, times, chips_worn, .. } = simulate_race(each(1..=4), each(60, 600, 4000))
   outcome = results.work_out(race, tolerance)
   items = review.list(race, outcome, places, tolerance)
   read = Set.of(race.reads.map(it => it.bib))
@@ -72,18 +89,59 @@ test "a simulated race is timed as it was run" {
   }
 }
 
-test "when the timer jumps, no wrong time escapes review" {
-  Simulation { race, times, .. } = simulate_race(each(1..=4), 3000, each(12_000_000, 16_000_000))
-  outcome = results.work_out(race, tolerance)
-  items = review.list(race, outcome, places, tolerance)
-  wrong = outcome.finishes.filter(finish => {
-    finish.source == :backup and (finish.time - times[number(finish.bib)]).abs() > tolerance
-  })
+// One recovered time.
+type Recovery {
+  error: Int,  // how much later it is than the real finish
+  delay: F64,  // how much of that is because the press was late
+  moved: Int,  // how far it was moved to keep the presses in order
+  is_unsure: Bool,
+}
 
-  expect outcome.clock is not none
-  expect wrong.all(
-    finish => items.any(item => item.reason == :unsure_clock and item.bibs == [finish.bib])
+// Returns none if no clock was found.
+fn Simulation.recoveries(self) -> List<Recovery>? {
+  outcome = results.work_out(@race, tolerance)
+  if outcome.clock is none { return none }
+  items = review.list(@race, outcome, places, tolerance)
+  unsure = Set.of(items.filter(item => item.reason == :unsure_clock).flat_map(item => item.bibs))
+  outcome.finishes.filter(finish => finish.source == :backup).map(finish => Recovery {
+    error: finish.time - @times[number(finish.bib)],
+    delay: @delays[number(finish.bib)],
+    moved: (finish.time - outcome.estimates[finish.press else panic("it has a press")].time).abs(),
+    is_unsure: unsure.has(finish.bib),
+  })
+}
+
+test "when the timer jumps, no wrong time escapes review" {
+  jump = Jump { at: each(12_000_000, 16_000_000), ahead: -40_000.0 }
+  found = simulate_race(each(1..=4), 3000, :a_fifth, jump).recoveries() else panic("no clock")
+  expect found.filter(it => it.error.abs() > tolerance and not it.is_unsure) == []
+}
+
+test "nor does one where only the runners whom the mat missed were noted" {
+  set_time_limit(120s)
+  (size, races) = each((3000, 6), (20_000, 2))
+  seeds = List.filled_by(races, n => n + 1)
+  jump = each(
+    Jump { at: halfway, ahead: 40_000.0 },
+    Jump { at: 12_000_000, ahead: -40_000.0 },
+    Jump { at: 16_000_000, ahead: 5000.0 },
   )
+
+  // A race that's split evenly may fit no clock, and then no time is recovered.
+  found = seeds.flat_map(seed => simulate_race(seed, size, :missed_only, jump).recoveries() else [])
+
+  // Nothing shows how late a missed runner's own press was, so that part of the error is left out.
+  wrong = found.filter(it => (F64(it.error) - it.delay).abs() > F64(tolerance))
+  expect wrong.size > 0
+  expect wrong.filter(it => not it.is_unsure) == []
+}
+
+test "with a steady timer, only the few times that were moved far are doubted" {
+  set_time_limit(120s)
+  found = simulate_race(1, each(600, 3000, 20_000), :missed_only).recoveries() else []
+  expect found.size > 0 and found.all(it => it.error.abs() < 1000)
+  expect found.all(it => it.is_unsure == (it.moved > 500))
+  expect 50 * found.count(it => it.is_unsure) <= found.size
 }
 
 // Few bibs and few times, so that they often collide. q isn't a runner.
