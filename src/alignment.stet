@@ -44,11 +44,38 @@ pub spec fn times_rise(crossings: [Crossing]) -> Bool {
   }
 }
 
+pub spec fn are_in_order(presses: [Estimate]) -> Bool {
+  every j in 0..presses.size {
+    every i in 0..j { presses[i].time <= presses[j].time }
+  }
+}
+
+// A crossing is within the tolerance of its press, and has no chip that the press's hint rules out.
+pub spec fn fits_press(crossing: Crossing, presses: [Estimate], tolerance: Int) -> Bool {
+  at = crossing.press else return true
+  press = presses.get(at) else return false
+  (crossing.time - press.time).abs() <= tolerance
+    and if crossing.chip is some(chip) { allows(press.hint, chip) }
+}
+
+spec fn allows(hint: Hint, chip: Int) -> Bool {
+  hint == :any_chip or (hint is :only(noted) and noted == chip)
+}
+
 // Both lists have to be in order of time. A press and a chip are paired only if they're within
 // `tolerance` of each other.
 pub fn align(presses: [Estimate], chips: [Int], tolerance: Int) -> List<Crossing> {
   proved require every j in 0..chips.size {
     every i in 0..j { chips[i] <= chips[j] }
+  }
+
+  require tolerance >= 0
+  claim if are_in_order(presses) {
+    every crossing in result { fits_press(crossing, presses, tolerance) }
+  }
+
+  claim every press in 0..presses.size {
+    any crossing in result { crossing.press == press }
   }
 
   claim keeps_press_order(result)
@@ -65,6 +92,19 @@ pub fn align(presses: [Estimate], chips: [Int], tolerance: Int) -> List<Crossing
 
     invariant every done in crossings {
       if done.press is some(earlier) { earlier < press }
+    }
+
+    invariant 0 <= press <= presses.size
+    invariant if are_in_order(presses) {
+      every done in crossings { fits_press(done, presses, tolerance) }
+    }
+
+    invariant every earlier in 0..press {
+      any done in crossings { done.press == earlier }
+    }
+
+    invariant if are_in_order(presses) and press < presses.size {
+      every done in crossings { done.time <= presses[press].time + tolerance }
     }
 
     step: Step = if press == presses.size {
@@ -105,21 +145,52 @@ fn Band.step_at(self, chip: Size) -> Step {
   if chip - @first_chip < @steps.size { @steps[chip - @first_chip] } else { :press_alone }
 }
 
+// The band has just the chips that are within the tolerance, and pairs none that's ruled out.
+spec fn is_band_of(band: Band, press: Estimate, chips: [Int], tolerance: Int) -> Bool {
+  (every chip, time in chips {
+    (chip < band.first_chip) == (time < press.time - tolerance)
+      and (chip < band.first_chip + band.steps.size) == (time <= press.time + tolerance)
+  }) and every at, step in band.steps { step != :pair or allows(press.hint, band.first_chip + at) }
+}
+
 // Finds the steps with the highest total gain, by dynamic programming from the last press back.
 fn plan(presses: [Estimate], chips: [Int], tolerance: Int) -> List<Band> {
+  proved require every j in 0..chips.size {
+    every i in 0..j { chips[i] <= chips[j] }
+  }
+
+  claim result.size == presses.size
+  claim every at, press in presses { is_band_of(result[at], press, chips, tolerance) }
+
   var bands = List<Band>()
 
   // best[c] is the most that the presses done so far can gain from the chips from c on. Below
   // `reached` it's the same as at `reached`, and isn't filled in.
   var best = List.filled(chips.size + 1, 0), reached = chips.size
-  for press in reverse presses {
+  for at, press in reverse presses {
+    invariant bands.size == presses.size - at
+    invariant every back, band in bands {
+      is_band_of(band, presses[presses.size - 1 - back], chips, tolerance)
+    }
+
     first = chips.partition_point(time => time < press.time - tolerance)
     end = chips.partition_point(time => time <= press.time + tolerance)
+    prove first == 0 or chips[first - 1] < press.time - tolerance
+    prove first == chips.size or chips[first] >= press.time - tolerance
+    prove end == 0 or chips[end - 1] <= press.time + tolerance
+    prove end == chips.size or chips[end] > press.time + tolerance
+    prove every chip, time in chips { (chip < first) == (time < press.time - tolerance) }
+    prove every chip, time in chips { (chip < end) == (time <= press.time + tolerance) }
     for chip in first..reached { best[chip] = best[reached] }
     reached = first
 
     var steps = List.filled(end - first, Step.pair), after_pair = best[end]
     for chip in reverse first..end {
+      invariant steps.size == end - first
+      invariant every i in chip - first..steps.size {
+        steps[i] != :pair or allows(press.hint, first + i)
+      }
+
       paired = gain(press, chip, chips[chip], tolerance).map(points => points + after_pair)
       (press_alone, chip_alone) = (best[chip], best[chip + 1])
       after_pair = press_alone

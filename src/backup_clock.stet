@@ -3,8 +3,11 @@
 // Guesses at which press goes with which chip time vote for a rough clock. The true guesses all
 // vote for the same one, and the rest scatter. Least squares then refines the winner.
 
+import ./race_time { Reading }
+
 // The clock showed `offset` at the gun, and gains `drift` milliseconds in each millisecond.
-pub data BackupClock { offset: F64, drift: F64 }
+// The bounds are well beyond any clock that `find` can fit to readings of under 1,000 hours.
+pub data BackupClock { offset: F64, drift: F64 } where offset.abs() <= 1e11 and drift.abs() <= 0.1
 
 // A time on the backup clock and one on the race clock, which may be the same moment.
 pub data Guess { press: Int, chip: Int }
@@ -18,7 +21,27 @@ const chip_landmarks = 400
 const refinements = 5
 
 pub fn BackupClock.race_time(self, press: Int) -> Int {
+  require -100_000_000_000 <= press <= 100_000_000_000
+  claim never panics
+
+  // At the time that's returned, the clock showed `press`, apart from rounding.
+  claim (@offset + F64(result) * (1.0 + @drift) - F64(press)).abs() <= 0.6
+
   ((F64(press) - @offset) / (1.0 + @drift)).round().to_int() else panic("the drift is small")
+}
+
+pub proof fn keeps_order(clock: BackupClock, first: Reading, second: Reading) {
+  require first <= second
+  claim clock.race_time(first) <= clock.race_time(second)
+
+  if first < second {
+    x = (F64(first) - clock.offset) / (1.0 + clock.drift)
+    y = (F64(second) - clock.offset) / (1.0 + clock.drift)
+    prove F64(second) - F64(first) >= 0.99
+    prove y - x >= 0.5
+    prove y.round() - x.round() >= -0.6
+    prove F64(clock.race_time(second)) - F64(clock.race_time(first)) >= -0.7
+  }
 }
 
 fn BackupClock.fits(self, guess: Guess, tolerance: Int) -> Bool {
