@@ -58,6 +58,13 @@ pub spec fn fits_press(crossing: Crossing, presses: [Estimate], tolerance: Int) 
     and if crossing.chip is some(chip) { allows(press.hint, chip) }
 }
 
+// Only a chip time can make a crossing earlier than its press.
+spec fn is_held_by_chips(crossing: Crossing, presses: [Estimate], chips: [Int]) -> Bool {
+  at = crossing.press else return true
+  press = presses.get(at) else return false
+  crossing.time >= press.time or any time in chips { crossing.time >= time }
+}
+
 spec fn allows(hint: Hint, chip: Int) -> Bool {
   hint == :any_chip or (hint is :only(noted) and noted == chip)
 }
@@ -78,6 +85,7 @@ pub fn align(presses: [Estimate], chips: [Int], tolerance: Int) -> List<Crossing
     any crossing in result { crossing.press == press }
   }
 
+  claim every crossing in result { is_held_by_chips(crossing, presses, chips) }
   claim keeps_press_order(result)
   claim keeps_chips(result, chips, chips.size)
   claim times_rise(result)
@@ -94,6 +102,7 @@ pub fn align(presses: [Estimate], chips: [Int], tolerance: Int) -> List<Crossing
       if done.press is some(earlier) { earlier < press }
     }
 
+    invariant every done in crossings { is_held_by_chips(done, presses, chips) }
     invariant 0 <= press <= presses.size
     invariant if are_in_order(presses) {
       every done in crossings { fits_press(done, presses, tolerance) }

@@ -13,6 +13,10 @@ pub type Note =
   | agrees(Size)     // The runner's chip crossed at this press.
   | conflicts(Size)  // The runner's chip crossed at some other time.
 
+pub spec fn is_missed(race: Race, chips: Chips, noted: Text?) -> Bool {
+  noted is some(bib) and race.runners.has(bib) and not chips.positions.has(bib)
+}
+
 // Returns a note for each press.
 pub fn compare(
   race: Race,
@@ -21,6 +25,11 @@ pub fn compare(
   clock: BackupClock,
   tolerance: Int,
 ) -> List<Note> {
+  claim result.size == race.presses.size
+  claim every at, press in race.presses {
+    (result[at] == :missed) == is_missed(race, chips, press.bib)
+  }
+
   race.presses.map(press => {
     bib = press.bib else return Note.blank
     issued = chips.positions.get(bib)

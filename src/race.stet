@@ -38,8 +38,16 @@ pub fn parse_reads(text: Str) -> List<Read> {
   parse_rows(text, ["bib", "time"]).map(row => Read { bib: row.bib(0), time: row.time(1) })
 }
 
+pub spec fn are_in_order(presses: [Press]) -> Bool {
+  every j in 0..presses.size {
+    every i in 0..j { presses[i].time <= presses[j].time }
+  }
+}
+
 // Presses that are out of order are refused, since sorting them would reorder them.
 pub fn parse_presses(text: Str) -> List<Press> {
+  claim if succeeds { are_in_order(result) }
+
   var presses = List<Press>()
   for row in parse_rows(text, ["time", "bib"]) {
     time = row.time(0)

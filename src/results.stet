@@ -3,8 +3,8 @@ import ./alignment { Crossing, Estimate }
 import ./backup_clock { BackupClock, Guess }
 import ./chips { Chips, has_valid_read, is_valid_time }
 import ./exchanges { Exchanges }
-import ./notes { Note }
-import ./race { Race }
+import ./notes { Note, is_missed }
+import ./race { Race, are_in_order }
 
 pub type Source = chip | exchanged_chip | backup
 
@@ -55,16 +55,38 @@ spec fn has_true_source(race: Race, finish: Finish) -> Bool {
   }
 }
 
+// On the clock that was found, the press that supports a finish is within the tolerance of it.
+spec fn is_near_its_press(race: Race, clock: BackupClock?, finish: Finish, tolerance: Int) -> Bool {
+  at = finish.press else return true
+  clock is some(found)
+    and race.presses.get(at) is some(press)
+    and (finish.time - found.race_time(press.time)).abs() <= tolerance
+}
+
 // `tolerance` is how far a press may be from the moment that its runner crossed.
 pub fn work_out(race: Race, tolerance: Int) -> Results {
+  require tolerance >= 0
+  proved require are_in_order(race.presses)
   claim presses_rise(result.finishes)
   claim is_ranked(result.finishes)
   claim every finish in result.finishes { has_true_source(race, finish) }
+  claim every finish in result.finishes { is_near_its_press(race, result.clock, finish, tolerance) }
+  claim every finish in result.finishes { finish.time >= 0 and race.runners.has(finish.bib) }
 
   // Every runner whose chip was read from the gun on has a result, and it isn't an estimate.
   claim every read in race.reads {
     if read.time >= race.gun and race.runners.has(read.bib) {
       any finish in result.finishes { finish.bib == read.bib and finish.source != :backup }
+    }
+  }
+
+  // If there's a clock, so has every runner who was noted from the gun on.
+  claim every press in race.presses {
+    if result.clock is some(found)
+        and found.race_time(press.time) >= 0
+        and press.bib is some(bib)
+        and race.runners.has(bib) {
+      any finish in result.finishes { finish.bib == bib }
     }
   }
 
@@ -75,12 +97,38 @@ pub fn work_out(race: Race, tolerance: Int) -> Results {
     exchanged = exchanges.find(race, valid, found, tolerance)
     compared = notes.compare(race, valid, exchanged, found, tolerance)
     for at, press in race.presses {
+      invariant estimates.size == at
+      invariant every i, estimate in estimates {
+        estimate.time == found.race_time(race.presses[i].time)
+          and estimate.hint == compared[i].hint()
+      }
+
       estimates.push(Estimate { time: found.race_time(press.time), hint: compared[at].hint() })
+    }
+
+    prove every j in 0..estimates.size {
+      every i in 0..j { estimates[i].time <= estimates[j].time }
+    } by {
+      backup_clock.keeps_order(found, race.presses[i].time, race.presses[j].time)
+    }
+
+    prove every at, press in race.presses {
+      if is_missed(race, valid, press.bib) { estimates[at].hint == :no_chip }
     }
   }
 
   crossings = alignment.align(estimates, valid.times(), tolerance)
   finishes = name_finishers(race, valid, exchanged, crossings)
+  prove every at, estimate in estimates {
+    if estimate.time >= 0 and is_missed(race, valid, race.presses[at].bib) {
+      any finish in finishes { race.presses[at].bib == finish.bib }
+    }
+  } by {
+    prove any crossing in crossings {
+      crossing.press == at and crossing.chip is none and crossing.time >= 0
+    }
+  }
+
   Results { finishes, chips: valid, clock, exchanged, notes: compared, estimates, crossings }
 }
 
@@ -105,7 +153,7 @@ spec fn is_from(race: Race, valid: Chips, finish: Finish) -> Bool {
     :exchanged_chip => any chip in valid.list {
       chip.bib != finish.bib and chip.time == finish.time
     }
-    :backup => was_noted(race, finish) and not valid.positions.has(finish.bib)
+    :backup => was_noted(race, finish) and not valid.positions.has(finish.bib) and finish.time >= 0
   }
 }
 
@@ -114,6 +162,21 @@ spec fn is_listed(race: Race, valid: Chips, issued: Size, finishes: [Finish]) ->
   chip = valid.list.get(issued) else return false
   not race.runners.has(chip.bib)
     or any finish in finishes { finish.bib == chip.bib and finish.source != :backup }
+}
+
+spec fn is_at_a_crossing(crossings: [Crossing], finish: Finish) -> Bool {
+  any crossing in crossings {
+    crossing.time == finish.time and crossing.press == finish.press
+  }
+}
+
+// If this is a press alone at which a missed runner was noted, they have a time.
+spec fn is_recovered(race: Race, valid: Chips, crossing: Crossing, finishes: [Finish]) -> Bool {
+  at = crossing.press else return true
+  press = race.presses.get(at) else return true
+  if crossing.chip is none and crossing.time >= 0 and is_missed(race, valid, press.bib) {
+    any finish in finishes { press.bib == finish.bib }
+  }
 }
 
 // Keeps the crossings that are known to be a runner's.
@@ -131,12 +194,26 @@ fn name_finishers(
   claim is_ranked(result)
   claim every finish in result { is_from(race, valid, finish) }
   claim every issued in 0..valid.list.size { is_listed(race, valid, issued, result) }
+  claim every finish in result {
+    is_at_a_crossing(crossings, finish) and race.runners.has(finish.bib)
+  }
+
+  claim every crossing in crossings { is_recovered(race, valid, crossing, result) }
 
   var finishes = List<Finish>(), recovered = Set<Text>()
   for done, crossing in crossings {
     invariant presses_rise(finishes)
     invariant is_ranked(finishes)
     invariant every finish in finishes { is_from(race, valid, finish) }
+    invariant every finish in finishes {
+      is_at_a_crossing(crossings, finish) and race.runners.has(finish.bib)
+    }
+
+    invariant every bib in recovered {
+      any finish in finishes { finish.bib == bib }
+    }
+
+    invariant every k in 0..done { is_recovered(race, valid, crossings[k], finishes) }
     invariant every i in 0..done {
       if crossings[i].chip is some(chip) {
         is_listed(race, valid, exchanged.partner(chip), finishes)
