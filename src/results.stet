@@ -63,6 +63,36 @@ spec fn is_near_its_press(race: Race, clock: BackupClock?, finish: Finish, toler
     and (finish.time - found.race_time(press.time)).abs() <= tolerance
 }
 
+// The first runner has the valid time of the second one's chip, and was noted there.
+spec fn took_time_of(
+  race: Race,
+  clock: BackupClock?,
+  first: Finish,
+  second: Finish,
+  tolerance: Int,
+) -> Bool {
+  first.source == :exchanged_chip
+    and is_valid_time(race.reads, race.gun, second.bib, first.time)
+    and clock is some(found)
+    and exchanges.was_noted_wearing(
+      race,
+      found,
+      first.bib,
+      own: second.time,
+      worn: first.time,
+      tolerance: tolerance,
+    )
+}
+
+// The time is that of the chip that the runner wore. No two runners wore the same one, as an
+// exchange is always mutual.
+spec fn is_from_worn_chip(valid: Chips, exchanged: Exchanges, finish: Finish) -> Bool {
+  issued = valid.positions.get(finish.bib) else return finish.source == :backup
+  worn = exchanged.partner(issued)
+  valid.list.get(worn)?.time == finish.time
+    and finish.source == if worn == issued { Source.chip } else { Source.exchanged_chip }
+}
+
 // `tolerance` is how far a press may be from the moment that its runner crossed.
 pub fn work_out(race: Race, tolerance: Int) -> Results {
   require tolerance >= 0
@@ -72,6 +102,20 @@ pub fn work_out(race: Race, tolerance: Int) -> Results {
   claim every finish in result.finishes { has_true_source(race, finish) }
   claim every finish in result.finishes { is_near_its_press(race, result.clock, finish, tolerance) }
   claim every finish in result.finishes { finish.time >= 0 and race.runners.has(finish.bib) }
+
+  // Times are only ever swapped, between two runners who were each noted at the other's.
+  claim every finish in result.finishes {
+    is_from_worn_chip(result.chips, result.exchanged, finish)
+  }
+
+  claim every finish in result.finishes {
+    if finish.source == :exchanged_chip {
+      any other in result.finishes {
+        took_time_of(race, result.clock, finish, other, tolerance)
+          and took_time_of(race, result.clock, other, finish, tolerance)
+      }
+    }
+  }
 
   // Every runner whose chip was read from the gun on has a result, and it isn't an estimate.
   claim every read in race.reads {
@@ -126,6 +170,29 @@ pub fn work_out(race: Race, tolerance: Int) -> Results {
   } by {
     prove any crossing in crossings {
       crossing.press == at and crossing.chip is none and crossing.time >= 0
+    }
+  }
+
+  prove every finish in finishes {
+    if finish.source == :exchanged_chip {
+      any other in finishes {
+        took_time_of(race, clock, finish, other, tolerance)
+          and took_time_of(race, clock, other, finish, tolerance)
+      }
+    }
+  } by {
+    spec issued = valid.positions.get(finish.bib) else 0
+    spec worn = exchanged.partner(issued)
+    prove exchanged.partner(worn) == issued
+    prove clock is some(found)
+      and exchanges.wore(race, valid, found, issued, worn, tolerance)
+      and exchanges.wore(race, valid, found, worn, issued, tolerance)
+    prove is_listed(race, valid, worn, finishes)
+    prove every other in finishes {
+      if other.bib == valid.list[worn].bib {
+        took_time_of(race, clock, finish, other, tolerance)
+          and took_time_of(race, clock, other, finish, tolerance)
+      }
     }
   }
 
@@ -198,6 +265,7 @@ fn name_finishers(
     is_at_a_crossing(crossings, finish) and race.runners.has(finish.bib)
   }
 
+  claim every finish in result { is_from_worn_chip(valid, exchanged, finish) }
   claim every crossing in crossings { is_recovered(race, valid, crossing, result) }
 
   var finishes = List<Finish>(), recovered = Set<Text>()
@@ -213,6 +281,7 @@ fn name_finishers(
       any finish in finishes { finish.bib == bib }
     }
 
+    invariant every finish in finishes { is_from_worn_chip(valid, exchanged, finish) }
     invariant every k in 0..done { is_recovered(race, valid, crossings[k], finishes) }
     invariant every i in 0..done {
       if crossings[i].chip is some(chip) {
