@@ -13,24 +13,41 @@ spec fn categories_of(race: Race, finish: Finish) -> [Text] {
   runner.categories
 }
 
-// Too few of those ahead have their own chip time, more than `margin` earlier, to fill the places.
+// Too few of those ahead have their own chip time, undoubted and more than `margin` earlier, to
+// fill the places.
 pub spec fn could_affect_prize(
   race: Race,
   ahead: [Finish],
   finish: Finish,
   prizes: Prizes,
+  doubted: Set<Text>,
   margin: Int,
 ) -> Bool {
-  ahead.count(other => is_clear_of(other, finish.time - margin)) < prizes.overall
+  ahead.count(other => is_clear_of(other, doubted, finish.time - margin)) < prizes.overall
     or any name in categories_of(race, finish) {
       ahead.count(
-        other => is_clear_of(other, finish.time - margin) and categories_of(race, other).has(name)
+        other => is_clear_of(other, doubted, finish.time - margin)
+          and categories_of(race, other).has(name)
       ) < prizes.per_category
     }
 }
 
-spec fn is_clear_of(other: Finish, cutoff: Int) -> Bool {
-  other.source == :chip and other.time < cutoff
+spec fn is_clear_of(other: Finish, doubted: Set<Text>, cutoff: Int) -> Bool {
+  other.source == :chip and other.time < cutoff and not doubted.has(other.bib)
+}
+
+pub proof fn more_doubt_frees_more_places(
+  race: Race,
+  ahead: [Finish],
+  finish: Finish,
+  prizes: Prizes,
+  fewer: Set<Text>,
+  more: Set<Text>,
+  margin: Int,
+) {
+  require every bib in fewer { more.has(bib) }
+  require could_affect_prize(race, ahead, finish, prizes, fewer, margin)
+  claim could_affect_prize(race, ahead, finish, prizes, more, margin)
 }
 
 // As the results stand, this finisher would be handed a prize.
@@ -52,7 +69,7 @@ pub fn at_stake(
   margin: Int,
 ) -> List<Group> {
   require at < finishes.size
-  claim if could_affect_prize(race, finishes[..at], finishes[at], prizes, margin) {
+  claim if could_affect_prize(race, finishes[..at], finishes[at], prizes, doubted, margin) {
     result.size > 0
   }
 
@@ -74,11 +91,18 @@ pub fn at_stake(
   })
 }
 
-spec fn count_clear(race: Race, ahead: [Finish], group: Group, cutoff: Int) -> Int {
+spec fn count_clear(
+  race: Race,
+  ahead: [Finish],
+  group: Group,
+  doubted: Set<Text>,
+  cutoff: Int,
+) -> Int {
   match group {
-    :overall => ahead.count(other => is_clear_of(other, cutoff))
-    :category(name) =>
-      ahead.count(other => is_clear_of(other, cutoff) and categories_of(race, other).has(name))
+    :overall => ahead.count(other => is_clear_of(other, doubted, cutoff))
+    :category(name) => ahead.count(
+      other => is_clear_of(other, doubted, cutoff) and categories_of(race, other).has(name)
+    )
   }
 }
 
@@ -90,11 +114,11 @@ fn are_places_taken(
   doubted: Set<Text>,
   cutoff: Int,
 ) -> Bool {
-  claim if result { places <= count_clear(race, ahead, group, cutoff) }
+  claim if result { places <= count_clear(race, ahead, group, doubted, cutoff) }
 
   var taken = 0
   for done, other in ahead {
-    invariant taken <= count_clear(race, ahead[..done], group, cutoff)
+    invariant taken <= count_clear(race, ahead[..done], group, doubted, cutoff)
 
     if taken >= places { return true }
     is_sure = other.source == :chip and other.time < cutoff and not doubted.has(other.bib)

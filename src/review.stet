@@ -13,11 +13,35 @@ spec fn has_item(items: [Item], reason: Reason, bib: Text) -> Bool {
   any item in items { item.reason == reason and item.bibs.has(bib) }
 }
 
-pub fn list(race: Race, outcome: Results, places: Prizes, tolerance: Int) -> List<Item> {
-  claim every at, finish in outcome.finishes {
+// These reasons are named here as well as in the table, so that a slip in either one is caught.
+spec fn is_doubted(items: [Item], bib: Text) -> Bool {
+  any item in items {
+    item.bibs.has(bib)
+      and item.reason is :exchanged_chips | :possible_exchange | :bib_conflict | :read_again
+  }
+}
+
+spec fn lists_prizes(
+  items: [Item],
+  race: Race,
+  finishes: [Finish],
+  places: Prizes,
+  doubted: Set<Text>,
+  tolerance: Int,
+) -> Bool {
+  every at, finish in finishes {
     if finish.source == :backup
-        and could_affect_prize(race, outcome.finishes[..at], finish, places, 2 * tolerance) {
-      has_item(result, :prize, finish.bib)
+        and could_affect_prize(race, finishes[..at], finish, places, doubted, 2 * tolerance) {
+      has_item(items, :prize, finish.bib)
+    }
+  }
+}
+
+pub fn list(race: Race, outcome: Results, places: Prizes, tolerance: Int) -> List<Item> {
+  // This holds whichever of the chip times that the list doubts are later thrown out.
+  claim every thrown_out: Set<Text> {
+    if every bib in thrown_out { is_doubted(result, bib) } {
+      lists_prizes(result, race, outcome.finishes, places, thrown_out, tolerance)
     }
   }
 
@@ -38,6 +62,37 @@ pub fn list(race: Race, outcome: Results, places: Prizes, tolerance: Int) -> Lis
   items += exchange_items(outcome)
   doubted = Set.of(items.filter(item => item.reason.doubts_chip).flat_map(item => item.bibs))
   items += prize_items(race, outcome.finishes, places, doubted, tolerance)
+  prove every thrown_out: Set<Text> {
+    if every bib in thrown_out { is_doubted(items, bib) } {
+      lists_prizes(items, race, outcome.finishes, places, thrown_out, tolerance)
+    }
+  } by {
+    prove every bib in thrown_out { doubted.has(bib) }
+    prove every at, finish in outcome.finishes {
+      if finish.source == :backup
+          and could_affect_prize(
+            race,
+            outcome.finishes[..at],
+            finish,
+            places,
+            thrown_out,
+            2 * tolerance,
+          ) {
+        has_item(items, :prize, finish.bib)
+      }
+    } by {
+      prizes.more_doubt_frees_more_places(
+        race,
+        outcome.finishes[..at],
+        finish,
+        places,
+        thrown_out,
+        doubted,
+        2 * tolerance,
+      )
+    }
+  }
+
   items.sorted_by(item => (Int(item.reason), item.time else 0))
 }
 
@@ -48,12 +103,8 @@ fn prize_items(
   doubted: Set<Text>,
   tolerance: Int,
 ) -> List<Item> {
-  claim every at, finish in finishes {
-    if finish.source == :backup
-        and could_affect_prize(race, finishes[..at], finish, places, 2 * tolerance) {
-      has_item(result, :prize, finish.bib)
-    }
-  }
+  claim every item in result { item.reason == :prize }
+  claim lists_prizes(result, race, finishes, places, doubted, tolerance)
 
   claim every at, finish in finishes {
     if finish.source == :backup and wins_prize(race, finishes[..at], finish, places) {
