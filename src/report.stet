@@ -8,11 +8,7 @@ import ./review_item { Item, Reason }
 
 // Lists the finishers, and then the runners who have no time.
 pub fn results_csv(race: Race, finishes: [Finish], items: [Item]) -> Text {
-  var reasons = Map<Text, List<Reason>>()
-  for item in items {
-    for bib in item.bibs { reasons.get_or_insert(bib, []).push_unique(item.reason) }
-  }
-
+  reasons = reasons_by_bib(items)
   var sheet = csv.Writer.for_people(',', line_ending: :lf)
   sheet.write_row(["place", "bib", "name", "category", "time", "source", "press", "review"])
   for at, finish in finishes {
@@ -37,6 +33,36 @@ pub fn results_csv(race: Race, finishes: [Finish], items: [Item]) -> Text {
   }
 
   sheet.take_text()
+}
+
+spec fn has_reason(reasons: Map<Text, List<Reason>>, bib: Text, reason: Reason) -> Bool {
+  reasons.get(bib) is some(found) and found.has(reason)
+}
+
+fn reasons_by_bib(items: [Item]) -> Map<Text, List<Reason>> {
+  // No reason hides another.
+  claim every item in items {
+    every bib in item.bibs { has_reason(result, bib, item.reason) }
+  }
+
+  var reasons = Map<Text, List<Reason>>()
+  for done, item in items {
+    invariant every i in 0..done {
+      every bib in items[i].bibs { has_reason(reasons, bib, items[i].reason) }
+    }
+
+    for at, bib in item.bibs {
+      invariant every i in 0..done {
+        every earlier in items[i].bibs { has_reason(reasons, earlier, items[i].reason) }
+      }
+
+      invariant every i in 0..at { has_reason(reasons, item.bibs[i], item.reason) }
+
+      reasons.get_or_insert(bib, []).push_unique(item.reason)
+    }
+  }
+
+  reasons
 }
 
 fn reason_names(reasons: Map<Text, List<Reason>>, bib: Str) -> Text {
