@@ -20,7 +20,9 @@ pub fn about_chips(race: Race, outcome: Results, tolerance: Int) -> List<Item> {
     beside = near(outcome.crossings, time, tolerance)
     if note is :conflicts(own) {
       conflict = "{noted}, but its chip time is {show(outcome.chips.list[own].time)}"
-      suspects = beside.filter_map(other => other.chip).filter(chip => not confirmed.has(chip))
+      suspects = beside
+        .filter_map(other => other.chip)
+        .filter(chip => chip != own and not confirmed.has(chip))
       items.push(
         if confirmed.has(own) or suspects.is_empty() {
           Item { reason: :bib_conflict, time, bibs: [bib], detail: "{conflict}." }
@@ -45,7 +47,7 @@ fn near(crossings: [Crossing], time: Int, tolerance: Int) -> [Crossing] {
 }
 
 fn possible_exchange(outcome: Results, bib: Str, time: Int, fact: Str, suspects: [Size]) -> Item {
-  others = suspects.map(chip => outcome.chips.list[chip].bib).filter(other => other != bib)
+  others = suspects.map(chip => outcome.chips.list[chip].bib)
   var bibs: List<Text> = [bib]
   bibs.extend(others)
   detail = "{fact}. The runner may have worn chip {others.join(" or ")}, which crossed here."

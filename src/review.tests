@@ -47,6 +47,12 @@ test "a bib that contradicts its chip, with nobody to exchange with, is a confli
   expect reviewed(race_with("a@900 x@1500", "x@900 x@1500")) == "bib_conflict x"
 }
 
+test "a runner isn't suspected of wearing their own chip" {
+  // The press for a is too far from a's chip, but is held back to within the tolerance of it.
+  expect reviewed(race_with("a@900 b@901.4", "a@901.7 b@901.8"))
+    == "bib_conflict a, crowd_mismatch a b"
+}
+
 test "a time that's recovered after the timer jumped is listed" {
   race = race_with("a@2500 x@2600", "@2520 b@2570 @2620")
   expect reviewed(race) == "unsure_clock b, unclaimed_press, unclaimed_press"
