@@ -64,3 +64,21 @@ test "too few times fit no clock" {
   expect find([5000], [], [], tolerance) is none
   expect find([5000], [7000], [Guess { press: 5000, chip: 7000 }], tolerance) is none
 }
+
+test "an absurd drift isn't fitted" {
+  guesses = [
+    Guess { press: 0, chip: 0 },
+    Guess { press: each(1_020_000, 980_000), chip: 1_000_000 },
+  ]
+  expect fit(guesses, tolerance) is none
+}
+
+// Making a clock outside the bounds on its type would panic.
+test "the most distant readings give a clock, at any tolerance" {
+  early = [0, 400_000, 1_100_000]
+  late = early.map(time => time + 3_598_899_999)
+  (presses, chips) = each((copy early[..], late), (late, copy early[..]))
+  noted = List.filled_by(3, n => Guess { press: presses[n], chip: chips[n] })
+  clock = find(presses, chips, noted, each(1, 60_000)) else panic("no clock was found")
+  expect presses.map(press => clock.race_time(press)) == chips
+}

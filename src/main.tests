@@ -59,6 +59,29 @@ fn result_of(bib: Str) -> Text {
   row.split(',').list()[5..].join(",")
 }
 
+test "unless the options say otherwise, third place wins and fourth doesn't" with scenarios {
+  with_example(() => {
+    // The first four are all in M, and the mat misses the third or the fourth.
+    (read, bib, expected) =
+      each(("13,11:44:10.5\n", "13", "backup,3,prize"), ("21,11:49:33.1\n", "21", "backup,4,"))
+    write_file("runners.csv", runners_csv.replace("Mei Ito,F", "Ken Ito,M"))
+    write_file("chips.csv", chips_csv.replace(read, ""))
+    write_file("presses.csv", presses_csv.replace("0:44:11.61,", "0:44:11.61,13"))
+    other_prizes = each("--overall-prizes", "--category-prizes")
+    expect run_command("{example_command} {other_prizes} 0").exit_code == 0
+    expect result_of(bib) == expected
+  })
+}
+
+test "the tolerance is 1.5 s unless it's given" with scenarios {
+  with_example(() => {
+    (last_of_three, expected) = each(("12:30:00.2", true), ("12:30:00.201", false))
+    write_file("chips.csv", chips_csv.replace("12:29:59.9", last_of_three))
+    expect run_command(example_command).exit_code == 0
+    expect result_of("25").contains("crowd") == expected
+  })
+}
+
 test "the tolerance says how far a press may be from its finisher" with scenarios {
   with_example(() => {
     // Sam Okafor's press comes 2 s late.
@@ -114,6 +137,7 @@ test "bad input is refused, and nothing is written" with scenarios {
     expect run_command("runners.csv chips.csv presses.csv --out out --gun 9")
       == refusal("--gun must be H:MM:SS")
     expect run_command("{example_command} --tolerance 0s").exit_code == 2
+    expect run_command("{example_command} --tolerance 61s").exit_code == 2
     write_file("presses.csv", "time,bib\n0:00:02\n0:00:01\n")
     expect run_command(example_command)
       == refusal("presses.csv: line 3: this press is earlier than the one before it")

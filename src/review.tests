@@ -9,6 +9,13 @@ fn reviewed(race: Race, overall: Size = 0, per_category: Size = 0) -> Text {
     .join(", ")
 }
 
+// Shows the time and the detail of each item that has this reason.
+fn details(race: Race, reason: Reason) -> List<Text> {
+  list(race, results.work_out(race, tolerance), Prizes { overall: 3, per_category: 3 }, tolerance)
+    .filter(item => item.reason == reason)
+    .map(item => "{item.time.map(show) else "-"} {item.detail}")
+}
+
 test "a repeated read, a missed press and a clear recovery need no review" {
   expect reviewed(race_with("a@900 a@960 x@1000", "@900 b@1100")) == ""
 }
@@ -40,6 +47,11 @@ test "a bib that's noted at another's chip is a possible exchange" {
 test "so is a missed runner beside a chip that has no press" {
   expect reviewed(race_with("a@900", "b@900")) == "possible_exchange b a"
   expect reviewed(race_with("a@900", "@900 b@900.5")) == ""
+}
+
+test "that chip may be up to the tolerance away, on either side" {
+  expect reviewed(race_with(each("a@898.5", "a@901.5"), "b@900")) == "possible_exchange b a"
+  expect reviewed(race_with(each("a@898.499", "a@901.501"), "b@900")) == ""
 }
 
 test "a bib that contradicts its chip, with nobody to exchange with, is a conflict" {
@@ -83,6 +95,26 @@ test "so is one that a neighbor's chip moves by over a third of the tolerance" {
 test "so is one that's far beyond the last chip time" {
   expect reviewed(race_with("", "a@4500")) == ""
   expect reviewed(race_with("", "a@4700")) == "unsure_clock a"
+}
+
+test "so is one that's far before the first" {
+  // The steady finishers span 2,250 s, and the first of them now takes 3,100 s.
+  (pressed, expected) = each((910_000, ""), (909_000, "unsure_clock a"))
+  var race = race_with("", "")
+  for edit read in race.reads { read.time += 3_000_000 }
+  for edit press in race.presses { press.time += 3_000_000 }
+  race.presses.insert(0, Press { time: pressed, bib: "a" })
+  expect reviewed(race) == expected
+}
+
+test "so is one beside a few presses with no chip, however well the rest fit" {
+  // Twenty more finishers on each side outweigh those presses.
+  times = List.filled_by(40, n => 500 + 7 * n + if n < 20 { 0 } else { 1000 })
+  reads = times.map(time => "q{time}@{time}").join(" ")
+  presses = times.map(time => "@{time}").join(" ")
+  (strays, expected) =
+    each(("@870 @880 @890", 1), ("@910 @920 @930", 1), ("@880 @890 @910 @920", 0))
+  expect details(race_with(reads, "{presses} {strays} b@900"), :unsure_clock).size == expected
 }
 
 test "a recovered time in a winning place is listed, and one below them isn't" {
@@ -144,13 +176,41 @@ test "crowds that overlap are one" {
   expect reviewed(race_with("a@900 b@901 x@901.2 y@902.4 z@904", "")) == "crowd_mismatch a b x y"
 }
 
+test "crowds with nobody in common are two" {
+  expect reviewed(race_with("a@900 b@900 q@900 x@950 y@950 z@950", ""))
+    == "unknown_chip q, crowd_mismatch a b q, crowd_mismatch x y z"
+}
+
+test "a crowd names the runner who was in it, and not the chip that they wore" {
+  expect reviewed(race_with("b@899.6 a@900 y@900.4 x@1500", "@899.6 x@900 @900.4 a@1500"))
+    == "exchanged_chips x, exchanged_chips a, crowd b x y"
+}
+
 test "a long crowd is listed in even pieces, with nobody left out" {
-  race = race_with(List.filled_by(45, n => "q{n}@{900 + n / 3}").join(" "), "")
+  (size, expected) = each((45, "15 15 15"), (20, "20"), (21, "11 10"))
+  race = race_with(List.filled_by(size, n => "q{n}@{900 + n / 3}").join(" "), "")
   pieces = crowds.list(race, results.work_out(race, tolerance), tolerance)
-  expect pieces.map(item => item.bibs.size) == [15, 15, 15]
+  expect pieces.map(item => "{item.bibs.size}").join(" ") == expected
 }
 
 test "without a clock, the missed runners who were noted are listed" {
   presses: List<Press> = [Press { time: 5000, bib: "a" }, Press { time: 6000, bib: "b" }]
   expect reviewed(Race { ..race_with("a@900", ""), presses }) == "no_clock, unused_note b"
+}
+
+test "an item says which press, time or prize to look at" {
+  expect details(race_with("", "a@50"), :prize) == [
+    "0:00:50.000 This time was recovered from a press, and could affect a prize overall and in M.",
+  ]
+  expect details(race_with("a@900", "a@950"), :bib_conflict)
+    == ["0:15:50.000 Bib a was noted at press 5, but its chip time is 0:15:00.000."]
+  expect details(race_with("a@900 a@961", ""), :read_again)
+    == ["0:15:00.000 Chip a was read again at 0:16:01.000. Its first read was used."]
+  expect details(race_with("", "a@-5 a@900 a@950"), :unused_note) == [
+    "-0:00:05.000 Bib a was noted at press 1, before the gun.",
+    "0:15:50.000 Bib a was noted at press 7, but an earlier press gave its time.",
+  ]
+  no_clock = Race { ..race_with("", ""), presses: [Press { time: 6000, bib: "b" }] }
+  expect details(no_clock, :unused_note)
+    == ["- Bib b has no chip time. It was noted at press 1, at 0:00:06.000 on the backup clock."]
 }

@@ -32,9 +32,10 @@ fn simulate_race(
   size: Int,
   noting: Noting = :a_fifth,
   jump: Jump = Jump {},
+  spread: F64 = 0.15,  // of the finishing times, as a share of the middle one
 ) -> Simulation {
   var rng = random.new(seed), race = Race { runners: Map(), reads: [], presses: [] }
-  times = List.filled_by(size, _ => Int(reading(F64(halfway) * (0.15 * rng.normal()).exp())))
+  times = List.filled_by(size, _ => Int(reading(F64(halfway) * (spread * rng.normal()).exp())))
   var chips_worn = List.filled_by(size, n => n)
   for n in 0..size / 100 { chips_worn.swap(2 * n, 2 * n + 1) }
   drift = 0.000_2 * rng.normal()
@@ -142,6 +143,13 @@ test "with a steady timer, only the few times that were moved far are doubted" {
   expect found.size > 0 and found.all(it => it.error.abs() < 1000)
   expect found.all(it => it.is_unsure == (it.moved > 500))
   expect 50 * found.count(it => it.is_unsure) <= found.size
+}
+
+test "bibs that are noted out of turn in a crowd cast little doubt on a steady timer" {
+  // About 10 or 30 runners finish each second, so the noted ones are often pressed out of order.
+  (spread, one_in) = each((0.007, 4), (0.003, 3))
+  found = simulate_race(1, 3000, spread: spread).recoveries() else []
+  expect found.size > 0 and one_in * found.count(it => it.is_unsure) <= found.size
 }
 
 // Few bibs and few times, so that they often collide. q isn't a runner.
