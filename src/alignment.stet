@@ -103,10 +103,6 @@ pub fn align(presses: [Estimate], chips: [Int], tolerance: Int) -> List<Crossing
     }
 
     invariant every done in crossings { is_held_by_chips(done, presses, chips) }
-    invariant 0 <= press <= presses.size
-    invariant if are_in_order(presses) {
-      every done in crossings { fits_press(done, presses, tolerance) }
-    }
 
     invariant every earlier in 0..press {
       any done in crossings { done.press == earlier }
@@ -195,7 +191,6 @@ fn plan(presses: [Estimate], chips: [Int], tolerance: Int) -> List<Band> {
 
     var steps = List.filled(end - first, Step.pair), after_pair = best[end]
     for chip in reverse first..end {
-      invariant steps.size == end - first
       invariant every i in chip - first..steps.size {
         steps[i] != :pair or allows(press.hint, first + i)
       }

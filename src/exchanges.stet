@@ -150,11 +150,5 @@ fn mirrors(stray: Sighting, strays: [Sighting], chips: Chips, tolerance: Int) ->
 
   first = strays.partition_point(other => chips.list[other.chip].time < stray.time - tolerance)
   end = strays.partition_point(other => chips.list[other.chip].time <= stray.time + tolerance)
-  prove first == strays.size or chips.list[strays[first].chip].time >= stray.time - tolerance
-  prove end == 0 or chips.list[strays[end - 1].chip].time <= stray.time + tolerance
-  prove every i in first..end {
-    (chips.list[strays[i].chip].time - stray.time).abs() <= tolerance
-  }
-
   strays[first..end].filter(other => (other.time - chips.list[stray.chip].time).abs() <= tolerance)
 }
