@@ -17,6 +17,9 @@
 4. A recovered time that could affect a prize always goes to review.
 5. Nobody gets a backup time unless their bib was noted at that press.
 6. Nobody gets another chip's time without it going to review.
+7. Chip times only change hands in a swap between two runners, each noted at the other's time.
+8. A press is within the tolerance of the finisher whom it supports, on the clock that was found.
+9. If there's a clock, every runner who was noted at or after the gun has a result.
 
 ## Other rules
 - Bibs and categories are compared exactly, after trimming spaces, so 007 isn't 7.

@@ -59,21 +59,42 @@ review.csv has these reasons, in this order:
 | `crowd` | A crowded finish whose chips and presses all pair up. |
 
 ## What's proved
-These hold of the results and the review list as they're worked out, for any race and any clock.
-Reading the input files and writing the output files are only tested.
+These hold of the results and the review list as they're worked out, for any race and whichever clock
+is found. They don't show that it's the right clock, or that a run can't crash.
 
 - No press supports two finishers, and the results never put a later press ahead of an earlier one.
-- The finishers are in order of time, and nobody finishes twice.
+- A press is within the tolerance of the finisher whom it supports, once the clock's offset and drift
+  are taken off. That goes for a backup time too.
+- The finishers are in order of time. Each is in the list of runners, and nobody finishes twice or
+  before the gun.
 - A runner whose chip was read at or after the gun has a result, and it's never an estimate. It's
-  that chip's earliest such read, or else another chip's, and then it's marked and goes to review.
+  that chip's earliest such read, unless it was swapped.
+- In a swap, two runners each get the other's chip time, and both are marked and go to review. Each
+  was noted, always within the tolerance of their new time, and never within twice that of their old.
 - A backup time only goes to a runner who has no such read, and whose bib was noted at that press.
+  If a clock is found, every runner who was noted at or after the gun has a result.
 - A backup time goes to review if it's in a winning place, overall or in any of the runner's
   categories. It also does unless all of those places are filled by runners with their own chip's
-  time, ahead by more than twice the tolerance.
+  time, ahead by more than twice the tolerance, and not listed for `possible_exchange`,
+  `bib_conflict` or `read_again`.
+- A runner's reasons for the review column include every one that the review list gives them.
+  Turning them into text is only tested.
 
 ## What's only tested
-- That the clock is found, and that missed runners are recovered to within a second. This is tried
-  on simulated races of up to 60,000 runners.
+All the test races are made up.
+
+- Reading the input files and the options, passing them on, and writing the output and the summary.
+  The one exception is a proof that presses which are out of order never reach the alignment.
+- That the clock is found, and that missed runners are recovered to within about a second. This is
+  tried on simulated races of up to 60,000 runners.
+- That when the timer jumps once, a recovered time that it puts out by more than the tolerance is
+  `unsure_clock`, even if only missed runners were noted. That's judged from how the presses around it
+  fit, so many right times are listed too. A jump can be missed if only a press or two come before or
+  after it, and nothing shows how late a missed runner's own press was.
 - That the alignment is the best one that keeps the order, against a search of all of them.
-- That exchanges are found, that a doubted chip time doesn't count as filling a winning place, and
-  all the other reasons for review, including crowds.
+- That exchanges are found, that none is made if a third runner fits, and finding all the other
+  reasons for review, including crowds and the doubts about chips.
+
+## What's checked at run time
+That a fitted clock's offset and drift are within the wide bounds that the proofs assume, and that the
+tolerance isn't negative. No input is known to fail either check.
