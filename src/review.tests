@@ -54,6 +54,15 @@ test "that chip may be up to the tolerance away, on either side" {
   expect reviewed(race_with(each("a@898.499", "a@901.501"), "b@900")) == ""
 }
 
+test "a chip that's near a noted press is suspected, whichever chip that press is lined up with" {
+  // x's chip is within the tolerance of the press for b, but not of a's chip, which draws it away.
+  (reads, presses, expected) = each(
+    ("x@899 a@901 b@1500", "b@900.2 @1500", "prize y, possible_exchange b x a"),
+    ("x@898.6 a@900.4", "@899.9 b@900", "prize y, possible_exchange b x"),
+  )
+  expect reviewed(race_with(reads, "{presses} y@1000"), per_category: 1) == expected
+}
+
 test "a bib that contradicts its chip, with nobody to exchange with, is a conflict" {
   expect reviewed(race_with("a@900", "a@950")) == "bib_conflict a, unclaimed_press"
   expect reviewed(race_with("a@900 x@1500", "x@900 x@1500")) == "bib_conflict x"
