@@ -3,7 +3,7 @@ import random
 import ./prizes { Prizes }
 import ./race { Press, Race, Read, Runner }
 import ./race_time { Reading }
-import ./results
+import ./results { Results }
 import ./review
 import ./sample { race_with, tolerance }
 
@@ -185,6 +185,57 @@ test "the rules hold in a muddle" (reads: List<(Bib, Tick)>, presses: List<(Bib?
         winner =
           finishes.first_where(it => race.runners.get(it.bib)?.categories == runner.categories)
         if winner?.bib == bib { expect reasons.has(:prize) }
+      }
+    }
+  }
+}
+
+// Four runners and four presses within 4 s. Each chip may have been missed, and each bib unnoted.
+fn close_finish(edit rng: random.Rng) -> Race {
+  var reads = "", presses = ""
+  for bib in ["a", "b", "x", "y"] {
+    if rng.chance(0.8) { reads.add("{bib}@{900.0 + 4.0 * rng.float()} ") }
+    presses.add("{if rng.chance(0.5) { bib } else { "" }}@{900.0 + 4.0 * rng.float()} ")
+  }
+
+  race_with(reads, presses)
+}
+
+// When each bib was noted, on the race clock. No bib in a close finish is noted twice.
+fn noted_times(race: Race, outcome: Results) -> Map<Text, Int> {
+  clock = outcome.clock else panic("the steady runners give a clock")
+  Map.of_pairs(race.presses.filter_map(press => (try press.bib, clock.race_time(press.time))))
+}
+
+test "every chip that a noted runner may have worn in place of their own is doubted" {
+  var rng = random.new(each(1..=4))
+  for _ in 0..50 {
+    race = close_finish(edit rng)
+    outcome = results.work_out(race, tolerance)
+    items = review.list(race, outcome, places, tolerance)
+    noted = noted_times(race, outcome)
+    (recovered, read) = (
+      outcome.finishes.filter(finish => finish.source == :backup),
+      outcome.finishes.filter(finish => finish.source != :backup),
+    )
+    seen_at_chip = read
+      .filter(finish => noted.get(finish.bib) is some(at) and (at - finish.time).abs() <= tolerance)
+      .map(finish => finish.bib)
+
+    for bib, time in noted {
+      if seen_at_chip.has(bib) { continue }
+      for other in read {
+        if (other.time - time).abs() > tolerance { continue }
+
+        // A runner with no chip time is only suspected of wearing a chip that has no press.
+        is_accounted_for = if recovered.any(finish => finish.bib == bib) {
+          other.press is not none
+        } else {
+          seen_at_chip.has(other.bib)
+        }
+
+        expect is_accounted_for
+          or items.any(item => item.reason.doubts_chip and item.bibs.has(other.bib))
       }
     }
   }
