@@ -17,12 +17,12 @@ pub fn about_chips(race: Race, outcome: Results, tolerance: Int) -> List<Item> {
     bib = race.presses[press].bib else continue
     (time, note) = (crossing.time, outcome.notes[press])
     noted = "Bib {bib} was noted at press {press + 1}"
-    beside = near(outcome.crossings, time, tolerance)
+
+    // The crossing may be a tolerance away from its press, so its own time won't do here.
+    beside = near(outcome.crossings, outcome.estimates[press].time, tolerance)
     if note is :conflicts(own) {
       conflict = "{noted}, but its chip time is {show(outcome.chips.list[own].time)}"
-      suspects = beside
-        .filter_map(other => other.chip)
-        .filter(chip => chip != own and not confirmed.has(chip))
+      suspects = beside.filter_map(other => other.chip).filter(chip => not confirmed.has(chip))
       items.push(
         if confirmed.has(own) or suspects.is_empty() {
           Item { reason: :bib_conflict, time, bibs: [bib], detail: "{conflict}." }
