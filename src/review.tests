@@ -63,6 +63,19 @@ test "a chip that's near a noted press is suspected, whichever chip that press i
   expect reviewed(race_with(reads, "{presses} y@1000"), per_category: 1) == expected
 }
 
+test "two runners who are noted in the opposite order to their chips are both listed" {
+  // Each press is 0.2 s from the other runner's chip, and just within the tolerance of their own.
+  race = race_with("x@900 a@901.6", "a@900.2 x@901.4")
+  expect reviewed(race) == "possible_exchange x a, unclaimed_press"
+  expect details(race, :possible_exchange) == [
+    "0:15:01.600 Bib x was noted at press 6, out of turn for its chip time of 0:15:00.000. "
+      + "The runner may have worn chip a, which crossed here.",
+  ]
+
+  // Chips that are within the tolerance of each other are left to their crowd.
+  expect reviewed(race_with("x@900 a@901.5", "a@900.2 x@901.3")) == "crowd_mismatch x a"
+}
+
 test "a bib that contradicts its chip, with nobody to exchange with, is a conflict" {
   expect reviewed(race_with("a@900", "a@950")) == "bib_conflict a, unclaimed_press"
   expect reviewed(race_with("a@900 x@1500", "x@900 x@1500")) == "bib_conflict x"
