@@ -8,6 +8,7 @@ import ./review
 import ./sample { race_with, tolerance }
 
 const places = Prizes { overall: 3, per_category: 3 }
+const no_prizes = Prizes { overall: 0, per_category: 0 }
 
 // Runner n has the bib n, and really finished at times[n]. Their press came delays[n] after that.
 type Simulation { race: Race, times: List<Int>, delays: List<F64>, chips_worn: List<Int> }
@@ -190,12 +191,13 @@ test "the rules hold in a muddle" (reads: List<(Bib, Tick)>, presses: List<(Bib?
   }
 }
 
-// Four runners and four presses within 4 s. Each chip may have been missed, and each bib unnoted.
-fn close_finish(edit rng: random.Rng) -> Race {
+// Up to four runners and a press for each, in any order within 4 s. The mat may have missed a chip,
+// and `noting` is the chance that a bib was noted.
+fn close_finish(edit rng: random.Rng, runners: Size = 4, noting: F64 = 0.5) -> Race {
   var reads = "", presses = ""
-  for bib in ["a", "b", "x", "y"] {
+  for bib in ["a", "b", "x", "y"].first_items(runners) {
     if rng.chance(0.8) { reads.add("{bib}@{900.0 + 4.0 * rng.float()} ") }
-    presses.add("{if rng.chance(0.5) { bib } else { "" }}@{900.0 + 4.0 * rng.float()} ")
+    presses.add("{if rng.chance(noting) { bib } else { "" }}@{900.0 + 4.0 * rng.float()} ")
   }
 
   race_with(reads, presses)
@@ -209,7 +211,7 @@ fn noted_times(race: Race, outcome: Results) -> Map<Text, Int> {
 
 test "every chip that a noted runner may have worn in place of their own is doubted" {
   var rng = random.new(each(1..=4))
-  for _ in 0..50 {
+  for _ in 0..200 {
     race = close_finish(edit rng)
     outcome = results.work_out(race, tolerance)
     items = review.list(race, outcome, places, tolerance)
@@ -236,6 +238,25 @@ test "every chip that a noted runner may have worn in place of their own is doub
 
         expect is_accounted_for
           or items.any(item => item.reason.doubts_chip and item.bibs.has(other.bib))
+      }
+    }
+  }
+}
+
+test "the results never go against the order in which bibs were noted without saying so" {
+  var rng = random.new(each(1..=4))
+  runners = each(2..=4)
+  for _ in 0..200 {
+    race = close_finish(edit rng, runners, noting: 0.9)
+    outcome = results.work_out(race, tolerance)
+    listed = Set.of(review.list(race, outcome, no_prizes, tolerance).flat_map(item => item.bibs))
+    noted = race.presses.filter_map(press => press.bib)
+    placed = outcome.finishes.map(finish => finish.bib)
+    for at, ahead in noted {
+      for behind in noted[at + 1..] {
+        if placed.find(behind) is some(first) and placed[first..].has(ahead) {
+          expect listed.has(ahead) or listed.has(behind)
+        }
       }
     }
   }
