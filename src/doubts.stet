@@ -30,6 +30,14 @@ pub fn about_chips(race: Race, outcome: Results, tolerance: Int) -> List<Item> {
           possible_exchange(outcome, bib, time, conflict, suspects)
         }
       )
+    } else if note is :agrees(own) {
+      // If bibs were noted in the opposite order to their chips, one press is held back from its
+      // chip. Within the tolerance, that makes a crowd, which is listed already.
+      own_time = outcome.chips.list[own].time
+      if (time - own_time).abs() <= tolerance { continue }
+      fact = "{noted}, out of turn for its chip time of {show(own_time)}"
+      suspects = beside.filter_map(other => other.chip).filter(chip => chip != own)
+      items.push(possible_exchange(outcome, bib, time, fact, suspects))
     } else if note == :missed {
       // A chip with no press, beside a press with no chip, may well be one runner.
       suspects = beside.filter_map(other => if other.press is none { other.chip } else { none })
