@@ -1,5 +1,7 @@
 // These tests run the real main on a simulated machine.
-import server/scenarios { CommandResult, check_concurrent, read_file, run_command, write_file }
+import server/scenarios {
+  CommandResult, check_concurrent, main_host, read_file, run_command, write_file,
+}
 
 const runners_csv: Str = embed "../example/runners.csv"
 const chips_csv: Str = embed "../example/chips.csv"
@@ -160,6 +162,22 @@ test "new results aren't saved unless their review list is" with scenarios {
     write_file("out/review.csv/in_the_way", "")
     expect run_command(example_command).exit_code == 3
     expect read_file("out/results.csv") is none
+  })
+}
+
+// The mat's missing read of Ana Costa turns up, so her recovered time no longer needs review.
+const corrected_chips = chips_csv + "22,11:53:20.5\n"
+
+test "a disk that fills up never leaves old results beside a new review list" with scenarios {
+  with_example(() => {
+    expect run_command(example_command).exit_code == 0
+    write_file("chips.csv", corrected_chips)
+
+    // There's room for the review list, but not for the results as well.
+    main_host().edit_disk(disk => disk.free_bytes = example_review.size)
+    expect run_command(example_command).exit_code == 3
+    expect read_file("out/results.csv") == example_results
+    expect read_file("out/review.csv") == example_review
   })
 }
 
