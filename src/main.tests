@@ -168,6 +168,8 @@ test "new results aren't saved unless their review list is" with scenarios {
 // The mat's missing read of Ana Costa turns up, so her recovered time no longer needs review.
 const corrected_chips = chips_csv + "22,11:53:20.5\n"
 
+fn saved_files() -> (Text?, Text?) { (read_file("out/results.csv"), read_file("out/review.csv")) }
+
 test "a disk that fills up never leaves old results beside a new review list" with scenarios {
   with_example(() => {
     expect run_command(example_command).exit_code == 0
@@ -178,6 +180,18 @@ test "a disk that fills up never leaves old results beside a new review list" wi
     expect run_command(example_command).exit_code == 3
     expect read_file("out/results.csv") == example_results
     expect read_file("out/review.csv") == example_review
+  })
+}
+
+test "whatever fails, results are only ever beside their own review list" with scenarios {
+  with_example(() => {
+    expect run_command(example_command).exit_code == 0
+    write_file("chips.csv", corrected_chips)
+    simulate(() => { _ = run_command(example_command) })
+    left = saved_files()
+
+    expect run_command(example_command).exit_code == 0
+    expect left.0 is none or left == (example_results, example_review) or left == saved_files()
   })
 }
 
