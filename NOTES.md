@@ -20,6 +20,7 @@
 7. Chip times only change hands in a swap between two runners, each noted at the other's time.
 8. A press is within the tolerance of the finisher whom it supports, on the clock that was found.
 9. If there's a clock, every runner who was noted at or after the gun has a result.
+10. results.csv is never left beside the review.csv of another run.
 
 ## Other rules
 - Bibs and categories are compared exactly, after trimming spaces, so 007 isn't 7.
@@ -45,6 +46,6 @@
 - Places aren't shared. Equal chip times keep the order of the chips file.
 - A press alone counts as a crossing in a crowd. Crowds that overlap are joined, and then listed in
   pieces of at most 20 crossings.
-- review.csv is saved before results.csv, and both replace those of an earlier run. An input file is
-  never overwritten.
+- Both files replace those of an earlier run, but not if they're links. A run that fails or is killed
+  as it saves them may leave no results.csv. An input file is never overwritten.
 - A cell that a spreadsheet would run as a formula is written with a ' before it.

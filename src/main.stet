@@ -1,5 +1,6 @@
 // The command: reads the three files and saves two. Only this module uses files.
 import cli
+import file_changes
 import io
 import system
 import ./prizes { Prizes }
@@ -57,17 +58,25 @@ fn refuse_to_overwrite_inputs(options: Options, output: Path) {
   }
 }
 
-// The review list is saved first, so that a crash never leaves new results without theirs.
+// Writes a draft, calls `prepare`, and only then gives the draft its name.
+fn save_after(folder: io.Folder, name: Str, text: Str, prepare: fn() fails io.Error) {
+  file_changes.save_many(batch => {
+    batch.stage(folder, name, file_changes.SaveOptions { mode: 0o666 }, add => add(text))
+    prepare()
+  })
+}
+
+// Whatever fails, results are never left beside the review list of another run. Once both drafts
+// are written, the old results go, then the review list is put in place, and then the new results.
 fn save(options: Options, results_csv: Str, review_csv: Str) {
-  folder = options.out.path()
-  results_path: Path = "{folder}/results.csv"
-  review_path: Path = "{folder}/review.csv"
-  io.make_folders(folder)
-  _lock = io.lock("{folder}/")
-  refuse_to_overwrite_inputs(options, review_path)
-  refuse_to_overwrite_inputs(options, results_path)
-  io.save(review_path, review_csv)
-  io.save(results_path, results_csv)
+  path = options.out.path()
+  folder = io.Folder.open_or_create(path)
+  _lock = folder.lock()
+  refuse_to_overwrite_inputs(options, "{path}/review.csv")
+  refuse_to_overwrite_inputs(options, "{path}/results.csv")
+  save_after(folder, "results.csv", results_csv, () => {
+    save_after(folder, "review.csv", review_csv, () => folder.remove("results.csv"))
+  })
 }
 
 // Returns the exit code.
