@@ -57,25 +57,117 @@ pub spec fn wins_prize(race: Race, ahead: [Finish], finish: Finish, prizes: Priz
   }
 }
 
-// Returns the groups in which the finisher at `at` might be in a winning place. Only a runner with
-// their own chip's time, which nobody doubts and which is more than `margin` earlier, is sure to
-// stay ahead of them.
+// The first runners in a group who are sure of their times, and the time of the last of them.
+type Leaders { count: Int = 0, last_time: Int = 0 }
+
+// Returns, for each finisher, the groups in which they might be in a winning place. Only a runner
+// with their own chip's time, which nobody doubts and which is more than `margin` earlier, is sure
+// to stay ahead of them.
 pub fn at_stake(
   race: Race,
   finishes: [Finish],
-  at: Size,
+  prizes: Prizes,
+  doubted: Set<Text>,
+  margin: Int,
+) -> List<List<Group>> {
+  claim result.size == finishes.size
+  claim every at, finish in finishes {
+    if could_affect_prize(race, finishes[..at], finish, prizes, doubted, margin) {
+      result[at].size > 0
+    }
+  }
+
+  claim every at, finish in finishes {
+    if wins_prize(race, finishes[..at], finish, prizes) { result[at].size > 0 }
+  }
+
+  var stakes = List<List<Group>>(), leaders = Map<Group, Leaders>()
+  for done, finish in finishes {
+    invariant stakes.size == done
+    invariant every group, known in leaders {
+      are_among(known, race, finishes[..done], group, doubted)
+    }
+
+    invariant every at in 0..done {
+      if could_affect_prize(race, finishes[..at], finishes[at], prizes, doubted, margin) {
+        stakes[at].size > 0
+      }
+    }
+
+    stakes.push(open_groups(race, finishes[..done], finish, leaders, prizes, doubted, margin))
+    prove every group, known in leaders {
+      are_among(known, race, finishes[..done + 1], group, doubted)
+    }
+
+    if finish.source != :chip or doubted.has(finish.bib) { continue }
+
+    groups = groups_of(race, finish)
+    for counted, group in groups {
+      invariant every other, known in leaders {
+        are_among(known, race, finishes[..done + 1], other, doubted)
+      }
+
+      invariant every i in counted..groups.size {
+        if leaders.get(groups[i]) is some(known) {
+          are_among(known, race, finishes[..done], groups[i], doubted)
+        }
+      }
+
+      known = leaders.get(group) else Leaders {}
+      if known.count < prizes.places_in(group) {
+        next = Leaders { count: known.count + 1, last_time: max(known.last_time, finish.time) }
+        prove are_among(known, race, finishes[..done], group, doubted)
+        prove are_among(next, race, finishes[..done + 1], group, doubted)
+        leaders[group] = next
+      }
+    }
+  }
+
+  stakes
+}
+
+// The finisher's groups whose leaders don't fill all the winning places, clear ahead of them.
+fn open_groups(
+  race: Race,
+  ahead: [Finish],
+  finish: Finish,
+  leaders: Map<Group, Leaders>,
   prizes: Prizes,
   doubted: Set<Text>,
   margin: Int,
 ) -> List<Group> {
-  require at < finishes.size
-  claim if could_affect_prize(race, finishes[..at], finishes[at], prizes, doubted, margin) {
-    result.size > 0
+  proved require every group, known in leaders { are_among(known, race, ahead, group, doubted) }
+  claim if could_affect_prize(race, ahead, finish, prizes, doubted, margin) { result.size > 0 }
+
+  cutoff = finish.time - margin
+  groups = groups_of(race, finish)
+  open =
+    groups.filter(group => not are_places_taken(leaders, group, prizes.places_in(group), cutoff))
+  prove every group in groups {
+    open.has(group) or prizes.places_in(group) <= count_clear(race, ahead, group, doubted, cutoff)
+  } by {
+    prove if leaders.get(group) is some(known) { are_among(known, race, ahead, group, doubted) }
   }
 
-  claim if wins_prize(race, finishes[..at], finishes[at], prizes) { result.size > 0 }
+  open
+}
 
-  finish = finishes[at]
+fn are_places_taken(leaders: Map<Group, Leaders>, group: Group, places: Size, cutoff: Int) -> Bool {
+  known = leaders.get(group) else return places == 0
+  known.count >= places and known.last_time < cutoff
+}
+
+fn groups_of(race: Race, finish: Finish) -> List<Group> {
+  claim result.has(:overall)
+  claim every name in categories_of(race, finish) { result.has(:category(name)) }
+  claim every group in result {
+    if group is :category(name) { categories_of(race, finish).has(name) }
+  }
+
+  claim every j in 0..result.size {
+    every i in 0..j { result[i] != result[j] }
+  }
+
   runner = race.runners.get(finish.bib) else panic("only runners are given a finish")
   var groups: List<Group> = [:overall]
   for done, name in runner.categories {
@@ -85,10 +177,22 @@ pub fn at_stake(
     groups.push_unique(:category(name))
   }
 
-  groups.filter(group => {
-    places = if group == :overall { prizes.overall } else { prizes.per_category }
-    not are_places_taken(race, finishes[..at], group, places, doubted, finish.time - margin)
-  })
+  groups
+}
+
+// There are at least that many such runners, and they're clear of anybody who comes after the last.
+spec fn are_among(
+  leaders: Leaders,
+  race: Race,
+  ahead: [Finish],
+  group: Group,
+  doubted: Set<Text>,
+) -> Bool {
+  every cutoff: Int {
+    if cutoff > leaders.last_time {
+      leaders.count <= count_clear(race, ahead, group, doubted, cutoff)
+    }
+  }
 }
 
 spec fn count_clear(
@@ -106,33 +210,8 @@ spec fn count_clear(
   }
 }
 
-fn are_places_taken(
-  race: Race,
-  ahead: [Finish],
-  group: Group,
-  places: Size,
-  doubted: Set<Text>,
-  cutoff: Int,
-) -> Bool {
-  claim if result { places <= count_clear(race, ahead, group, doubted, cutoff) }
-
-  var taken = 0
-  for done, other in ahead {
-    invariant taken <= count_clear(race, ahead[..done], group, doubted, cutoff)
-
-    if taken >= places { return true }
-    is_sure = other.source == :chip and other.time < cutoff and not doubted.has(other.bib)
-    if is_sure and group.has(race, other.bib) { taken += 1 }
-  }
-
-  taken >= places
-}
-
-fn Group.has(self, race: Race, bib: Text) -> Bool {
-  match self {
-    :overall => true
-    :category(name) => race.runners.get(bib) is some(runner) and runner.categories.has(name)
-  }
+fn Prizes.places_in(self, group: Group) -> Size {
+  if group == :overall { @overall } else { @per_category }
 }
 
 pub fn Group.describe(self) -> Text {

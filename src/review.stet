@@ -114,12 +114,11 @@ fn prize_items(
 
   // One tolerance is for the press, and the other for the clock and the hold between neighbors.
   margin = 2 * tolerance
+  stakes = prizes.at_stake(race, finishes, places, doubted, margin)
   var items = List<Item>()
   for at, finish in finishes {
-    if finish.source != :backup { continue }
-    groups = prizes.at_stake(race, finishes, at, places, doubted, margin)
-    if groups.is_empty() { continue }
-    names = groups.map(group => group.describe()).join(" and ")
+    if finish.source != :backup or stakes[at].is_empty() { continue }
+    names = stakes[at].map(group => group.describe()).join(" and ")
     detail = "This time was recovered from a press, and could affect a prize {names}."
     items.push(Item { reason: :prize, time: finish.time, bibs: [finish.bib], detail })
   }
