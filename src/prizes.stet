@@ -145,8 +145,6 @@ fn open_groups(
     groups.filter(group => not are_places_taken(leaders, group, prizes.places_in(group), cutoff))
   prove every group in groups {
     open.has(group) or prizes.places_in(group) <= count_clear(race, ahead, group, doubted, cutoff)
-  } by {
-    prove if leaders.get(group) is some(known) { are_among(known, race, ahead, group, doubted) }
   }
 
   open
@@ -171,7 +169,6 @@ fn groups_of(race: Race, finish: Finish) -> List<Group> {
   runner = race.runners.get(finish.bib) else panic("only runners are given a finish")
   var groups: List<Group> = [:overall]
   for done, name in runner.categories {
-    invariant groups.has(:overall)
     invariant every i in 0..done { groups.has(:category(runner.categories[i])) }
 
     groups.push_unique(:category(name))
