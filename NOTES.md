@@ -6,7 +6,19 @@
   runner, the counts have to include those places. Team prizes aren't known to the program.
 - **Should an exchange of chips be corrected, or only reported?** It's corrected when both runners
   were noted, each at the other's chip time. With less evidence the times stand. Both go to review.
-- **What's a valid chip time?** We take a chip's earliest read at or after the gun.
+- **What's a valid chip time?** We take a chip's earliest read at or after the gun, with or without a
+  press. So a chip that's read only once, 5 s after the gun, wins the race and isn't listed, and it
+  can keep a recovered time from prize review. The alternatives are a fastest possible time, or
+  listing every winner whom no press supports.
+- **Should a time be trusted if no chip confirms the clock on one side of it?** We trust it, as far
+  from the paired presses as they span. So if the mat fails for good and the timer then jumps, the
+  later times may be wrong and unlisted, even for a prize. The alternative is `unsure_clock` for
+  every time that's recovered before the first paired press or after the last.
+- **Can the timer be reset during a race?** We refuse presses whose times fall. The alternative is to
+  fit a clock to each stretch.
+- **When should a runner with no chip time be suspected of wearing another's chip?** Only if a chip
+  with no press crossed beside them. In a dense finish, an extra press often hides that. The
+  alternative is to list every unconfirmed chip near a recovered time, which would list many more.
 - **What's a crowded finish?** We take 3 or more crossings within the tolerance of each other.
 
 ## Rules that must always hold
@@ -43,6 +55,8 @@
   one tolerance away fits the presses nearly as well.
 - Times are swapped only if each runner was noted just once, more than twice the tolerance from their
   own chip time, and no third runner fits.
+- Two runners who are noted in the opposite order to their chips go to review, as a possible exchange
+  or, if they're close enough, as a crowd.
 - Places aren't shared. Equal chip times keep the order of the chips file.
 - A press alone counts as a crossing in a crowd. Crowds that overlap are joined, and then listed in
   pieces of at most 20 crossings.

@@ -33,7 +33,8 @@ Three CSV files in UTF-8, each with a header. Times are H:MM:SS, with up to thre
 | `--category-prizes` | 3 | How many win in each category. If prizes roll down, count those places too. |
 
 The exit code is 0 if both files were written, 1 if they were but no clock fitted the presses, 2 for
-bad input, and 3 if they couldn't be written.
+bad input, and 3 if they couldn't be written. If only the summary couldn't be printed, it's 101, or
+141 for a closed pipe.
 
 ## Output
 results.csv has each runner's place, time and source, the number of the press that supports them,
@@ -49,7 +50,7 @@ review.csv has these reasons, in this order:
 | `exchanged_chips` | Two runners were each noted at the other's chip time, and their times were swapped. |
 | `possible_exchange` | A runner was noted where another's chip crossed. No chip time was changed. |
 | `bib_conflict` | A runner was noted away from their chip time, which stands. |
-| `unsure_clock` | Too little confirms the clock around a recovered time, as after the timer was restarted. |
+| `unsure_clock` | Too little confirms the clock around a recovered time, as after the timer was paused. |
 | `unused_note` | A bib with no chip time was noted, but that press gave it no time. |
 | `unknown_chip`, `unknown_bib` | The bib isn't in the list of runners. |
 | `read_again` | A chip was read again over a minute later. The first read stands. |
@@ -84,16 +85,21 @@ is found. They don't show that it's the right clock, or that a run can't crash.
 All the test races are made up.
 
 - Reading the input files and the options, passing them on, and writing the output and the summary.
+  That includes never leaving results beside another run's review list, through kills and disk faults.
   The one exception is a proof that presses which are out of order never reach the alignment.
 - That the clock is found, and that missed runners are recovered to within about a second. This is
   tried on simulated races of up to 60,000 runners.
 - That when the timer jumps once, a recovered time that it puts out by more than the tolerance is
   `unsure_clock`, even if only missed runners were noted. That's judged from how the presses around it
-  fit, so many right times are listed too. A jump can be missed if only a press or two come before or
-  after it, and nothing shows how late a missed runner's own press was.
+  fit, so many right times are listed too. A jump can be missed if only a chip or two cross before or
+  after it, however many missed runners are noted there. So can a jump that's soon undone, or one of a
+  few seconds in a race of a few dozen, where it looks like drift. Nothing shows how late a missed
+  runner's own press was.
 - That the alignment is the best one that keeps the order, against a search of all of them.
 - That exchanges are found, that none is made if a third runner fits, and finding all the other
-  reasons for review, including crowds and the doubts about chips.
+  reasons for review, including crowds and the doubts about chips. If the mat missed one of two
+  exchanged chips in a dense finish, the exchange is often not found.
+- That a recovered time isn't listed for a prize that it can't affect, against a plain model.
 
 ## What's checked at run time
 That a fitted clock's offset and drift are within the wide bounds that the proofs assume, and that the

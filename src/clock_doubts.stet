@@ -10,7 +10,7 @@ type Check { press: Size, fits: Bool }
 // How many checks on each side of a recovered time are looked at.
 const nearby_checks = 4
 
-// Lists the recovered times where the clock can't be trusted, as when the timer was restarted.
+// Lists the recovered times where the clock can't be trusted, as when the timer was paused.
 pub fn list(outcome: Results, tolerance: Int) -> List<Item> {
   recovered = outcome.finishes.filter(finish => finish.source == :backup)
   if recovered.is_empty() { return [] }
