@@ -214,3 +214,105 @@ test "a name can't run as a formula in a spreadsheet" with scenarios {
     expect read_file("out/results.csv") is some(text) and text.contains("'=1+1")
   })
 }
+
+// Runs a race whose runners have the bibs 1, 2 and so on, with one entry each in `categories`.
+// `reads` and `presses` are the rows of those files, with spaces between them.
+fn run_race(categories: [Str], reads: Str, presses: Str, options: Str = "") -> CommandResult {
+  var runners = "bib,name,category\n"
+  for at, category in categories { runners.add("{at + 1},Runner {at + 1},{category}\n") }
+  write_file("runners.csv", runners)
+  write_file("chips.csv", "bib,time {reads} ".replace(" ", "\n"))
+  write_file("presses.csv", "time,bib {presses} ".replace(" ", "\n"))
+  run_command("runners.csv chips.csv presses.csv --out out {options}".trim())
+}
+
+// A good run, with a steady timer that was started two hours after the gun.
+fn summary(
+  presses: Int,
+  used: Int,
+  finishers: Int,
+  recovered: Int,
+  untimed: Int,
+  items: Int,
+) -> CommandResult {
+  CommandResult {
+    stdout: """
+      Backup clock: offset -2:00:00.000 at the gun, gains 0.00 s an hour
+      Presses: {presses}, of which {used} support a finisher
+      Finishers: {finishers}, of whom {recovered} had their time recovered
+      Runners with no time: {untimed}
+      Items to review: {items}
+
+      """,
+  }
+}
+
+fn saved_rows(name: Str) -> List<List<Text>> {
+  sheet = read_file("out/{name}") else panic("the file wasn't written")
+  sheet.lines()[1..].map(line => line.split(',').map(cell => copy cell))
+}
+
+// The bibs in order of place.
+fn placed() -> Text {
+  saved_rows("results.csv").filter(row => row[0] != "").map(row => row[1]).join(" ")
+}
+
+// Each review item's reason and bibs.
+fn listed() -> Text {
+  saved_rows("review.csv").map(row => "{row[0]} {row[2]}").join(", ")
+}
+
+// Four runners finish, and the mat misses the third.
+const three_reads = "1,2:30:00 2,2:41:00 4,3:10:00"
+const four_presses = "0:30:00,1 0:41:00,2 0:55:00,3 1:10:00,4"
+
+test "a runner who is read at the start and drops out doesn't win" with scenarios {
+  with_example(() => {
+    expect run_race([""; 5], "5,0:00:05 {three_reads}", four_presses)
+      == summary(presses: 4, used: 4, finishers: 4, recovered: 1, untimed: 1, items: 2)
+    expect placed() == "1 2 3 4"
+    expect listed() == "prize 3, read_too_early 5"
+  })
+}
+
+test "the start may cross the finish mat" with scenarios {
+  with_example(() => {
+    early = "6,8:50:00 5,8:55:00 1,9:00:01 2,9:00:01.2 3,9:00:01.5 4,9:00:02 5,9:00:02.2"
+    expect run_race(
+      [""; 6],
+      "{early} 5,10:49:59.999 1,11:30:00 2,11:41:00 4,12:10:00",
+      four_presses,
+      "--gun 9:00:00",
+    ) == summary(presses: 4, used: 4, finishers: 4, recovered: 1, untimed: 2, items: 3)
+    expect placed() == "1 2 3 4"
+    expect listed() == "prize 3, read_before_gun 6, read_too_early 5"
+    expect saved_rows("results.csv").map(row => row[4])
+      == ["2:30:00.000", "2:41:00.000", "2:55:00.000", "3:10:00.000", "", ""]
+  })
+}
+
+test "the earliest finish is 1:50:00 unless it's given" with scenarios {
+  with_example(() => {
+    (time, expected) = each(("1:49:59.999", "1 2 3 4"), ("1:50:00", "5 1 2 3 4"))
+    expect run_race([""; 5], "5,{time} {three_reads}", four_presses).exit_code == 0
+    expect placed() == expected
+  })
+}
+
+test "neither a read nor a press gives a time before the earliest finish" with scenarios {
+  with_example(() => {
+    (reads, presses) = ("5,2:29:59.999 {three_reads}", "0:29:00,6 {four_presses}")
+    expect run_race([""; 6], reads, presses, "--earliest-finish 2:30:00")
+      == summary(presses: 5, used: 4, finishers: 4, recovered: 1, untimed: 2, items: 3)
+    expect placed() == "1 2 3 4"
+    expect listed() == "prize 3, unused_note 6, read_too_early 5"
+  })
+}
+
+test "a malformed earliest finish is refused, and nothing is written" with scenarios {
+  with_example(() => {
+    expect run_race([""; 5], three_reads, four_presses, "--earliest-finish soon")
+      == refusal("--earliest-finish must be H:MM:SS")
+    expect saved_files() == (none, none)
+  })
+}
