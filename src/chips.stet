@@ -1,5 +1,5 @@
 // Picks each chip's valid time from all that the mat read.
-import ./race { Read }
+import ./race { Race, Read }
 
 // The time counts from the gun.
 pub data Chip { bib: Text, time: Int }
@@ -14,40 +14,44 @@ pub type Chips {
     every i in 0..j { @list[i].time <= @list[j].time }
   }
 
-pub spec fn has_valid_read(reads: [Read], gun: Int, bib: Text) -> Bool {
-  any read in reads { read.bib == bib and read.time >= gun }
+pub spec fn is_valid_read(race: Race, read: Read) -> Bool {
+  read.time >= race.gun + race.earliest_finish
 }
 
-pub spec fn is_valid_time(reads: [Read], gun: Int, bib: Text, time: Int) -> Bool {
-  time >= 0
-    and (any read in reads { read.bib == bib and read.time - gun == time })
-    and every read in reads {
-      if read.bib == bib and read.time >= gun { time <= read.time - gun }
+pub spec fn has_valid_read(race: Race, bib: Text) -> Bool {
+  any read in race.reads { read.bib == bib and is_valid_read(race, read) }
+}
+
+pub spec fn is_valid_time(race: Race, bib: Text, time: Int) -> Bool {
+  time >= race.earliest_finish
+    and (any read in race.reads { read.bib == bib and read.time - race.gun == time })
+    and every read in race.reads {
+      if read.bib == bib and is_valid_read(race, read) { time <= read.time - race.gun }
     }
 }
 
 // A chip's valid time is its earliest read at or after the gun. Ties keep the order of the reads.
-pub fn Chips.new(reads: [Read], gun: Int) -> Chips {
-  claim every read in reads {
-    if read.time >= gun { result.positions.has(read.bib) }
+pub fn Chips.new(race: Race) -> Chips {
+  claim every read in race.reads {
+    if is_valid_read(race, read) { result.positions.has(read.bib) }
   }
 
-  claim every chip in result.list { is_valid_time(reads, gun, chip.bib, chip.time) }
+  claim every chip in result.list { is_valid_time(race, chip.bib, chip.time) }
 
   var list = List<Chip>(), positions = Map<Text, Size>()
-  in_order = reads.sorted_by(read => read.time)
+  in_order = race.reads.sorted_by(read => read.time)
   for done, read in in_order {
     invariant every chip in list {
-      every i in done..in_order.size { chip.time <= in_order[i].time - gun }
+      every i in done..in_order.size { chip.time <= in_order[i].time - race.gun }
     }
 
     invariant every i in 0..done {
-      if in_order[i].time >= gun { positions.has(in_order[i].bib) }
+      if in_order[i].time >= race.gun { positions.has(in_order[i].bib) }
     }
 
-    if read.time < gun or positions.has(read.bib) { continue }
+    if read.time < race.gun or positions.has(read.bib) { continue }
     positions[read.bib] = list.size
-    list.push(Chip { bib: read.bib, time: read.time - gun })
+    list.push(Chip { bib: read.bib, time: read.time - race.gun })
   }
 
   Chips { list, positions }
@@ -56,8 +60,10 @@ pub fn Chips.new(reads: [Read], gun: Int) -> Chips {
 pub fn Chips.times(self) -> List<Int> { @list.map(chip => chip.time) }
 
 test "a chip's time is its earliest read from the gun on" {
-  reads = [("a", 900), ("b", 50), ("c", 300), ("a", 400), ("b", 300), ("d", 100), ("e", 99)]
-  chips = Chips(reads.map(((bib, time)) => Read { bib, time }), 100)
+  reads = [("a", 900), ("b", 50), ("c", 300), ("a", 400), ("b", 300), ("d", 100), ("e", 99)].map(
+    ((bib, time)) => Read { bib, time }
+  )
+  chips = Chips(Race { runners: Map(), reads, presses: [], gun: 100 })
   expect chips.list.map(chip => "{chip.bib} {chip.time}") == ["d 0", "c 200", "b 200", "a 300"]
   expect chips.positions.get("a") == 3 and not chips.positions.has("e")
 }

@@ -13,8 +13,9 @@ pub data Press { time: Reading, bib: Text? }
 pub data Race {
   runners: Map<Text, Runner>,  // by bib
   reads: List<Read>,
-  presses: List<Press>,  // in the order of pressing, so their times never fall
-  gun: Reading = 0,      // on the mat's clock
+  presses: List<Press>,          // in the order of pressing, so their times never fall
+  gun: Reading = 0,              // on the mat's clock
+  earliest_finish: Reading = 0,  // from the gun
 }
 
 pub data BadInput { line: Int, problem: Text }

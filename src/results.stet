@@ -1,7 +1,7 @@
 // Works out who finished when, and where each time came from.
 import ./alignment { Crossing, Estimate }
 import ./backup_clock { BackupClock, Guess }
-import ./chips { Chips, has_valid_read, is_valid_time }
+import ./chips { Chips, has_valid_read, is_valid_read, is_valid_time }
 import ./exchanges { Exchanges }
 import ./notes { Note, is_missed }
 import ./race { Race, are_in_order }
@@ -47,11 +47,11 @@ spec fn is_ranked(finishes: [Finish]) -> Bool {
 // The time really came from where the finish says that it did.
 spec fn has_true_source(race: Race, finish: Finish) -> Bool {
   match finish.source {
-    :chip => is_valid_time(race.reads, race.gun, finish.bib, finish.time)
+    :chip => is_valid_time(race, finish.bib, finish.time)
     :exchanged_chip => any read in race.reads {
-      read.bib != finish.bib and is_valid_time(race.reads, race.gun, read.bib, finish.time)
+      read.bib != finish.bib and is_valid_time(race, read.bib, finish.time)
     }
-    :backup => was_noted(race, finish) and not has_valid_read(race.reads, race.gun, finish.bib)
+    :backup => was_noted(race, finish) and not has_valid_read(race, finish.bib)
   }
 }
 
@@ -72,7 +72,7 @@ spec fn took_time_of(
   tolerance: Int,
 ) -> Bool {
   first.source == :exchanged_chip
-    and is_valid_time(race.reads, race.gun, second.bib, first.time)
+    and is_valid_time(race, second.bib, first.time)
     and clock is some(found)
     and exchanges.was_noted_wearing(
       race,
@@ -101,7 +101,10 @@ pub fn work_out(race: Race, tolerance: Int) -> Results {
   claim is_ranked(result.finishes)
   claim every finish in result.finishes { has_true_source(race, finish) }
   claim every finish in result.finishes { is_near_its_press(race, result.clock, finish, tolerance) }
-  claim every finish in result.finishes { finish.time >= 0 and race.runners.has(finish.bib) }
+  claim every finish in result.finishes { race.runners.has(finish.bib) }
+
+  // Nobody is faster than is possible, wherever their time came from.
+  claim every finish in result.finishes { finish.time >= race.earliest_finish }
 
   // Times are only ever swapped, between two runners who were each noted at the other's.
   claim every finish in result.finishes {
@@ -117,24 +120,24 @@ pub fn work_out(race: Race, tolerance: Int) -> Results {
     }
   }
 
-  // Every runner whose chip was read from the gun on has a result, and it isn't an estimate.
+  // Every runner whose chip was read from the earliest finish on has a time from the mat.
   claim every read in race.reads {
-    if read.time >= race.gun and race.runners.has(read.bib) {
+    if is_valid_read(race, read) and race.runners.has(read.bib) {
       any finish in result.finishes { finish.bib == read.bib and finish.source != :backup }
     }
   }
 
-  // If there's a clock, so has every runner who was noted from the gun on.
+  // If there's a clock, so has every runner who was noted from the earliest finish on.
   claim every press in race.presses {
     if result.clock is some(found)
-        and found.race_time(press.time) >= 0
+        and found.race_time(press.time) >= race.earliest_finish
         and press.bib is some(bib)
         and race.runners.has(bib) {
       any finish in result.finishes { finish.bib == bib }
     }
   }
 
-  valid = Chips(race.reads, race.gun)
+  valid = Chips(race)
   clock = find_clock(race, valid, tolerance)
   var exchanged = Exchanges(), compared = List<Note>(), estimates = List<Estimate>()
   if clock is some(found) {

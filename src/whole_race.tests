@@ -159,11 +159,15 @@ type Tick = Int where 0 <= it <= 12
 
 fn event(bib: Bib?, tick: Tick) -> Text { "{bib?.name else ""}@{900.0 + 0.7 * F64(tick)}" }
 
-test "the rules hold in a muddle" (reads: List<(Bib, Tick)>, presses: List<(Bib?, Tick)>) {
-  race = race_with(
+fn muddle(reads: [(Bib, Tick)], presses: [(Bib?, Tick)]) -> Race {
+  race_with(
     reads.map(((bib, tick)) => event(bib, tick)).join(" "),
     presses.map(((bib, tick)) => event(bib, tick)).join(" "),
   )
+}
+
+test "the rules hold in a muddle" (reads: List<(Bib, Tick)>, presses: List<(Bib?, Tick)>) {
+  race = muddle(reads, presses)
   outcome = results.work_out(race, tolerance)
   items = review.list(race, outcome, Prizes { overall: 0, per_category: 1 }, tolerance)
   finishes = outcome.finishes
@@ -187,6 +191,35 @@ test "the rules hold in a muddle" (reads: List<(Bib, Tick)>, presses: List<(Bib?
           finishes.first_where(it => race.runners.get(it.bib)?.categories == runner.categories)
         if winner?.bib == bib { expect reasons.has(:prize) }
       }
+    }
+  }
+}
+
+test "reads before the earliest finish change nothing, except to list a chip that has no result" (
+  reads: List<(Bib, Tick)>,
+  presses: List<(Bib?, Tick)>,
+  ticks: (Tick, Tick),
+) {
+  (gun, opening) = (900_000 + 700 * min(ticks.0, ticks.1), 900_000 + 700 * max(ticks.0, ticks.1))
+  race = Race { ..muddle(reads, presses), gun, earliest_finish: opening - gun }
+  clean = Race { ..race, reads: race.reads.filter(read => read.time >= opening) }
+  (outcome, expected) = (results.work_out(race, tolerance), results.work_out(clean, tolerance))
+  expect outcome.clock == expected.clock and outcome.finishes == expected.finishes
+
+  items = review.list(race, outcome, places, tolerance)
+  early_reasons = ["read_before_gun", "read_too_early"]
+  expect items.filter(item => not early_reasons.has(item.reason.name))
+    == review.list(clean, expected, places, tolerance)
+
+  for bib, own in race.reads.group_by(read => read.bib) {
+    last = own.map(read => read.time).max() else panic("it was read")
+    listed = items
+      .filter(item => early_reasons.has(item.reason.name) and item.bibs.has(bib))
+      .map(item => item.reason.name)
+    if last >= opening or outcome.finishes.any(finish => finish.bib == bib) {
+      expect listed == []
+    } else {
+      expect listed == [if last < gun { "read_before_gun" } else { "read_too_early" }]
     }
   }
 }
