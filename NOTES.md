@@ -6,10 +6,6 @@
   runner, the counts have to include those places. Team prizes aren't known to the program.
 - **Should an exchange of chips be corrected, or only reported?** It's corrected when both runners
   were noted, each at the other's chip time. With less evidence the times stand. Both go to review.
-- **What's a valid chip time?** We take a chip's earliest read at or after the gun, with or without a
-  press. So a chip that's read only once, 5 s after the gun, wins the race and isn't listed, and it
-  can keep a recovered time from prize review. The alternatives are a fastest possible time, or
-  listing every winner whom no press supports.
 - **Should a time be trusted if no chip confirms the clock on one side of it?** We trust it, as far
   from the paired presses as they span. So if the mat fails for good and the timer then jumps, the
   later times may be wrong and unlisted, even for a prize. The alternative is `unsure_clock` for
@@ -24,15 +20,16 @@
 ## Rules that must always hold
 1. One press of the button never supports two finishers.
 2. The results never put a later press ahead of an earlier one.
-3. A runner with a valid chip time never gets an estimate in its place, and never loses their place
-   in the results.
+3. A runner whose chip was read at or after the earliest finish always has a result, and it's never
+   an estimate.
 4. A recovered time that could affect a prize always goes to review.
 5. Nobody gets a backup time unless their bib was noted at that press.
 6. Nobody gets another chip's time without it going to review.
 7. Chip times only change hands in a swap between two runners, each noted at the other's time.
 8. A press is within the tolerance of the finisher whom it supports, on the clock that was found.
-9. If there's a clock, every runner who was noted at or after the gun has a result.
+9. If there's a clock, every runner who was noted at or after the earliest finish has a result.
 10. results.csv is never left beside the review.csv of another run.
+11. Nobody's result is earlier than the earliest finish, whatever its source.
 
 ## Other rules
 - Bibs and categories are compared exactly, after trimming spaces, so 007 isn't 7.
@@ -45,7 +42,7 @@
   That takes at least two noted bibs, or three isolated finishers.
 - A press whose noted bib has no chip time is kept for that runner, and never pairs with a chip.
 - A runner with no chip time who is noted twice gets the earlier press, and the later goes to review.
-  A press from before the gun gives no time.
+  A press from before the earliest finish doesn't count, even if it would be moved past that moment.
 - A press with no bib never gives anybody a time, even if only one runner is missing.
 - A recovered time is moved, by at most the tolerance, where it would otherwise pass the chip time of
   the press before or after it.
@@ -62,4 +59,5 @@
   pieces of at most 20 crossings.
 - Both files replace those of an earlier run, but not if they're links. A run that fails or is killed
   as it saves them may leave no results.csv. An input file is never overwritten.
-- A cell that a spreadsheet would run as a formula is written with a ' before it.
+- A cell that a spreadsheet would run as a formula is written with a ' before it. A row that has
+  such a sign further in, as every `read_too_early` does, may have all its cells in quotes.

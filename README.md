@@ -28,6 +28,7 @@ Three CSV files in UTF-8, each with a header. Times are H:MM:SS, with up to thre
 | Option | Default | |
 |-|-|-|
 | `--gun` | 0:00:00 | What the mat's clock showed at the start. Results count from it. |
+| `--earliest-finish` | 1:50:00 | How soon after the gun anybody can finish. An earlier read is ignored, and an earlier press gives no time. A shorter race needs a lower value, and 0:00:00 accepts every read from the gun on. |
 | `--tolerance` | 1.5s | How far a press may be from its finisher, from 1ms to 1m. |
 | `--overall-prizes` | 3 | How many places win overall. |
 | `--category-prizes` | 3 | How many win in each category. If prizes roll down, count those places too. |
@@ -53,8 +54,9 @@ review.csv has these reasons, in this order:
 | `unsure_clock` | Too little confirms the clock around a recovered time, as after the timer was paused. |
 | `unused_note` | A bib with no chip time was noted, but that press gave it no time. |
 | `unknown_chip`, `unknown_bib` | The bib isn't in the list of runners. |
-| `read_again` | A chip was read again over a minute later. The first read stands. |
+| `read_again` | A chip was read again over a minute after its time, which stands. |
 | `read_before_gun` | A chip with no result was only read before the gun. |
+| `read_too_early` | A chip with no result was read from the gun on, but only before the earliest finish. |
 | `crowd_mismatch` | A crowded finish whose chips and presses don't all pair up. |
 | `unclaimed_press` | A press outside a crowd has no chip. It's a slip, or a finisher with no time. |
 | `crowd` | A crowded finish whose chips and presses all pair up. |
@@ -67,13 +69,14 @@ is found. They don't show that it's the right clock, or that a run can't crash.
 - A press is within the tolerance of the finisher whom it supports, once the clock's offset and drift
   are taken off. That goes for a backup time too.
 - The finishers are in order of time. Each is in the list of runners, and nobody finishes twice or
-  before the gun.
-- A runner whose chip was read at or after the gun has a result, and it's never an estimate. It's
-  that chip's earliest such read, unless it was swapped.
+  before the earliest finish.
+- A runner whose chip was read at or after the earliest finish has a result, and it's never an
+  estimate. It's that chip's first such read, unless it was swapped.
 - In a swap, two runners each get the other's chip time, and both are marked and go to review. Each
   was noted, always within the tolerance of their new time, and never within twice that of their old.
 - A backup time only goes to a runner who has no such read, and whose bib was noted at that press.
-  If a clock is found, every runner who was noted at or after the gun has a result.
+  The press is never before the earliest finish. If a clock is found, every runner who was noted
+  from then on has a result.
 - A backup time goes to review if it's in a winning place, overall or in any of the runner's
   categories. It also does unless all of those places are filled by runners with their own chip's
   time, ahead by more than twice the tolerance, and not listed for `possible_exchange`,

@@ -30,7 +30,7 @@ pub spec fn is_valid_time(race: Race, bib: Text, time: Int) -> Bool {
     }
 }
 
-// A chip's valid time is its earliest read at or after the gun. Ties keep the order of the reads.
+// A chip's valid time is its first read from the earliest finish on. Ties keep the reads' order.
 pub fn Chips.new(race: Race) -> Chips {
   claim every read in race.reads {
     if is_valid_read(race, read) { result.positions.has(read.bib) }
@@ -46,12 +46,13 @@ pub fn Chips.new(race: Race) -> Chips {
     }
 
     invariant every i in 0..done {
-      if in_order[i].time >= race.gun { positions.has(in_order[i].bib) }
+      if is_valid_read(race, in_order[i]) { positions.has(in_order[i].bib) }
     }
 
-    if read.time < race.gun or positions.has(read.bib) { continue }
+    time = read.time - race.gun
+    if time < race.earliest_finish or positions.has(read.bib) { continue }
     positions[read.bib] = list.size
-    list.push(Chip { bib: read.bib, time: read.time - race.gun })
+    list.push(Chip { bib: read.bib, time })
   }
 
   Chips { list, positions }
@@ -59,11 +60,13 @@ pub fn Chips.new(race: Race) -> Chips {
 
 pub fn Chips.times(self) -> List<Int> { @list.map(chip => chip.time) }
 
-test "a chip's time is its earliest read from the gun on" {
-  reads = [("a", 900), ("b", 50), ("c", 300), ("a", 400), ("b", 300), ("d", 100), ("e", 99)].map(
-    ((bib, time)) => Read { bib, time }
-  )
-  chips = Chips(Race { runners: Map(), reads, presses: [], gun: 100 })
+test "a chip's time is its first read from the earliest finish on, and counts from the gun" {
+  seen = [("a", 900), ("b", 50), ("c", 300), ("a", 400), ("b", 300), ("d", 100), ("e", 99)]
+  reads = seen.map(((bib, time)) => Read { bib, time })
+  race = Race { runners: Map(), reads, presses: [], gun: 100 }
+  chips = Chips(race)
   expect chips.list.map(chip => "{chip.bib} {chip.time}") == ["d 0", "c 200", "b 200", "a 300"]
   expect chips.positions.get("a") == 3 and not chips.positions.has("e")
+  expect Chips(Race { ..race, earliest_finish: 300 }).list == [Chip { bib: "a", time: 300 }]
+  expect Chips(Race { ..race, earliest_finish: 301 }).list == [Chip { bib: "a", time: 800 }]
 }

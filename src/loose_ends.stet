@@ -17,6 +17,7 @@ pub fn of_reads(race: Race, outcome: Results) -> List<Item> {
   }
 
   finished = Set.of(outcome.finishes.map(finish => finish.bib))
+  started = Set.of(race.reads.filter(read => read.time >= race.gun).map(read => read.bib))
   for read in race.reads {
     if listed.has(read.bib) { continue }
     (bib, time) = (read.bib, read.time - race.gun)
@@ -25,8 +26,13 @@ pub fn of_reads(race: Race, outcome: Results) -> List<Item> {
       if time - first <= lingering { continue }
       detail = "Chip {bib} was read again at {show(time)}. Its first read was used."
       items.push(Item { reason: :read_again, time: first, bibs: [bib], detail })
+    } else if finished.has(bib) {
+      continue
+    } else if started.has(bib) {
+      detail =
+        "Chip {bib} was only read before the --earliest-finish of {show(race.earliest_finish)}."
+      items.push(Item { reason: :read_too_early, bibs: [bib], detail })
     } else {
-      if finished.has(bib) { continue }
       detail = "Chip {bib} was only read before the gun, at {show(read.time)} on the mat's clock."
       items.push(Item { reason: :read_before_gun, bibs: [bib], detail })
     }
@@ -52,7 +58,7 @@ pub fn of_presses(race: Race, outcome: Results, crowded: Set<Size>) -> List<Item
         detail = "Bib {bib} was noted at press {number}, but isn't in the list of runners."
         items.push(Item { reason: :unknown_bib, time, bibs: [bib], detail })
       } else if note == :missed and not used.has(press) {
-        why = if time < 0 { "before the gun" } else { "but an earlier press gave its time" }
+        why = why_unused(race, outcome.estimates[press].time)
         detail = "Bib {bib} was noted at press {number}, {why}."
         items.push(Item { reason: :unused_note, time, bibs: [bib], detail })
       }
@@ -65,6 +71,12 @@ pub fn of_presses(race: Race, outcome: Results, crowded: Set<Size>) -> List<Item
   }
 
   items
+}
+
+fn why_unused(race: Race, pressed: Int) -> Text {
+  if pressed < 0 { return "before the gun" }
+  if pressed < race.earliest_finish { return "before the earliest finish" }
+  "but an earlier press gave its time"
 }
 
 fn without_clock(race: Race, outcome: Results) -> List<Item> {

@@ -14,14 +14,15 @@ type Tolerance = Duration where 1ms <= it <= 1m, "must be from 1ms to 1m"
 
 // Aligns a race's chip reads with its backup timer, and writes results.csv and review.csv.
 data Options {
-  runners: cli.File,            // CSV with the columns bib, name and category
-  chips: cli.File,              // CSV with the columns bib and time
-  presses: cli.File,            // CSV with the columns time and bib, in the order of pressing
-  out: cli.File,                // the folder to write to
-  gun: Text = "0:00:00",        // what the mat's clock showed at the start
-  tolerance: Tolerance = 1.5s,  // how far a press may be from its finisher
-  overall_prizes: Size = 3,     // how many places win a prize overall
-  category_prizes: Size = 3,    // how many win one in each category
+  runners: cli.File,                  // CSV with the columns bib, name and category
+  chips: cli.File,                    // CSV with the columns bib and time
+  presses: cli.File,                  // CSV with the columns time and bib, in the order of pressing
+  out: cli.File,                      // the folder to write to
+  gun: Text = "0:00:00",              // what the mat's clock showed at the start
+  earliest_finish: Text = "1:50:00",  // how soon after the gun anybody can finish
+  tolerance: Tolerance = 1.5s,        // how far a press may be from its finisher
+  overall_prizes: Size = 3,           // how many places win a prize overall
+  category_prizes: Size = 3,          // how many win one in each category
 }
 
 Options is cli.Cli {
@@ -29,7 +30,8 @@ Options is cli.Cli {
   chips as "CHIPS",
   presses as "PRESSES",
   out as "--out FOLDER",
-  gun as "--gun H:MM:SS"
+  gun as "--gun H:MM:SS",
+  earliest_finish as "--earliest-finish H:MM:SS"
 }
 
 type Failure = bad_input(Text) | write_failed(Text)
@@ -44,6 +46,8 @@ fn load<T: Owned>(file: cli.File, parse: fn(Str) -> T fails BadInput) -> T {
 fn load_race(options: Options) -> Race {
   Race {
     gun: race_time.parse(options.gun) else fail Failure.bad_input("--gun must be H:MM:SS"),
+    earliest_finish: race_time.parse(options.earliest_finish)
+      else fail Failure.bad_input("--earliest-finish must be H:MM:SS"),
     runners: load(options.runners, race.parse_runners),
     reads: load(options.chips, race.parse_reads),
     presses: load(options.presses, race.parse_presses),

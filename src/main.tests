@@ -1,4 +1,5 @@
 // These tests run the real main on a simulated machine.
+import csv
 import server/scenarios {
   CommandResult, check_concurrent, main_host, read_file, run_command, write_file,
 }
@@ -249,7 +250,7 @@ fn summary(
 
 fn saved_rows(name: Str) -> List<List<Text>> {
   sheet = read_file("out/{name}") else panic("the file wasn't written")
-  sheet.lines()[1..].map(line => line.split(',').map(cell => copy cell))
+  csv.rows(sheet, ',')[1..]
 }
 
 // The bibs in order of place.

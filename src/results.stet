@@ -106,6 +106,13 @@ pub fn work_out(race: Race, tolerance: Int) -> Results {
   // Nobody is faster than is possible, wherever their time came from.
   claim every finish in result.finishes { finish.time >= race.earliest_finish }
 
+  // An earlier press gives no time, even if its neighbor's chip would move it late enough.
+  claim every finish in result.finishes {
+    if finish.source == :backup and finish.press is some(at) and result.clock is some(found) {
+      race.presses.get(at) is some(press) and found.race_time(press.time) >= race.earliest_finish
+    }
+  }
+
   // Times are only ever swapped, between two runners who were each noted at the other's.
   claim every finish in result.finishes {
     is_from_worn_chip(result.chips, result.exchanged, finish)
@@ -165,15 +172,13 @@ pub fn work_out(race: Race, tolerance: Int) -> Results {
   }
 
   crossings = alignment.align(estimates, valid.times(), tolerance)
-  finishes = name_finishers(race, valid, exchanged, crossings)
+  finishes = name_finishers(race, valid, exchanged, estimates, crossings)
   prove every at, estimate in estimates {
-    if estimate.time >= 0 and is_missed(race, valid, race.presses[at].bib) {
+    if estimate.time >= race.earliest_finish and is_missed(race, valid, race.presses[at].bib) {
       any finish in finishes { race.presses[at].bib == finish.bib }
     }
   } by {
-    prove any crossing in crossings {
-      crossing.press == at and crossing.chip is none and crossing.time >= 0
-    }
+    prove any crossing in crossings { crossing.press == at and crossing.chip is none }
   }
 
   prove every finish in finishes {
@@ -223,7 +228,7 @@ spec fn is_from(race: Race, valid: Chips, finish: Finish) -> Bool {
     :exchanged_chip => any chip in valid.list {
       chip.bib != finish.bib and chip.time == finish.time
     }
-    :backup => was_noted(race, finish) and not valid.positions.has(finish.bib) and finish.time >= 0
+    :backup => was_noted(race, finish) and not valid.positions.has(finish.bib)
   }
 }
 
@@ -240,11 +245,17 @@ spec fn is_at_a_crossing(crossings: [Crossing], finish: Finish) -> Bool {
   }
 }
 
+spec fn is_late_enough(race: Race, estimates: [Estimate], press: Size?) -> Bool {
+  press is some(at)
+    and estimates.get(at) is some(estimate)
+    and estimate.time >= race.earliest_finish
+}
+
 // If this is a press alone at which a missed runner was noted, they have a time.
 spec fn is_recovered(race: Race, valid: Chips, crossing: Crossing, finishes: [Finish]) -> Bool {
   at = crossing.press else return true
   press = race.presses.get(at) else return true
-  if crossing.chip is none and crossing.time >= 0 and is_missed(race, valid, press.bib) {
+  if crossing.chip is none and is_missed(race, valid, press.bib) {
     any finish in finishes { press.bib == finish.bib }
   }
 }
@@ -254,6 +265,7 @@ fn name_finishers(
   race: Race,
   valid: Chips,
   exchanged: Exchanges,
+  estimates: [Estimate],
   crossings: [Crossing],
 ) -> List<Finish> {
   proved require alignment.keeps_press_order(crossings)
@@ -269,7 +281,15 @@ fn name_finishers(
   }
 
   claim every finish in result { is_from_worn_chip(valid, exchanged, finish) }
-  claim every crossing in crossings { is_recovered(race, valid, crossing, result) }
+  claim every finish in result {
+    if finish.source == :backup { is_late_enough(race, estimates, finish.press) }
+  }
+
+  claim every crossing in crossings {
+    if is_late_enough(race, estimates, crossing.press) {
+      is_recovered(race, valid, crossing, result)
+    }
+  }
 
   var finishes = List<Finish>(), recovered = Set<Text>()
   for done, crossing in crossings {
@@ -285,7 +305,16 @@ fn name_finishers(
     }
 
     invariant every finish in finishes { is_from_worn_chip(valid, exchanged, finish) }
-    invariant every k in 0..done { is_recovered(race, valid, crossings[k], finishes) }
+    invariant every finish in finishes {
+      if finish.source == :backup { is_late_enough(race, estimates, finish.press) }
+    }
+
+    invariant every k in 0..done {
+      if is_late_enough(race, estimates, crossings[k].press) {
+        is_recovered(race, valid, crossings[k], finishes)
+      }
+    }
+
     invariant every i in 0..done {
       if crossings[i].chip is some(chip) {
         is_listed(race, valid, exchanged.partner(chip), finishes)
@@ -318,7 +347,7 @@ fn name_finishers(
       if race.runners.has(bib) { finishes.push(Finish { bib, time, source, press }) }
     } else if press is some(at) and race.presses[at].bib is some(bib) {
       is_missing = race.runners.has(bib) and not valid.positions.has(bib) and not recovered.has(bib)
-      if is_missing and time >= 0 {
+      if is_missing and estimates[at].time >= race.earliest_finish {
         recovered.add(bib)
         finishes.push(Finish { bib, time, source: :backup, press })
       }

@@ -38,6 +38,12 @@ test "a read from before the gun doesn't stop a time from being recovered" {
   expect finishers(Race { ..race_with("a@5", "a@900"), gun: 10_000 }) == "a@890.0 backup #5"
 }
 
+test "a press gives a time from the earliest finish on" {
+  (presses, expected) =
+    each(("a@899.999", ""), ("a@900", "a@900.0 backup #5"), ("a@899 a@950", "a@950.0 backup #6"))
+  expect finishers(Race { ..race_with("a@5", presses), earliest_finish: 900_000 }) == expected
+}
+
 test "two runners who were noted at each other's chip times get the times that they ran" {
   expect finishers(race_with("a@900 x@1500", "x@900.3 a@1499.8"))
     == "x@900.0 exchanged_chip #5, a@1500.0 exchanged_chip #6"

@@ -35,6 +35,18 @@ test "a read that may be the real finish is listed once" {
   expect reviewed(Race { ..race_with("a@5 a@6 b@5 b@900", ""), gun: 10_000 }) == "read_before_gun a"
 }
 
+test "a press before the earliest finish is unused, even if a chip holds it back until then" {
+  race = Race { ..race_with("a@50", "@49.6 b@49.8"), earliest_finish: 50_000 }
+  expect reviewed(race) == "unused_note b"
+  expect details(race, :unused_note)
+    == ["0:00:50.000 Bib b was noted at press 2, before the earliest finish."]
+}
+
+test "a chip that's only read too early has no time, and its item names the option" {
+  expect details(Race { ..race_with("a@5 a@49", ""), earliest_finish: 50_000 }, :read_too_early)
+    == ["- Chip a was only read before the --earliest-finish of 0:00:50.000."]
+}
+
 test "both runners of an exchange are listed" {
   expect reviewed(race_with("a@900 x@1500", "x@900 a@1500"))
     == "exchanged_chips x, exchanged_chips a"

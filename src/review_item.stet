@@ -14,6 +14,7 @@ pub table Reason    | doubts_chip: Bool {
   unknown_bib       | false
   read_again        | true
   read_before_gun   | false
+  read_too_early    | false
   crowd_mismatch    | false
   unclaimed_press   | false
   crowd             | false

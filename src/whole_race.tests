@@ -5,6 +5,7 @@ import ./race { Press, Race, Read, Runner }
 import ./race_time { Reading }
 import ./results { Results }
 import ./review
+import ./review_item { Reason }
 import ./sample { race_with, tolerance }
 
 const places = Prizes { overall: 3, per_category: 3 }
@@ -207,19 +208,19 @@ test "reads before the earliest finish change nothing, except to list a chip tha
   expect outcome.clock == expected.clock and outcome.finishes == expected.finishes
 
   items = review.list(race, outcome, places, tolerance)
-  early_reasons = ["read_before_gun", "read_too_early"]
-  expect items.filter(item => not early_reasons.has(item.reason.name))
+  early_reasons = [Reason.read_before_gun, :read_too_early]
+  expect items.filter(item => not early_reasons.has(item.reason))
     == review.list(clean, expected, places, tolerance)
 
   for bib, own in race.reads.group_by(read => read.bib) {
     last = own.map(read => read.time).max() else panic("it was read")
     listed = items
-      .filter(item => early_reasons.has(item.reason.name) and item.bibs.has(bib))
-      .map(item => item.reason.name)
+      .filter(item => early_reasons.has(item.reason) and item.bibs.has(bib))
+      .map(item => item.reason)
     if last >= opening or outcome.finishes.any(finish => finish.bib == bib) {
       expect listed == []
     } else {
-      expect listed == [if last < gun { "read_before_gun" } else { "read_too_early" }]
+      expect listed == [if last < gun { :read_before_gun } else { :read_too_early }]
     }
   }
 }
