@@ -317,3 +317,27 @@ test "a malformed earliest finish is refused, and nothing is written" with scena
     expect saved_files() == (none, none)
   })
 }
+
+test "a winner whom the crew never saw is listed, and doesn't safely fill a place" with scenarios {
+  with_example(() => {
+    (time, option) = each(("2:20:00", ""), ("0:00:05", "--earliest-finish 0:00:00"))
+    expect run_race([""; 5], "5,{time} {three_reads}", four_presses, option)
+      == summary(presses: 4, used: 4, finishers: 5, recovered: 1, untimed: 0, items: 2)
+    expect placed() == "5 1 2 3 4"
+    expect listed() == "prize 3, no_press 5"
+    expect result_of("5") == "chip,,no_press"
+  })
+}
+
+test "so is the winner of two categories, once, but not a runner who wins nothing" with scenarios {
+  with_example(() => {
+    expect run_race(
+      ["M", "M", "M", "M", "F;F40", "F", "M"],
+      "{three_reads} 3,2:55:00 5,2:58:00 7,3:05:00",
+      "0:30:00,1 0:41:00,2 0:55:00,3 1:02:00,6 1:10:00,4",
+      "--category-prizes 1",
+    ) == summary(presses: 5, used: 5, finishers: 7, recovered: 1, untimed: 0, items: 2)
+    expect placed() == "1 2 3 5 6 7 4"
+    expect listed() == "prize 6, no_press 5"
+  })
+}
