@@ -55,6 +55,13 @@ pub fn list(race: Race, outcome: Results, places: Prizes, tolerance: Int) -> Lis
     if finish.source == :exchanged_chip { has_item(result, :exchanged_chips, finish.bib) }
   }
 
+  // If there's a clock, nobody wins unseen and unquestioned.
+  claim every at, finish in outcome.finishes {
+    if outcome.clock is not none and wins_prize(race, outcome.finishes[..at], finish, places) {
+      finish.press is not none or any item in result { item.bibs.has(finish.bib) }
+    }
+  }
+
   crowded = crowds.presses_in(outcome.crossings, tolerance)
   var items = loose_ends.of_reads(race, outcome) + loose_ends.of_presses(race, outcome, crowded)
   items += doubts.about_chips(race, outcome, tolerance) + clock_doubts.list(outcome, tolerance)
