@@ -30,6 +30,7 @@
 9. If there's a clock, every runner who was noted at or after the earliest finish has a result.
 10. results.csv is never left beside the review.csv of another run.
 11. Nobody's result is earlier than the earliest finish, whatever its source.
+12. If there's a clock, nobody holds a winning place without either a press or an item for review.
 
 ## Other rules
 - Bibs and categories are compared exactly, after trimming spaces, so 007 isn't 7.

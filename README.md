@@ -48,6 +48,7 @@ review.csv has these reasons, in this order:
 |-|-|
 | `no_clock` | No offset and drift stood out, so the results only have chip times. |
 | `prize` | A recovered time could affect a prize. |
+| `no_press` | A runner's own chip time is in a winning place, and no press supports it. It stands. |
 | `exchanged_chips` | Two runners were each noted at the other's chip time, and their times were swapped. |
 | `possible_exchange` | A runner was noted where another's chip crossed. No chip time was changed. |
 | `bib_conflict` | A runner was noted away from their chip time, which stands. |
@@ -79,8 +80,10 @@ is found. They don't show that it's the right clock, or that a run can't crash.
   from then on has a result.
 - A backup time goes to review if it's in a winning place, overall or in any of the runner's
   categories. It also does unless all of those places are filled by runners with their own chip's
-  time, ahead by more than twice the tolerance, and not listed for `possible_exchange`,
+  time, ahead by more than twice the tolerance, and not listed for `no_press`, `possible_exchange`,
   `bib_conflict` or `read_again`.
+- If a clock is found, everybody in a winning place has a press or an item for review. A winner with
+  their own chip's time and no press is listed for `no_press`.
 - A runner's reasons for the review column include every one that the review list gives them.
   Turning them into text is only tested.
 
@@ -103,6 +106,7 @@ All the test races are made up.
   reasons for review, including crowds and the doubts about chips. If the mat missed one of two
   exchanged chips in a dense finish, the exchange is often not found.
 - That a recovered time isn't listed for a prize that it can't affect, against a plain model.
+- That a winner is listed for `no_press` only once, and nobody else is.
 
 ## What's checked at run time
 That a fitted clock's offset and drift are within the wide bounds that the proofs assume, and that the

@@ -57,6 +57,47 @@ pub spec fn wins_prize(race: Race, ahead: [Finish], finish: Finish, prizes: Priz
   }
 }
 
+// Returns, for each finisher, the groups in which they're in a winning place as the results stand.
+pub fn won(race: Race, finishes: [Finish], prizes: Prizes) -> List<List<Group>> {
+  claim result.size == finishes.size
+  claim every at, finish in finishes {
+    (result[at].size > 0) == wins_prize(race, finishes[..at], finish, prizes)
+  }
+
+  var wins = List<List<Group>>(), placed = Map<Group, Int>()
+  for done, finish in finishes {
+    invariant wins.size == done
+    invariant every group: Group {
+      (placed.get(group) else 0) == count_in(race, finishes[..done], group)
+    }
+
+    invariant every at in 0..done {
+      (wins[at].size > 0) == wins_prize(race, finishes[..at], finishes[at], prizes)
+    }
+
+    groups = groups_of(race, finish)
+    wins.push(groups.filter(group => (placed.get(group) else 0) < prizes.places_in(group)))
+    for counted, group in groups {
+      invariant every other: Group {
+        (placed.get(other) else 0)
+          == count_in(race, finishes[..done], other)
+            + if groups[..counted].has(other) { 1 } else { 0 }
+      }
+
+      placed.increment(group)
+    }
+  }
+
+  wins
+}
+
+spec fn count_in(race: Race, finishes: [Finish], group: Group) -> Int {
+  match group {
+    :overall => finishes.size
+    :category(name) => finishes.count(other => categories_of(race, other).has(name))
+  }
+}
+
 // The first runners in a group who are sure of their times, and the time of the last of them.
 type Leaders { count: Int = 0, last_time: Int = 0 }
 

@@ -17,7 +17,8 @@ spec fn has_item(items: [Item], reason: Reason, bib: Text) -> Bool {
 spec fn is_doubted(items: [Item], bib: Text) -> Bool {
   any item in items {
     item.bibs.has(bib)
-      and item.reason is :exchanged_chips | :possible_exchange | :bib_conflict | :read_again
+      and item.reason is :no_press | :exchanged_chips | :possible_exchange | :bib_conflict
+        | :read_again
   }
 }
 
@@ -33,6 +34,21 @@ spec fn lists_prizes(
     if finish.source == :backup
         and could_affect_prize(race, finishes[..at], finish, places, doubted, 2 * tolerance) {
       has_item(items, :prize, finish.bib)
+    }
+  }
+}
+
+spec fn lists_unseen_winners(
+  items: [Item],
+  race: Race,
+  finishes: [Finish],
+  places: Prizes,
+) -> Bool {
+  every at, finish in finishes {
+    if finish.source == :chip
+        and finish.press is none
+        and wins_prize(race, finishes[..at], finish, places) {
+      has_item(items, :no_press, finish.bib)
     }
   }
 }
@@ -62,11 +78,16 @@ pub fn list(race: Race, outcome: Results, places: Prizes, tolerance: Int) -> Lis
     }
   }
 
+  claim if outcome.clock is not none {
+    lists_unseen_winners(result, race, outcome.finishes, places)
+  }
+
   crowded = crowds.presses_in(outcome.crossings, tolerance)
   var items = loose_ends.of_reads(race, outcome) + loose_ends.of_presses(race, outcome, crowded)
   items += doubts.about_chips(race, outcome, tolerance) + clock_doubts.list(outcome, tolerance)
   items += crowds.list(race, outcome, tolerance)
   items += exchange_items(outcome)
+  if outcome.clock is not none { items += no_press_items(race, outcome.finishes, places) }
   doubted = Set.of(items.filter(item => item.reason.doubts_chip).flat_map(item => item.bibs))
   items += prize_items(race, outcome.finishes, places, doubted, tolerance)
   prove every thrown_out: Set<Text> {
@@ -128,6 +149,21 @@ fn prize_items(
     names = stakes[at].map(group => group.describe()).join(" and ")
     detail = "This time was recovered from a press, and could affect a prize {names}."
     items.push(Item { reason: :prize, time: finish.time, bibs: [finish.bib], detail })
+  }
+
+  items
+}
+
+fn no_press_items(race: Race, finishes: [Finish], places: Prizes) -> List<Item> {
+  claim lists_unseen_winners(result, race, finishes, places)
+
+  wins = prizes.won(race, finishes, places)
+  var items = List<Item>()
+  for at, finish in finishes {
+    if finish.source != :chip or finish.press is not none or wins[at].is_empty() { continue }
+    names = wins[at].map(group => group.describe()).join(" and ")
+    detail = "No press supports this chip time, which wins a prize {names}."
+    items.push(Item { reason: :no_press, time: finish.time, bibs: [finish.bib], detail })
   }
 
   items

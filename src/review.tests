@@ -69,8 +69,8 @@ test "that chip may be up to the tolerance away, on either side" {
 test "a chip that's near a noted press is suspected, whichever chip that press is lined up with" {
   // x's chip is within the tolerance of the press for b, but not of a's chip, which draws it away.
   (reads, presses, expected) = each(
-    ("x@899 a@901 b@1500", "b@900.2 @1500", "prize y, possible_exchange b x a"),
-    ("x@898.6 a@900.4", "@899.9 b@900", "prize y, possible_exchange b x"),
+    ("x@899 a@901 b@1500", "b@900.2 @1500", "prize y, no_press x, possible_exchange b x a"),
+    ("x@898.6 a@900.4", "@899.9 b@900", "prize y, no_press x, possible_exchange b x"),
   )
   expect reviewed(race_with(reads, "{presses} y@1000"), per_category: 1) == expected
 }
@@ -157,12 +157,26 @@ test "a recovered time in a winning place is listed, and one below them isn't" {
   expect reviewed(fifth, per_category: 5) == "prize a" and reviewed(fifth, per_category: 4) == ""
 }
 
-test "a chip time in a winning place isn't listed" {
-  expect reviewed(race_with("x@900", "x@900"), overall: 100, per_category: 100) == ""
+test "a chip time in a winning place isn't listed if it has a press, noted or not" {
+  expect reviewed(race_with("x@900", each("x@900", "@900")), overall: 100, per_category: 100) == ""
+}
+
+test "a chip time with no press is listed in a winning place, and not below them" {
+  fifth = race_with("a@900", "")
+  expect reviewed(fifth, overall: 5) == "no_press a" and reviewed(fifth, overall: 4) == ""
+  expect reviewed(fifth, per_category: 5) == "no_press a" and reviewed(fifth, per_category: 4) == ""
+}
+
+test "a winner with no press doesn't pass their place on to the next chip time" {
+  expect reviewed(race_with("x@900 y@1000", ""), per_category: 1) == "no_press x"
+}
+
+test "without a clock, no winner is listed for having no press" {
+  expect reviewed(Race { ..race_with("", ""), presses: [] }, overall: 3) == "no_clock"
 }
 
 test "each of a runner's categories counts, and only its own runners fill its places" {
-  var race = race_with("x@800", "y@900")
+  var race = race_with("x@800", "@800 y@900")
   expect reviewed(race, per_category: 1) == ""
   race.runners["y"] = Runner { name: "y", categories: ["F", "F60"] }
   expect reviewed(race, per_category: 1) == "prize y"
@@ -181,16 +195,22 @@ test "a place isn't safely taken by a recovered time, or by a chip that's in dou
 
 test "every doubt about a chip keeps it from filling a winning place" {
   (reads, presses, expected) = each(
+    ("x@900", "", "prize y, no_press x"),
     ("x@900 x@1100", "x@900", "prize y, read_again x"),
-    ("x@900", "x@1100", "prize y, bib_conflict x, unclaimed_press"),
+    ("x@900", "@900 x@1100", "prize y, bib_conflict x, unclaimed_press"),
+    ("x@900", "x@1100", "prize y, no_press x, bib_conflict x, unclaimed_press"),
     ("x@900 a@1100", "@900 x@1100", "prize y, possible_exchange x a"),
     ("a@900 x@1100", "x@900 a@1100", "prize y, exchanged_chips x, exchanged_chips a"),
   )
   expect reviewed(race_with(reads, "{presses} y@1000"), per_category: 1) == expected
 }
 
-test "a crowd casts no doubt on a chip" {
-  (presses, expected) = each(("@900 @900.5 @901", "crowd x a b"), ("", "crowd_mismatch x a b"))
+test "a crowd casts no doubt on a chip, and doesn't excuse a winner with no press" {
+  (presses, expected) = each(
+    ("@900 @900.5 @901", "crowd x a b"),
+    ("@900", "crowd_mismatch x a b"),
+    ("", "prize y, no_press x, crowd_mismatch x a b"),
+  )
   expect reviewed(race_with("x@900 a@900.5 b@901", "{presses} y@1000"), per_category: 1) == expected
 }
 
@@ -236,6 +256,8 @@ test "an item says which press, time or prize to look at" {
   expect details(race_with("", "a@50"), :prize) == [
     "0:00:50.000 This time was recovered from a press, and could affect a prize overall and in M.",
   ]
+  expect details(race_with("a@50", ""), :no_press)
+    == ["0:00:50.000 No press supports this chip time, which wins a prize overall and in M."]
   expect details(race_with("a@900", "a@950"), :bib_conflict)
     == ["0:15:50.000 Bib a was noted at press 5, but its chip time is 0:15:00.000."]
   expect details(race_with("a@900 a@961", ""), :read_again)

@@ -5,6 +5,7 @@
 pub table Reason    | doubts_chip: Bool {
   no_clock          | false
   prize             | false
+  no_press          | true
   exchanged_chips   | true
   possible_exchange | true
   bib_conflict      | true
