@@ -341,3 +341,13 @@ test "so is the winner of two categories, once, but not a runner who wins nothin
     expect listed() == "prize 6, no_press 5"
   })
 }
+
+test "times from before the mat works, and after it fails for good, are listed" with scenarios {
+  with_example(() => {
+    presses = "0:25:00,7 {four_presses} 1:15:00,5 1:25:00,6"
+    expect run_race([""; 7], "{three_reads} 3,2:55:00", presses)
+      == summary(presses: 7, used: 7, finishers: 7, recovered: 3, untimed: 0, items: 4)
+    expect placed() == "7 1 2 3 4 5 6"
+    expect listed() == "prize 7, unsure_clock 7, unsure_clock 5, unsure_clock 6"
+  })
+}
