@@ -1,5 +1,5 @@
 // Finds the recovered times around which too little confirms the backup clock.
-import ./alignment { Estimate }
+import ./alignment { Crossing, Estimate }
 import ./chips { Chips }
 import ./results { Results }
 import ./review_item { Item }
@@ -9,6 +9,17 @@ type Check { press: Size, fits: Bool }
 
 // How many checks on each side of a recovered time are looked at.
 const nearby_checks = 4
+
+// An earlier press pairs with a chip, and so does a later one.
+pub spec fn is_between_pairs(crossings: [Crossing], press: Size?) -> Bool {
+  at = press else return false
+  (any pair in crossings {
+    pair.chip is not none and pair.press is some(other) and other < at
+  })
+    and any pair in crossings {
+      pair.chip is not none and pair.press is some(other) and other > at
+    }
+}
 
 // Lists the recovered times where the clock can't be trusted, as when the timer was paused.
 pub fn list(outcome: Results, tolerance: Int) -> List<Item> {

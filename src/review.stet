@@ -1,5 +1,5 @@
 // Gathers all that an official should look at before the results are final.
-import ./clock_doubts
+import ./clock_doubts { is_between_pairs }
 import ./crowds
 import ./doubts
 import ./loose_ends
@@ -80,6 +80,13 @@ pub fn list(race: Race, outcome: Results, places: Prizes, tolerance: Int) -> Lis
 
   claim if outcome.clock is not none {
     lists_unseen_winners(result, race, outcome.finishes, places)
+  }
+
+  // A recovered time is only trusted if a chip confirms the clock on each side of it.
+  claim every finish in outcome.finishes {
+    if finish.source == :backup and not is_between_pairs(outcome.crossings, finish.press) {
+      has_item(result, :unsure_clock, finish.bib)
+    }
   }
 
   crowded = crowds.presses_in(outcome.crossings, tolerance)

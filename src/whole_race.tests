@@ -139,6 +139,27 @@ test "nor does one where only the runners whom the mat missed were noted" {
   expect wrong.filter(it => not it.is_unsure) == []
 }
 
+test "nor does one where the timer jumps before the mat works, or after it fails for good" {
+  (mat_from, mat_until, jump_at) = each(
+    (13_000_000, 99_000_000, 12_900_000),
+    (0, halfway, 14_500_000),
+    (0, 16_000_000, 17_000_000),
+  )
+  jump = Jump { at: jump_at, ahead: each(-60_000.0, 5000.0) }
+  var simulation = simulate_race(each(1, 2), 600, :a_fifth, jump)
+  simulation.race.reads.retain(read => mat_from <= read.time < mat_until)
+
+  // If every press has a bib, then none is left unexplained while the mat is out.
+  if each(true, false) {
+    simulation.race.presses.retain(press => press.bib is not none)
+  }
+
+  found = simulation.recoveries() else panic("no clock")
+  wrong = found.filter(it => it.error.abs() > tolerance)
+  expect wrong.size > 0
+  expect wrong.filter(it => not it.is_unsure) == []
+}
+
 test "with a steady timer, only the few times that were moved far are doubted" {
   set_time_limit(120s)
   found = simulate_race(1, each(600, 3000, 20_000), :missed_only).recoveries() else []
