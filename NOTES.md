@@ -6,10 +6,6 @@
   runner, the counts have to include those places. Team prizes aren't known to the program.
 - **Should an exchange of chips be corrected, or only reported?** It's corrected when both runners
   were noted, each at the other's chip time. With less evidence the times stand. Both go to review.
-- **Should a time be trusted if no chip confirms the clock on one side of it?** We trust it, as far
-  from the paired presses as they span. So if the mat fails for good and the timer then jumps, the
-  later times may be wrong and unlisted, even for a prize. The alternative is `unsure_clock` for
-  every time that's recovered before the first paired press or after the last.
 - **Can the timer be reset during a race?** We refuse presses whose times fall. The alternative is to
   fit a clock to each stretch.
 - **When should a runner with no chip time be suspected of wearing another's chip?** Only if a chip
@@ -47,10 +43,10 @@
 - A press with no bib never gives anybody a time, even if only one runner is missing.
 - A recovered time is moved, by at most the tolerance, where it would otherwise pass the chip time of
   the press before or after it.
-- A recovered time is `unsure_clock` if it was moved by over a third of the tolerance, or if it's
-  further from the paired presses than they span. It also is if, before it or after it, most of the
-  4 nearest presses have no chip, most of the 4 nearest noted chips are elsewhere, or a clock that's
-  one tolerance away fits the presses nearly as well.
+- A recovered time is `unsure_clock` if it was moved by over a third of the tolerance, or if its
+  press is before the first that pairs with a chip, or after the last. It also is if, before it or
+  after it, most of the 4 nearest presses have no chip, most of the 4 nearest noted chips are
+  elsewhere, or a clock that's one tolerance away fits the presses nearly as well.
 - Times are swapped only if each runner was noted just once, more than twice the tolerance from their
   own chip time, and no third runner fits.
 - Two runners who are noted in the opposite order to their chips go to review, as a possible exchange

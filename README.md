@@ -52,7 +52,7 @@ review.csv has these reasons, in this order:
 | `exchanged_chips` | Two runners were each noted at the other's chip time, and their times were swapped. |
 | `possible_exchange` | A runner was noted where another's chip crossed. No chip time was changed. |
 | `bib_conflict` | A runner was noted away from their chip time, which stands. |
-| `unsure_clock` | Too little confirms the clock around a recovered time, as after the timer was paused. |
+| `unsure_clock` | Too little confirms the clock around a recovered time, as after the timer was paused or the mat failed for good. |
 | `unused_note` | A bib with no chip time was noted, but that press gave it no time. |
 | `unknown_chip`, `unknown_bib` | The bib isn't in the list of runners. |
 | `read_again` | A chip was read again over a minute after its time, which stands. |
@@ -84,6 +84,8 @@ is found. They don't show that it's the right clock, or that a run can't crash.
   `bib_conflict` or `read_again`.
 - If a clock is found, everybody in a winning place has a press or an item for review. A winner with
   their own chip's time and no press is listed for `no_press`.
+- A backup time is `unsure_clock` unless the alignment paired both an earlier press and a later one
+  with a chip.
 - A runner's reasons for the review column include every one that the review list gives them.
   Turning them into text is only tested.
 
@@ -98,7 +100,7 @@ All the test races are made up.
 - That when the timer jumps once, a recovered time that it puts out by more than the tolerance is
   `unsure_clock`, even if only missed runners were noted. That's judged from how the presses around it
   fit, so many right times are listed too. A jump can be missed if only a chip or two cross before or
-  after it, however many missed runners are noted there. So can a jump that's soon undone, or one of a
+  after it and one of them still pairs with a press. So can a jump that's soon undone, or one of a
   few seconds in a race of a few dozen, where it looks like drift. Nothing shows how late a missed
   runner's own press was.
 - That the alignment is the best one that keeps the order, against a search of all of them.

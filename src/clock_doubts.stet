@@ -2,7 +2,7 @@
 import ./alignment { Crossing, Estimate }
 import ./chips { Chips }
 import ./results { Results }
-import ./review_item { Item }
+import ./review_item { Item, has_item }
 
 // Whether the clock turned out to fit at one press.
 type Check { press: Size, fits: Bool }
@@ -23,16 +23,26 @@ pub spec fn is_between_pairs(crossings: [Crossing], press: Size?) -> Bool {
 
 // Lists the recovered times where the clock can't be trusted, as when the timer was paused.
 pub fn list(outcome: Results, tolerance: Int) -> List<Item> {
+  claim every finish in outcome.finishes {
+    if finish.source == :backup and not is_between_pairs(outcome.crossings, finish.press) {
+      has_item(result, :unsure_clock, finish.bib)
+    }
+  }
+
   recovered = outcome.finishes.filter(finish => finish.source == :backup)
   if recovered.is_empty() { return [] }
 
-  var pairings = List<Check>(), sightings = List<Check>(), paired_times = List<Int>()
+  var pairings = List<Check>(), sightings = List<Check>(), paired = List<Size>()
   for crossing in outcome.crossings {
+    invariant every at in paired {
+      any pair in outcome.crossings { pair.chip is not none and pair.press == at }
+    }
+
     press = crossing.press else continue
     note = outcome.notes[press]
     if note == :missed { continue }
     pairings.push(Check { press, fits: crossing.chip is not none })
-    if crossing.chip is not none { paired_times.push(crossing.time) }
+    if crossing.chip is not none { paired.push(press) }
 
     // In a busy race even a wrong clock pairs most presses, so the noted bibs are checked as well.
     if note is :agrees(_) | :conflicts(_) {
@@ -42,14 +52,19 @@ pub fn list(outcome: Results, tolerance: Int) -> List<Item> {
 
   contest = Contest(outcome.estimates, outcome.chips, tolerance)
   var items = List<Item>()
-  for finish in recovered {
+  for done, finish in recovered {
+    invariant every i in 0..done {
+      is_between_pairs(outcome.crossings, recovered[i].press)
+        or has_item(items, :unsure_clock, recovered[i].bib)
+    }
+
     press = finish.press else panic("a recovered time has a press")
     is_sure =
       mostly_fit(pairings, press) and mostly_fit(sightings, press) and contest.is_won_at(press)
 
     // A neighbor's chip time that moves a time this far contradicts the clock.
     is_dragged = 3 * (finish.time - outcome.estimates[press].time).abs() > tolerance
-    if is_sure and not is_dragged and is_in_reach(paired_times, finish.time) { continue }
+    if is_sure and not is_dragged and is_inside(paired, press) { continue }
     detail =
       "Too little confirms the backup clock around press {press + 1}, so this time may be off."
     items.push(Item { reason: :unsure_clock, time: finish.time, bibs: [finish.bib], detail })
@@ -66,11 +81,10 @@ fn mostly_fit(checks: [Check], press: Size) -> Bool {
   )
 }
 
-// A drift that was measured over some span is trusted for as long again on each side.
-fn is_in_reach(paired_times: [Int], time: Int) -> Bool {
-  (some(first), some(last)) = (paired_times.first(), paired_times.last()) else return false
-  span = last - first
-  first - span <= time <= last + span
+// Outside the presses that pair with chips, nothing would show that the timer had jumped.
+fn is_inside(paired: [Size], press: Size) -> Bool {
+  (some(first), some(last)) = (paired.first(), paired.last()) else return false
+  first < press < last
 }
 
 // Compares the clock with two rivals, one tolerance ahead of it and one behind. In a busy race,

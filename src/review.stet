@@ -7,11 +7,7 @@ import ./prizes { Prizes, could_affect_prize, wins_prize }
 import ./race { Race }
 import ./race_time { show }
 import ./results { Finish, Results }
-import ./review_item { Item, Reason }
-
-spec fn has_item(items: [Item], reason: Reason, bib: Text) -> Bool {
-  any item in items { item.reason == reason and item.bibs.has(bib) }
-}
+import ./review_item { Item, has_item }
 
 // These reasons are named here as well as in the table, so that a slip in either one is caught.
 spec fn is_doubted(items: [Item], bib: Text) -> Bool {

@@ -1,5 +1,6 @@
 import ./race { Press, Runner }
 import ./results
+import ./review_item { Reason }
 import ./sample { race_with, tolerance }
 
 // Shows each item's reason and bibs.
@@ -126,19 +127,22 @@ test "so is one that a neighbor's chip moves by over a third of the tolerance" {
   expect reviewed(race_with("a@899.4", "b@900 @900")) == "unsure_clock b"
 }
 
-test "so is one that's far beyond the last chip time" {
-  expect reviewed(race_with("", "a@4500")) == ""
-  expect reviewed(race_with("", "a@4700")) == "unsure_clock a"
+test "so is one before the first press that pairs with a chip, or after the last" {
+  // The steady finishers run from 100 s to 2,350 s.
+  expect reviewed(race_with("", each("a@100.001", "a@2349.999"))) == ""
+  expect reviewed(race_with("", each("a@5", "a@99.999", "a@2350.001", "a@4500", "a@4700")))
+    == "unsure_clock a"
 }
 
-test "so is one that's far before the first" {
-  // The steady finishers span 2,250 s, and the first of them now takes 3,100 s.
-  (pressed, expected) = each((910_000, ""), (909_000, "unsure_clock a"))
-  var race = race_with("", "")
-  for edit read in race.reads { read.time += 3_000_000 }
-  for edit press in race.presses { press.time += 3_000_000 }
-  race.presses.insert(0, Press { time: pressed, bib: "a" })
-  expect reviewed(race) == expected
+test "that goes by the order of the presses, even if their times are equal" {
+  expect reviewed(race_with("x@50 y@2400", "x@50 a@50 b@2400 y@2400")) == ""
+  expect reviewed(race_with("x@50 y@2400", "a@50 x@50 y@2400 b@2400"))
+    == "unsure_clock a, unsure_clock b"
+}
+
+test "a chip confirms the clock only if it has a press, but needn't be a runner's" {
+  expect reviewed(race_with("x@2500", "a@2400")) == "unsure_clock a"
+  expect reviewed(race_with("q@2500", "a@2400 @2500")) == "unknown_chip q"
 }
 
 test "so is one beside a few presses with no chip, however well the rest fit" {

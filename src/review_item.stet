@@ -27,3 +27,7 @@ pub data Item {
   bibs: List<Text> = [],  // the runners whom it concerns
   detail: Text,
 }
+
+pub spec fn has_item(items: [Item], reason: Reason, bib: Text) -> Bool {
+  any item in items { item.reason == reason and item.bibs.has(bib) }
+}
