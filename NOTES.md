@@ -1,17 +1,7 @@
 # Notes
 
 ## Open questions about the spec
-- **Which prizes are there?** The spec names none. We take the first 3 overall and the first 3 in
-  each category, by gun time, and options change both counts. Where prizes roll down to the next
-  runner, the counts have to include those places. Team prizes aren't known to the program.
-- **Should an exchange of chips be corrected, or only reported?** It's corrected when both runners
-  were noted, each at the other's chip time. With less evidence the times stand. Both go to review.
-- **Can the timer be reset during a race?** We refuse presses whose times fall. The alternative is to
-  fit a clock to each stretch.
-- **When should a runner with no chip time be suspected of wearing another's chip?** Only if a chip
-  with no press crossed beside them. In a dense finish, an extra press often hides that. The
-  alternative is to list every unconfirmed chip near a recovered time, which would list many more.
-- **What's a crowded finish?** We take 3 or more crossings within the tolerance of each other.
+None.
 
 ## Rules that must always hold
 1. One press of the button never supports two finishers.
@@ -32,8 +22,8 @@
 - Bibs and categories are compared exactly, after trimming spaces, so 007 isn't 7.
 - Columns are found by name in any case, and others are ignored. A row may leave off its last cells.
 - A malformed row, a bib that's listed twice, or a press that's earlier than the one before it stops
-  the run, and nothing is written. A clock that passes midnight has to go on to 24:00:00, and hours
-  go up to 999.
+  the run, and nothing is written. So the timer can't be reset during a race. A clock that passes
+  midnight has to go on to 24:00:00, and hours go up to 999.
 - The backup clock has one offset and one drift, and drifts of up to 0.5% are searched. It's believed
   if most noted bibs fit it, or if it explains twice as many isolated finishers as any other clock.
   That takes at least two noted bibs, or three isolated finishers.
@@ -47,13 +37,18 @@
   press is before the first that pairs with a chip, or after the last. It also is if, before it or
   after it, most of the 4 nearest presses have no chip, most of the 4 nearest noted chips are
   elsewhere, or a clock that's one tolerance away fits the presses nearly as well.
-- Times are swapped only if each runner was noted just once, more than twice the tolerance from their
-  own chip time, and no third runner fits.
+- Times are swapped only if each runner was noted just once, at the other's chip time and more than
+  twice the tolerance from their own, and no third runner fits. With less evidence the times stand.
+  Either way it goes to review.
+- A runner with no chip time is suspected of wearing another's only if a chip with no press crossed
+  within the tolerance of their press.
 - Two runners who are noted in the opposite order to their chips go to review, as a possible exchange
   or, if they're close enough, as a crowd.
+- The first 3 overall and the first 3 in each category win, by gun time, unless the options change
+  those counts. Prizes don't roll down, and there are no team prizes.
 - Places aren't shared. Equal chip times keep the order of the chips file.
-- A press alone counts as a crossing in a crowd. Crowds that overlap are joined, and then listed in
-  pieces of at most 20 crossings.
+- A crowd is 3 or more crossings within the tolerance of each other, and a press alone counts as one.
+  Crowds that overlap are joined, and then listed in pieces of at most 20 crossings.
 - Both files replace those of an earlier run, but not if they're links. A run that fails or is killed
   as it saves them may leave no results.csv. An input file is never overwritten.
 - A cell that a spreadsheet would run as a formula is written with a ' before it. A row that has

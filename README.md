@@ -31,11 +31,14 @@ Three CSV files in UTF-8, each with a header. Times are H:MM:SS, with up to thre
 | `--earliest-finish` | 1:50:00 | How soon after the gun anybody can finish. An earlier read is ignored, and an earlier press gives no time. A shorter race needs a lower value, and 0:00:00 accepts every read from the gun on. |
 | `--tolerance` | 1.5s | How far a press may be from its finisher, from 1ms to 1m. |
 | `--overall-prizes` | 3 | How many places win overall. |
-| `--category-prizes` | 3 | How many win in each category. If prizes roll down, count those places too. |
+| `--category-prizes` | 3 | How many win in each category. Prizes don't roll down, so if yours do, count those places too. |
 
 The exit code is 0 if both files were written, 1 if they were but no clock fitted the presses, 2 for
 bad input, and 3 if they couldn't be written. If only the summary couldn't be printed, it's 101, or
 141 for a closed pipe.
+
+A clock may not be found if the timer covers only part of a large race and no noted bib has a chip
+time.
 
 ## Output
 results.csv has each runner's place, time and source, the number of the press that supports them,
@@ -103,6 +106,8 @@ All the test races are made up.
   after it and one of them still pairs with a press. So can a jump that's soon undone, or one of a
   few seconds in a race of a few dozen, where it looks like drift. Nothing shows how late a missed
   runner's own press was.
+- That a read before the earliest finish has no part in the clock or in the review list, except as
+  `read_before_gun` or `read_too_early`.
 - That the alignment is the best one that keeps the order, against a search of all of them.
 - That exchanges are found, that none is made if a third runner fits, and finding all the other
   reasons for review, including crowds and the doubts about chips. If the mat missed one of two
