@@ -1,14 +1,16 @@
-// The command: reads the three files and saves two. Only this module uses files.
+// The command: reads the input files and saves two. Only this module uses files.
 import cli
 import file_changes
 import io
 import system
+import ./decisions { Decisions }
 import ./prizes { Prizes }
 import ./race { BadInput, Race }
 import ./race_time
 import ./report
 import ./results
 import ./review
+import ./settling
 
 type Tolerance = Duration where 1ms <= it <= 1m, "must be from 1ms to 1m"
 
@@ -18,6 +20,7 @@ data Options {
   chips: cli.File,                    // CSV with the columns bib and time
   presses: cli.File,                  // CSV with the columns time and bib, in the order of pressing
   out: cli.File,                      // the folder to write to
+  decisions: cli.File?,               // CSV with the columns action, bib, time, value and note
   gun: Text = "0:00:00",              // what the mat's clock showed at the start
   earliest_finish: Text = "1:50:00",  // how soon after the gun anybody can finish
   tolerance: Tolerance = 1.5s,        // how far a press may be from its finisher
@@ -30,6 +33,7 @@ Options is cli.Cli {
   chips as "CHIPS",
   presses as "PRESSES",
   out as "--out FOLDER",
+  decisions as "--decisions FILE",
   gun as "--gun H:MM:SS",
   earliest_finish as "--earliest-finish H:MM:SS"
 }
@@ -55,7 +59,9 @@ fn load_race(options: Options) -> Race {
 }
 
 fn refuse_to_overwrite_inputs(options: Options, output: Path) {
-  for input in [options.runners, options.chips, options.presses] {
+  var inputs: List<cli.File> = [options.runners, options.chips, options.presses]
+  if options.decisions is some(file) { inputs.push(file) }
+  for input in inputs {
     if io.is_same_file(input.path(), output) {
       fail Failure.bad_input("{input.text()} would be overwritten, so choose another --out")
     }
@@ -86,16 +92,18 @@ fn save(options: Options, results_csv: Str, review_csv: Str) {
 // Returns the exit code.
 fn run(options: Options) -> u8 {
   recorded = load_race(options)
+  has_decisions = options.decisions is not none
+  decided = if options.decisions is some(file) { load(file, decisions.parse) } else { Decisions {} }
   tolerance = options.tolerance.ms()
   outcome = results.work_out(recorded, tolerance)
   places = Prizes { overall: options.overall_prizes, per_category: options.category_prizes }
-  items = review.list(recorded, outcome, places, tolerance)
+  items = settling.settle(review.list(recorded, outcome, places, tolerance), decided.settlements)
   results_csv = report.results_csv(recorded, outcome.finishes, items)
-  save(options, results_csv, report.review_csv(items)) catch io.Error(e) {
+  save(options, results_csv, report.review_csv(items, has_decisions)) catch io.Error(e) {
     fail Failure.write_failed(e.unquoted())
   }
 
-  Console.print(report.summary(recorded, outcome, items))
+  Console.print(report.summary(recorded, outcome, items, has_decisions))
   if outcome.clock is none { 1 } else { 0 }
 }
 

@@ -351,3 +351,89 @@ test "times from before the mat works, and after it fails for good, are listed" 
     expect listed() == "prize 7, unsure_clock 7, unsure_clock 5, unsure_clock 6"
   })
 }
+
+// Runs a race of this many runners, with these rows of decisions.
+fn run_decided(
+  runners: Size,
+  reads: Str,
+  presses: Str,
+  rows: [Text],
+  options: Str = "",
+) -> CommandResult {
+  write_file("decisions.csv", "action,bib,time,value,note\n{rows.join("\n")}\n")
+  run_race(List.filled(runners, ""), reads, presses, "--decisions decisions.csv {options}")
+}
+
+// The same summary, with the lines that follow it if there are decisions.
+fn decided(plain: CommandResult, settled: Int = 0) -> CommandResult {
+  CommandResult { ..plain, stdout: "{plain.stdout}Items settled: {settled}\n" }
+}
+
+// The last cell of each review item.
+fn settled_notes() -> List<Text> { saved_rows("review.csv").map(row => row[4]) }
+
+// Six runners finish. The mat misses the third and the fifth, and only the third is noted.
+const four_reads = "{three_reads} 6,3:40:00"
+const six_presses = "{four_presses} 1:20:00, 1:40:00,6"
+
+test "a row settles an item within 0.25 s of it, or is listed as unused" with scenarios {
+  with_example(() => {
+    run = run_decided(6, four_reads, six_presses, [
+      "settle,3,2:55:00.25,prize,Video agrees",
+      "settle,,3:20:00.251,unclaimed_press,A slip",
+    ])
+    counts = summary(presses: 6, used: 5, finishers: 5, recovered: 1, untimed: 1, items: 2)
+    expect run == decided(counts, settled: 1)
+    expect placed() == "1 2 3 4 6"
+    expect result_of("3") == "backup,3," and result_of("5") == "none,,"
+    expect listed() == "prize 3, unclaimed_press , unused_decision "
+    expect settled_notes() == ["Video agrees", "", ""]
+    expect saved_rows("review.csv")[2]
+      == ["unused_decision", "", "", "The decision on line 3 matches no item.", ""]
+  })
+}
+
+test "a file with no decisions only adds a column and the last lines of the summary"
+    with scenarios {
+  with_example(() => {
+    plain = run_command(example_command)
+    write_file("decisions.csv", "action,bib,time,value,note\n")
+    expect run_command("{example_command} --decisions decisions.csv") == decided(plain)
+    expect saved_files()
+      == (example_results, example_review.replace("\n", ",\n").replace("detail,", "detail,settled"))
+  })
+}
+
+test "an item is settled by its cells as they're listed, with or without a '" with scenarios {
+  with_example(() => {
+    (reads, presses) = ("1,2:30:00 2,2:41:00 =9,2:45:00 3,0:00:05", "0:00:00 3:30:00,1 3:41:00,2")
+    _ = run_decided(3, reads, presses, [])
+    rows = saved_rows("review.csv").map(row => "settle,{row[2]},{row[1]},{row[0]},Seen")
+    expect rows == [
+      "settle,'=9,2:45:00.000,unknown_chip,Seen",
+      "settle,3,,read_too_early,Seen",
+      "settle,,'-1:00:00.000,unclaimed_press,Seen",
+    ]
+
+    mark = each("'", "")
+    expect run_decided(3, reads, presses, rows.map(row => row.replace("'", mark))).exit_code == 0
+    expect settled_notes() == ["Seen", "Seen", "Seen"]
+  })
+}
+
+test "settling no_clock leaves the exit code at 1" with scenarios {
+  with_example(() => {
+    expect run_decided(4, three_reads, "", ["settle,,,no_clock,The timer broke"]).exit_code == 1
+    expect settled_notes() == ["The timer broke"]
+  })
+}
+
+test "the decisions are never overwritten" with scenarios {
+  with_example(() => {
+    name = each("results.csv", "review.csv")
+    write_file(name, "action,bib,time,value,note\n")
+    expect run_command("runners.csv chips.csv presses.csv --decisions {name} --out .")
+      == refusal("{name} would be overwritten, so choose another --out")
+    expect read_file(name) == "action,bib,time,value,note\n"
+  })
+}

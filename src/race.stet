@@ -63,9 +63,9 @@ pub fn parse_presses(text: Str) -> List<Press> {
 }
 
 // The cells are trimmed, and in the order in which their columns were asked for.
-type Row { line: Int, cells: List<Text> }
+pub data Row { line: Int, cells: List<Text> }
 
-fn Row.error(self, problem: Str) -> BadInput { BadInput { line: @line, problem } }
+pub fn Row.error(self, problem: Str) -> BadInput { BadInput { line: @line, problem } }
 
 fn Row.bib(self, column: Size) -> Text {
   if @cells[column].is_empty() { fail @error("the bib is blank") }
@@ -73,11 +73,14 @@ fn Row.bib(self, column: Size) -> Text {
 }
 
 fn Row.time(self, column: Size) -> Reading {
-  race_time.parse(@cells[column])
-    else fail @error("expected a time such as 2:41:07.35, but found \"{@cells[column]}\"")
+  race_time.parse(@cells[column]) else fail @bad_time(column)
 }
 
-fn parse_rows(text: Str, columns: [Str]) -> List<Row> {
+pub fn Row.bad_time(self, column: Size) -> BadInput {
+  @error("expected a time such as 2:41:07.35, but found \"{@cells[column]}\"")
+}
+
+pub fn parse_rows(text: Str, columns: [Str]) -> List<Row> {
   read_rows(text, columns) catch csv.ParseError(e) {
     fail BadInput { line: e.line, problem: "{e.kind.message()}" }
   }

@@ -4,13 +4,22 @@
 pub type Reading = Int where 0 <= it < 3_600_000_000
 
 // Reads H:MM:SS, with up to three decimals.
-pub fn parse(text: Str) -> Reading? {
+pub fn parse(text: Str) -> Reading? { Reading.of(try parse_span(text, hour_digits: 3)) }
+
+// Reads a time on the race clock as `show` prints it. A press may be before the gun, or the
+// timer's offset may take it past 999 hours.
+pub fn parse_shown(text: Str) -> Int? {
+  span = try parse_span(text.trim_prefix("-"), hour_digits: 4)
+  if text.starts_with("-") { -span } else { span }
+}
+
+fn parse_span(text: Str, hour_digits: Size) -> Int? {
   (whole, fraction) = text.cut('.')
   [hours, minutes, seconds] = whole.split(':').list() else return none
-  if hours.size > 3 { return none }
+  if hours.size > hour_digits { return none }
   total = (Int(try hours.parse_digits(10)) * 60 + try parse_sixtieths(minutes)) * 60
     + try parse_sixtieths(seconds)
-  Reading.of(total * 1000 + try parse_fraction(fraction else "0"))
+  total * 1000 + try parse_fraction(fraction else "0")
 }
 
 fn parse_sixtieths(digits: Str) -> Int? {
@@ -43,5 +52,10 @@ test "anything else is refused" {
 }
 
 test "a time reads back as it was printed" (time: Reading) { expect parse(show(time)) == time }
+
+test "so does the time of any press" (press: Reading, offset: Reading) {
+  time = each(press + offset, press - offset)
+  expect parse_shown(show(time)) == time
+}
 
 expect show(-61_005) == "-0:01:01.005"

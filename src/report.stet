@@ -8,7 +8,7 @@ import ./review_item { Item, Reason }
 
 // Lists the finishers, and then the runners who have no time.
 pub fn results_csv(race: Race, finishes: [Finish], items: [Item]) -> Text {
-  reasons = reasons_by_bib(items)
+  reasons = reasons_by_bib(items.filter(item => item.settled is none))
   var sheet = csv.Writer.for_people(',', line_ending: :lf)
   sheet.write_row(["place", "bib", "name", "category", "time", "source", "press", "review"])
   for at, finish in finishes {
@@ -70,29 +70,36 @@ fn reason_names(reasons: Map<Text, List<Reason>>, bib: Str) -> Text {
   found.map(reason => reason.name).join(" ")
 }
 
-pub fn review_csv(items: [Item]) -> Text {
+pub fn review_csv(items: [Item], has_decisions: Bool) -> Text {
   var sheet = csv.Writer.for_people(',', line_ending: :lf)
-  sheet.write_row(["reason", "time", "bibs", "detail"])
+  var header: List<Text> = ["reason", "time", "bibs", "detail"]
+  if has_decisions { header.push("settled") }
+  sheet.write_row(header)
   for item in items {
     time = item.time.map(race_time.show) else ""
-    sheet.write_row([item.reason.name, time, item.bibs.join(" "), item.detail])
+    settled = item.settled else ""
+    sheet.write_row(
+      [item.reason.name, time, item.listed_bibs(), item.detail, settled][..header.size]
+    )
   }
 
   sheet.take_text()
 }
 
 // The lines that are printed after a run.
-pub fn summary(race: Race, outcome: Results, items: [Item]) -> Text {
+pub fn summary(race: Race, outcome: Results, items: [Item], has_decisions: Bool) -> Text {
   finishes = outcome.finishes
   recovered = finishes.count(finish => finish.source == :backup)
   used = finishes.count(finish => finish.press is not none)
-  """
+  open = items.count(item => item.settled is none)
+  lines = """
     Backup clock: {outcome.clock.map(describe_clock) else "not found, so no press was used"}
     Presses: {race.presses.size}, of which {used} support a finisher
     Finishers: {finishes.size}, of whom {recovered} had their time recovered
     Runners with no time: {race.runners.size - finishes.size}
-    Items to review: {items.size}
+    Items to review: {open}
     """
+  if has_decisions { "{lines}\nItems settled: {items.size - open}" } else { lines }
 }
 
 fn describe_clock(clock: BackupClock) -> Text {

@@ -19,6 +19,7 @@ pub table Reason    | doubts_chip: Bool {
   crowd_mismatch    | false
   unclaimed_press   | false
   crowd             | false
+  unused_decision   | false
 }
 
 pub data Item {
@@ -26,7 +27,10 @@ pub data Item {
   time: Int? = none,      // from the gun
   bibs: List<Text> = [],  // the runners whom it concerns
   detail: Text,
+  settled: Text? = none,  // the note of the decision that settled it, unless it's still open
 }
+
+pub fn Item.listed_bibs(self) -> Text { @bibs.join(" ") }
 
 pub spec fn has_item(items: [Item], reason: Reason, bib: Text) -> Bool {
   any item in items { item.reason == reason and item.bibs.has(bib) }
