@@ -3,7 +3,7 @@ import cli
 import file_changes
 import io
 import system
-import ./decisions { Decisions }
+import ./decisions { Settlement }
 import ./prizes { Prizes }
 import ./race { BadInput, Race }
 import ./race_time
@@ -58,6 +58,13 @@ fn load_race(options: Options) -> Race {
   }
 }
 
+// Returns the race as it was decided, and the rows that are left for its review list.
+fn apply_decisions(file: cli.File?, take recorded: Race) -> (Race, List<Settlement>) {
+  given = file else return (recorded, [])
+  rows = load(given, text => decisions.parse(text, recorded))
+  (rows.apply(recorded), rows.settlements)
+}
+
 fn refuse_to_overwrite_inputs(options: Options, output: Path) {
   var inputs: List<cli.File> = [options.runners, options.chips, options.presses]
   if options.decisions is some(file) { inputs.push(file) }
@@ -91,19 +98,18 @@ fn save(options: Options, results_csv: Str, review_csv: Str) {
 
 // Returns the exit code.
 fn run(options: Options) -> u8 {
-  recorded = load_race(options)
   has_decisions = options.decisions is not none
-  decided = if options.decisions is some(file) { load(file, decisions.parse) } else { Decisions {} }
+  (decided, settlements) = apply_decisions(options.decisions, load_race(options))
   tolerance = options.tolerance.ms()
-  outcome = results.work_out(recorded, tolerance)
+  outcome = results.work_out(decided, tolerance)
   places = Prizes { overall: options.overall_prizes, per_category: options.category_prizes }
-  items = settling.settle(review.list(recorded, outcome, places, tolerance), decided.settlements)
-  results_csv = report.results_csv(recorded, outcome.finishes, items)
+  items = settling.settle(review.list(decided, outcome, places, tolerance), settlements)
+  results_csv = report.results_csv(decided, outcome.finishes, items)
   save(options, results_csv, report.review_csv(items, has_decisions)) catch io.Error(e) {
     fail Failure.write_failed(e.unquoted())
   }
 
-  Console.print(report.summary(recorded, outcome, items, has_decisions))
+  Console.print(report.summary(decided, outcome, items, has_decisions))
   if outcome.clock is none { 1 } else { 0 }
 }
 

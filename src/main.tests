@@ -365,8 +365,11 @@ fn run_decided(
 }
 
 // The same summary, with the lines that follow it if there are decisions.
-fn decided(plain: CommandResult, settled: Int = 0) -> CommandResult {
-  CommandResult { ..plain, stdout: "{plain.stdout}Items settled: {settled}\n" }
+fn decided(plain: CommandResult, settled: Int = 0, disqualified: Int = 0) -> CommandResult {
+  CommandResult {
+    ..plain,
+    stdout: "{plain.stdout}Items settled: {settled}\nDisqualified: {disqualified}\n",
+  }
 }
 
 // The last cell of each review item.
@@ -435,5 +438,40 @@ test "the decisions are never overwritten" with scenarios {
     expect run_command("runners.csv chips.csv presses.csv --decisions {name} --out .")
       == refusal("{name} would be overwritten, so choose another --out")
     expect read_file(name) == "action,bib,time,value,note\n"
+  })
+}
+
+// One column of results.csv.
+fn results_column(at: Size) -> Text { saved_rows("results.csv").map(row => row[at]).join(" ") }
+
+test "the disqualified keep their rows, and those behind move up to their prizes" with scenarios {
+  with_example(() => {
+    run = run_decided(
+      7,
+      "1,2:30:00 2,2:41:00 3,2:55:00 4,3:00:00 6,3:40:00",
+      "0:30:00,1 0:41:00,2 0:55:00,3 1:10:00,5 1:40:00,6",
+      ["dq,2,,,Cut the course", "dq,7,,,Took a lift"],
+    )
+    counts = summary(presses: 5, used: 5, finishers: 6, recovered: 1, untimed: 1, items: 2)
+    expect run == decided(counts, disqualified: 2)
+    expect results_column(0) == "1 DQ 2 3 4 5 DQ" and results_column(1) == "1 2 3 4 5 6 7"
+    expect results_column(5) == "chip chip chip chip backup chip none"
+    expect saved_rows("results.csv")[1][4..] == ["2:41:00.000", "chip", "2", ""]
+    expect listed() == "prize 5, no_press 4"
+  })
+}
+
+test "a bad decision is refused with its line, and nothing is written" with scenarios {
+  with_example(() => {
+    (row, problem) = each(
+      ("ban,1,,,Why", "\"ban\" isn't an action"),
+      ("dq,1", "the note is blank"),
+      ("dq,1,2:30:00,,Why", "dq takes no time"),
+      ("dq,9,,,Why", "bib 9 isn't in the list of runners"),
+      ("dq,6,,,Why", "bib 6 already has a dq row"),
+    )
+    expect run_decided(6, four_reads, six_presses, ["dq,6,,,Cut the course", row])
+      == refusal("decisions.csv: line 3: {problem}")
+    expect saved_files() == (none, none)
   })
 }

@@ -16,6 +16,9 @@ pub data Race {
   presses: List<Press>,          // in the order of pressing, so their times never fall
   gun: Reading = 0,              // on the mat's clock
   earliest_finish: Reading = 0,  // from the gun
+
+  // The rest is what the officials decided, by bib.
+  disqualified: Set<Text> = Set(),
 }
 
 pub data BadInput { line: Int, problem: Text }

@@ -11,10 +11,13 @@ pub fn results_csv(race: Race, finishes: [Finish], items: [Item]) -> Text {
   reasons = reasons_by_bib(items.filter(item => item.settled is none))
   var sheet = csv.Writer.for_people(',', line_ending: :lf)
   sheet.write_row(["place", "bib", "name", "category", "time", "source", "press", "review"])
-  for at, finish in finishes {
+  var place = 0
+  for finish in finishes {
     runner = race.runners.get(finish.bib) else panic("only runners are given a finish")
+    is_disqualified = race.disqualified.has(finish.bib)
+    if not is_disqualified { place += 1 }
     sheet.write_row([
-      "{at + 1}",
+      if is_disqualified { "DQ" } else { "{place}" },
       finish.bib,
       runner.name,
       runner.categories.join(";"),
@@ -29,7 +32,8 @@ pub fn results_csv(race: Race, finishes: [Finish], items: [Item]) -> Text {
   for bib, runner in race.runners {
     if finished.has(bib) { continue }
     category = runner.categories.join(";")
-    sheet.write_row(["", bib, runner.name, category, "", "none", "", reason_names(reasons, bib)])
+    mark = if race.disqualified.has(bib) { "DQ" } else { "" }
+    sheet.write_row([mark, bib, runner.name, category, "", "none", "", reason_names(reasons, bib)])
   }
 
   sheet.take_text()
@@ -99,7 +103,8 @@ pub fn summary(race: Race, outcome: Results, items: [Item], has_decisions: Bool)
     Runners with no time: {race.runners.size - finishes.size}
     Items to review: {open}
     """
-  if has_decisions { "{lines}\nItems settled: {items.size - open}" } else { lines }
+  if not has_decisions { return lines }
+  "{lines}\nItems settled: {items.size - open}\nDisqualified: {race.disqualified.size}"
 }
 
 fn describe_clock(clock: BackupClock) -> Text {

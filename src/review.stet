@@ -50,15 +50,17 @@ spec fn lists_unseen_winners(
 }
 
 pub fn list(race: Race, outcome: Results, places: Prizes, tolerance: Int) -> List<Item> {
+  spec eligible = outcome.finishes.filter(finish => not race.disqualified.has(finish.bib))
+
   // This holds whichever of the chip times that the list doubts are later thrown out.
   claim every thrown_out: Set<Text> {
     if every bib in thrown_out { is_doubted(result, bib) } {
-      lists_prizes(result, race, outcome.finishes, places, thrown_out, tolerance)
+      lists_prizes(result, race, eligible, places, thrown_out, tolerance)
     }
   }
 
-  claim every at, finish in outcome.finishes {
-    if finish.source == :backup and wins_prize(race, outcome.finishes[..at], finish, places) {
+  claim every at, finish in eligible {
+    if finish.source == :backup and wins_prize(race, eligible[..at], finish, places) {
       has_item(result, :prize, finish.bib)
     }
   }
@@ -68,15 +70,13 @@ pub fn list(race: Race, outcome: Results, places: Prizes, tolerance: Int) -> Lis
   }
 
   // If there's a clock, nobody wins unseen and unquestioned.
-  claim every at, finish in outcome.finishes {
-    if outcome.clock is not none and wins_prize(race, outcome.finishes[..at], finish, places) {
+  claim every at, finish in eligible {
+    if outcome.clock is not none and wins_prize(race, eligible[..at], finish, places) {
       finish.press is not none or any item in result { item.bibs.has(finish.bib) }
     }
   }
 
-  claim if outcome.clock is not none {
-    lists_unseen_winners(result, race, outcome.finishes, places)
-  }
+  claim if outcome.clock is not none { lists_unseen_winners(result, race, eligible, places) }
 
   // A recovered time is only trusted if a chip confirms the clock on each side of it.
   claim every finish in outcome.finishes {
@@ -90,20 +90,21 @@ pub fn list(race: Race, outcome: Results, places: Prizes, tolerance: Int) -> Lis
   items += doubts.about_chips(race, outcome, tolerance) + clock_doubts.list(outcome, tolerance)
   items += crowds.list(race, outcome, tolerance)
   items += exchange_items(outcome)
-  if outcome.clock is not none { items += no_press_items(race, outcome.finishes, places) }
+  contenders = outcome.finishes.filter(finish => not race.disqualified.has(finish.bib))
+  if outcome.clock is not none { items += no_press_items(race, contenders, places) }
   doubted = Set.of(items.filter(item => item.reason.doubts_chip).flat_map(item => item.bibs))
-  items += prize_items(race, outcome.finishes, places, doubted, tolerance)
+  items += prize_items(race, contenders, places, doubted, tolerance)
   prove every thrown_out: Set<Text> {
     if every bib in thrown_out { is_doubted(items, bib) } {
-      lists_prizes(items, race, outcome.finishes, places, thrown_out, tolerance)
+      lists_prizes(items, race, contenders, places, thrown_out, tolerance)
     }
   } by {
     prove every bib in thrown_out { doubted.has(bib) }
-    prove every at, finish in outcome.finishes {
+    prove every at, finish in contenders {
       if finish.source == :backup
           and could_affect_prize(
             race,
-            outcome.finishes[..at],
+            contenders[..at],
             finish,
             places,
             thrown_out,
@@ -114,7 +115,7 @@ pub fn list(race: Race, outcome: Results, places: Prizes, tolerance: Int) -> Lis
     } by {
       prizes.more_doubt_frees_more_places(
         race,
-        outcome.finishes[..at],
+        contenders[..at],
         finish,
         places,
         thrown_out,

@@ -274,3 +274,18 @@ test "an item says which press, time or prize to look at" {
   expect details(no_clock, :unused_note)
     == ["- Bib b has no chip time. It was noted at press 1, at 0:00:06.000 on the backup clock."]
 }
+
+fn disqualify(race: Race, bib: Text) -> Race { Race { ..race, disqualified: Set.of([bib]) } }
+
+test "a disqualified runner holds no prize place, overall or in a category" {
+  (presses, reads, expected) = each(("y@1000", "", "prize y"), ("", "y@1000", "no_press y"))
+  race = race_with("x@900 {reads}", "x@900 {presses}")
+  (overall, per_category) = each((5, 0), (0, 1))
+  expect reviewed(race, overall, per_category) == ""
+  expect reviewed(disqualify(race, "x"), overall, per_category) == expected
+}
+
+test "a disqualified runner gets no item about a prize, but keeps the others" {
+  expect reviewed(disqualify(race_with("", "a@50"), "a"), overall: 3) == "unsure_clock a"
+  expect reviewed(disqualify(race_with("a@50 a@150", ""), "a"), overall: 3) == "read_again a"
+}
