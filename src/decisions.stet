@@ -1,14 +1,21 @@
 // What the officials decided, and how it's read from their CSV file.
 import csv
-import ./race { BadInput, Race, Row, parse_rows }
-import ./race_time
+import ./race { BadInput, Race, Read, Row, parse_rows }
+import ./race_time { Reading }
 import ./review_item { Reason }
+
+// A chip's reads count as never made, up to and including a time from the gun if there is one.
+pub data Rejection { until: Reading?, line: Int }
 
 // Names a review item by its cells in review.csv.
 pub data Settlement { reason: Reason, bibs: Text, time: Int?, note: Text, line: Int }
 
 // Each action's rows, in the order of the file.
-pub data Decisions { disqualified: Set<Text> = Set(), settlements: List<Settlement> = [] }
+pub data Decisions {
+  rejections: Map<Text, Rejection> = Map(),  // by the bib that the chip was issued with
+  disqualified: Set<Text> = Set(),
+  settlements: List<Settlement> = [],
+}
 
 const columns: [Str] = ["action", "bib", "time", "value", "note"]
 const action_column = 0
@@ -21,6 +28,18 @@ pub fn parse(text: Str, race: Race) -> Decisions {
   var decisions = Decisions {}
   for row in parse_rows(text, columns) {
     match row.cells[action_column] {
+      "reject" => {
+        require_blank(row, [value_column])
+        bib = row.bib(bib_column)
+        if decisions.rejections.has(bib) { fail repeated(row) }
+        until: Reading? = if row.cells[time_column].is_empty() {
+          none
+        } else {
+          row.time(time_column)
+        }
+
+        decisions.rejections[bib] = Rejection { until, line: row.line }
+      }
       "dq" => {
         require_blank(row, [time_column, value_column])
         bib = runner_in(row, bib_column, race)
@@ -71,6 +90,23 @@ fn parse_settlement(row: Row) -> Settlement {
 }
 
 // Returns the race as the officials say that it was. Items are settled later, once they're listed.
-pub fn Decisions.apply(self, take race: Race) -> Race {
-  Race { ..race, disqualified: @disqualified }
+pub fn Decisions.apply(self, race: Race) -> Race {
+  Race { ..race, reads: @unrejected_reads(race), disqualified: @disqualified }
+}
+
+fn Decisions.unrejected_reads(self, race: Race) -> List<Read> {
+  removed = Set.of(race.reads.filter(read => @rejects(read, race.gun)).map(read => read.bib))
+  for bib, rejection in @rejections {
+    if not removed.has(bib) {
+      fail BadInput { line: rejection.line, problem: "this removes no read of chip {bib}" }
+    }
+  }
+
+  race.reads.filter(read => not @rejects(read, race.gun))
+}
+
+fn Decisions.rejects(self, read: Read, gun: Reading) -> Bool {
+  rejection = @rejections.get(read.bib) else return false
+  until = rejection.until else return true
+  read.time <= gun + until
 }

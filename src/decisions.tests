@@ -26,6 +26,10 @@ test "a malformed row is refused with its line" {
     "settle,a,soon,prize,Why",
     "settle,a,--0:00:01,prize,Why",
     "settle,a,-,prize,Why",
+    "reject,,,,Why",
+    "reject,a,soon,,Why",
+    "reject,a,-0:00:01,,Why",
+    "reject,a,,b,Why",
     "dq,,,,Why",
     "dq,q,,,Why",
     "dq,a,,,",
@@ -36,6 +40,32 @@ test "a malformed row is refused with its line" {
 }
 
 test "an action is refused the second time for a bib" {
-  (first, second) = ("dq,a,,,Why", "dq,a,,,Why else")
+  (first, second) =
+    each(("dq,a,,,Why", "dq,a,,,Why else"), ("reject,a,0:00:05,,Why", "reject,a,,,Why"))
   expect parse_lines([first, second]) fails BadInput { line: 3, .. }
+}
+
+// The reads that are left of these, apart from the steady finishers'. The gun is at 10 s.
+fn reads_after(reads: Str, rows: [Str]) -> Text {
+  parse_lines(rows)
+    .apply(Race { ..race_with(reads, ""), gun: 10_000 }).reads
+    .filter(read => not read.bib[0].is_digit())
+    .map(read => "{read.bib}@{read.time / 1000}")
+    .join(" ")
+}
+
+test "a reject removes a chip's reads up to and including its time from the gun, or all of them" {
+  (row, expected) = each(
+    ("reject,a,0:00:00,,Why", "a@900 q@20 a@20"),
+    ("reject,a,0:00:09.999,,Why", "a@900 q@20 a@20"),
+    ("reject,a,0:00:10,,Why", "a@900 q@20"),
+    ("reject,a,,,Why", "q@20"),
+    ("reject,q,,,Why", "a@900 a@5 a@20"),
+  )
+  expect reads_after("a@900 a@5 q@20 a@20", [row]) == expected
+}
+
+test "a reject that removes no read is refused" {
+  row = each("reject,a,0:14:49.999,,Why", "reject,b,,,Why", "reject,q,,,Why")
+  expect reads_after("a@900", ["reject,1,,,Why", row]) fails BadInput { line: 3, .. }
 }

@@ -61,8 +61,10 @@ fn load_race(options: Options) -> Race {
 // Returns the race as it was decided, and the rows that are left for its review list.
 fn apply_decisions(file: cli.File?, take recorded: Race) -> (Race, List<Settlement>) {
   given = file else return (recorded, [])
-  rows = load(given, text => decisions.parse(text, recorded))
-  (rows.apply(recorded), rows.settlements)
+  load(given, text => {
+    rows = decisions.parse(text, recorded)
+    (rows.apply(recorded), rows.settlements)
+  })
 }
 
 fn refuse_to_overwrite_inputs(options: Options, output: Path) {

@@ -469,9 +469,32 @@ test "a bad decision is refused with its line, and nothing is written" with scen
       ("dq,1,2:30:00,,Why", "dq takes no time"),
       ("dq,9,,,Why", "bib 9 isn't in the list of runners"),
       ("dq,6,,,Why", "bib 6 already has a dq row"),
+      ("reject,1,2:29:59.999,,Why", "this removes no read of chip 1"),
     )
     expect run_decided(6, four_reads, six_presses, ["dq,6,,,Cut the course", row])
       == refusal("decisions.csv: line 3: {problem}")
     expect saved_files() == (none, none)
+  })
+}
+
+test "rejected reads count as never made" with scenarios {
+  with_example(() => {
+    run = run_decided(
+      6,
+      "5,11:20:00 5,11:20:00.3 6,11:25:00 1,11:30:00 99,11:35:00 2,11:41:00 4,12:10:00 5,12:20:00",
+      "{four_presses} 1:20:00,",
+      [
+        "reject,5,2:20:00.3,,Passed the mat with a lap to go",
+        "reject,6,,,Dropped out",
+        "reject,99,,,Test chip",
+      ],
+      "--gun 9:00:00",
+    )
+    expect run
+      == decided(summary(presses: 5, used: 5, finishers: 5, recovered: 1, untimed: 1, items: 1))
+    expect results_column(1) == "1 2 3 4 5 6"
+    expect results_column(5) == "chip chip backup chip chip none"
+    expect saved_rows("results.csv")[4][4..] == ["3:20:00.000", "chip", "5", ""]
+    expect listed() == "prize 3"
   })
 }

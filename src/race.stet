@@ -70,12 +70,12 @@ pub data Row { line: Int, cells: List<Text> }
 
 pub fn Row.error(self, problem: Str) -> BadInput { BadInput { line: @line, problem } }
 
-fn Row.bib(self, column: Size) -> Text {
+pub fn Row.bib(self, column: Size) -> Text {
   if @cells[column].is_empty() { fail @error("the bib is blank") }
   @cells[column]
 }
 
-fn Row.time(self, column: Size) -> Reading {
+pub fn Row.time(self, column: Size) -> Reading {
   race_time.parse(@cells[column]) else fail @bad_time(column)
 }
 
