@@ -13,6 +13,7 @@ pub data Settlement { reason: Reason, bibs: Text, time: Int?, note: Text, line: 
 // Each action's rows, in the order of the file.
 pub data Decisions {
   rejections: Map<Text, Rejection> = Map(),  // by the bib that the chip was issued with
+  kept: Set<Text> = Set(),
   disqualified: Set<Text> = Set(),
   settlements: List<Settlement> = [],
 }
@@ -40,6 +41,10 @@ pub fn parse(text: Str, race: Race) -> Decisions {
 
         decisions.rejections[bib] = Rejection { until, line: row.line }
       }
+      "keep" => {
+        require_blank(row, [time_column, value_column])
+        decisions.keep(row, runner_in(row, bib_column, race))
+      }
       "dq" => {
         require_blank(row, [time_column, value_column])
         bib = runner_in(row, bib_column, race)
@@ -54,6 +59,14 @@ pub fn parse(text: Str, race: Race) -> Decisions {
   }
 
   decisions
+}
+
+fn Decisions.keep(edit self, row: Row, bib: Str) {
+  if @kept.has(bib) {
+    fail row.error("bib {bib} is named twice among the swap and keep rows")
+  }
+
+  @kept.add(bib)
 }
 
 fn require_blank(row: Row, unused: [Size]) {
@@ -91,7 +104,7 @@ fn parse_settlement(row: Row) -> Settlement {
 
 // Returns the race as the officials say that it was. Items are settled later, once they're listed.
 pub fn Decisions.apply(self, race: Race) -> Race {
-  Race { ..race, reads: @unrejected_reads(race), disqualified: @disqualified }
+  Race { ..race, reads: @unrejected_reads(race), kept: @kept, disqualified: @disqualified }
 }
 
 fn Decisions.unrejected_reads(self, race: Race) -> List<Read> {

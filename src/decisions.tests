@@ -30,6 +30,10 @@ test "a malformed row is refused with its line" {
     "reject,a,soon,,Why",
     "reject,a,-0:00:01,,Why",
     "reject,a,,b,Why",
+    "keep,,,,Why",
+    "keep,q,,,Why",
+    "keep,a,0:15:00,,Why",
+    "keep,a,,b,Why",
     "dq,,,,Why",
     "dq,q,,,Why",
     "dq,a,,,",
@@ -40,8 +44,11 @@ test "a malformed row is refused with its line" {
 }
 
 test "an action is refused the second time for a bib" {
-  (first, second) =
-    each(("dq,a,,,Why", "dq,a,,,Why else"), ("reject,a,0:00:05,,Why", "reject,a,,,Why"))
+  (first, second) = each(
+    ("dq,a,,,Why", "dq,a,,,Why else"),
+    ("reject,a,0:00:05,,Why", "reject,a,,,Why"),
+    ("keep,a,,,Why", "keep,a,,,Why"),
+  )
   expect parse_lines([first, second]) fails BadInput { line: 3, .. }
 }
 

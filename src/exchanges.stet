@@ -73,6 +73,7 @@ pub spec fn wore(
 }
 
 // Two runners exchanged chips if each was noted at the other's chip time, and nobody else fits.
+// A runner who is to keep their chip is never swapped, but still counts as somebody who fits.
 pub fn find(race: Race, chips: Chips, clock: BackupClock, tolerance: Int) -> Exchanges {
   claim every chip in 0..chips.list.size { result.partner(chip) < chips.list.size }
   claim every chip in 0..chips.list.size {
@@ -89,6 +90,7 @@ pub fn find(race: Race, chips: Chips, clock: BackupClock, tolerance: Int) -> Exc
     [other] = mirrors(stray, strays, chips, tolerance) else continue
     prove wore(race, chips, clock, stray.chip, other.chip, tolerance)
     prove wore(race, chips, clock, other.chip, stray.chip, tolerance)
+    if [stray, other].any(seen => race.kept.has(chips.list[seen.chip].bib)) { continue }
     if mirrors(other, strays, chips, tolerance).size == 1 { found.add(stray.chip, other.chip) }
   }
 

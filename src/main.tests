@@ -498,3 +498,19 @@ test "rejected reads count as never made" with scenarios {
     expect listed() == "prize 3"
   })
 }
+
+test "a swap that's found isn't made for a runner who is kept" with scenarios {
+  with_example(() => {
+    run = run_decided(
+      6,
+      "{four_reads} 3,2:55:00 5,3:20:00",
+      "0:30:00,1 0:41:00,2 0:55:00,5 1:10:00,4 1:20:00,3 1:40:00,6",
+      ["settle,5 3,2:55:00,possible_exchange,The bib was misread", "keep,3,,,Video shows 3 first"],
+    )
+    counts = summary(presses: 6, used: 6, finishers: 6, recovered: 0, untimed: 0, items: 1)
+    expect run == decided(counts, settled: 1)
+    expect placed() == "1 2 3 4 5 6" and results_column(5) == "chip chip chip chip chip chip"
+    expect listed() == "possible_exchange 5 3, possible_exchange 3 5"
+    expect settled_notes() == ["The bib was misread", ""]
+  })
+}

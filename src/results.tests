@@ -77,3 +77,8 @@ test "a bib that's noted over and over doesn't outvote the others on the clock" 
   )
   expect finishers(race).contains("b@900.0 backup")
 }
+
+test "keeping a third runner who fits doesn't make an exchange certain" {
+  race = Race { ..race_with("a@900 x@1500 y@1500.5", "x@900 y@900.5 a@1500"), kept: Set.of(["y"]) }
+  expect work_out(race, tolerance).finishes.all(finish => finish.source == :chip)
+}

@@ -289,3 +289,8 @@ test "a disqualified runner gets no item about a prize, but keeps the others" {
   expect reviewed(disqualify(race_with("", "a@50"), "a"), overall: 3) == "unsure_clock a"
   expect reviewed(disqualify(race_with("a@50 a@150", ""), "a"), overall: 3) == "read_again a"
 }
+
+test "a swap that either runner is kept from is listed as a possible exchange" {
+  race = Race { ..race_with("a@900 x@1500", "x@900 a@1500"), kept: Set.of([each("a", "x")]) }
+  expect reviewed(race) == "possible_exchange x a, possible_exchange a x"
+}
