@@ -13,7 +13,8 @@ pub data Settlement { reason: Reason, bibs: Text, time: Int?, note: Text, line: 
 // Each action's rows, in the order of the file.
 pub data Decisions {
   rejections: Map<Text, Rejection> = Map(),  // by the bib that the chip was issued with
-  kept: Set<Text> = Set(),
+  wearers: Map<Text, Text> = Map(),          // who wore each chip that was swapped
+  kept: Set<Text> = Set(),                   // everybody in a swap row or a keep row
   disqualified: Set<Text> = Set(),
   settlements: List<Settlement> = [],
 }
@@ -40,6 +41,14 @@ pub fn parse(text: Str, race: Race) -> Decisions {
         }
 
         decisions.rejections[bib] = Rejection { until, line: row.line }
+      }
+      "swap" => {
+        require_blank(row, [time_column])
+        (bib, other) = (runner_in(row, bib_column, race), runner_in(row, value_column, race))
+        decisions.keep(row, bib)
+        decisions.keep(row, other)
+        decisions.wearers[bib] = other
+        decisions.wearers[other] = bib
       }
       "keep" => {
         require_blank(row, [time_column, value_column])
@@ -104,8 +113,11 @@ fn parse_settlement(row: Row) -> Settlement {
 
 // Returns the race as the officials say that it was. Items are settled later, once they're listed.
 pub fn Decisions.apply(self, race: Race) -> Race {
-  Race { ..race, reads: @unrejected_reads(race), kept: @kept, disqualified: @disqualified }
+  reads = @unrejected_reads(race).map(read => Read { ..read, bib: @wearer_of(read.bib) })
+  Race { ..race, reads, swapped: Set.of(@wearers.keys()), kept: @kept, disqualified: @disqualified }
 }
+
+fn Decisions.wearer_of(self, chip: Text) -> Text { @wearers.get(chip) else chip }
 
 fn Decisions.unrejected_reads(self, race: Race) -> List<Read> {
   removed = Set.of(race.reads.filter(read => @rejects(read, race.gun)).map(read => read.bib))

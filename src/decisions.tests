@@ -30,6 +30,12 @@ test "a malformed row is refused with its line" {
     "reject,a,soon,,Why",
     "reject,a,-0:00:01,,Why",
     "reject,a,,b,Why",
+    "swap,a,,,Why",
+    "swap,,,b,Why",
+    "swap,a,,q,Why",
+    "swap,q,,b,Why",
+    "swap,a,,a,Why",
+    "swap,a,0:15:00,b,Why",
     "keep,,,,Why",
     "keep,q,,,Why",
     "keep,a,0:15:00,,Why",
@@ -75,4 +81,20 @@ test "a reject removes a chip's reads up to and including its time from the gun,
 test "a reject that removes no read is refused" {
   row = each("reject,a,0:14:49.999,,Why", "reject,b,,,Why", "reject,q,,,Why")
   expect reads_after("a@900", ["reject,1,,,Why", row]) fails BadInput { line: 3, .. }
+}
+
+test "a runner is named only once among the swap and keep rows" {
+  first = each("keep,a,,,Why", "swap,a,,b,Why", "swap,b,,a,Why")
+  second = each("keep,a,,,Why", "swap,a,,x,Why", "swap,x,,a,Why")
+  expect parse_lines([first, second]) fails BadInput { line: 3, .. }
+}
+
+test "a swap gives every read of each chip to its wearer" {
+  expect reads_after("a@5 x@800 a@900 b@950", ["swap,a,,b,Why"]) == "b@5 x@800 b@900 a@950"
+  expect reads_after("a@900", ["swap,b,,a,Why", "swap,x,,y,Why"]) == "b@900"
+}
+
+test "a reject names a chip as it was issued, even if its row is after the swap" {
+  expect reads_after("a@900 b@950", ["swap,a,,b,Why", "reject,a,,,Why"]) == "a@950"
+  expect reads_after("a@900", ["swap,a,,b,Why", "reject,b,,,Why"]) fails BadInput { line: 3, .. }
 }

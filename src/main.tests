@@ -514,3 +514,47 @@ test "a swap that's found isn't made for a runner who is kept" with scenarios {
     expect settled_notes() == ["The bib was misread", ""]
   })
 }
+
+test "a swap holds with one chip unread, and isn't listed" with scenarios {
+  with_example(() => {
+    run = run_decided(
+      6,
+      "{four_reads} 5,2:55:00",
+      "0:30:00,1 0:41:00,2 0:55:00, 1:10:00,4 1:20:00,5 1:40:00,6",
+      ["swap,3,,5,Both confirmed it"],
+      "--overall-prizes 4",
+    )
+    expect run
+      == decided(summary(presses: 6, used: 6, finishers: 6, recovered: 1, untimed: 0, items: 0))
+    expect placed() == "1 2 3 4 5 6"
+    expect results_column(5) == "chip chip exchanged_chip chip backup chip"
+    expect saved_rows("results.csv")[2][4..] == ["2:55:00.000", "exchanged_chip", "3", ""]
+    expect saved_rows("results.csv")[4][4] == "3:20:00.000"
+    expect listed() == ""
+  })
+}
+
+test "a swap holds with no clock" with scenarios {
+  with_example(() => {
+    expect run_decided(4, three_reads, "", ["swap,4,,1,Both confirmed it"]).exit_code == 1
+    expect placed() == "4 2 1" and results_column(5) == "exchanged_chip chip exchanged_chip none"
+    expect listed() == "no_clock "
+  })
+}
+
+test "a swap isn't undone by bibs that were noted at the chips as they were issued" with scenarios {
+  with_example(() => {
+    _ = run_decided(6, "{four_reads} 3,2:55:00 5,3:20:00", "{four_presses} 1:20:00,5 1:40:00,6", [
+      "swap,3,,5,Why",
+    ])
+    expect placed() == "1 2 5 4 3 6"
+    expect listed() == "possible_exchange 3 5, possible_exchange 5 3"
+  })
+}
+
+test "a winner by a swap needs a press, as with their own chip" with scenarios {
+  with_example(() => {
+    _ = run_decided(6, "{three_reads} 5,2:20:00", four_presses, ["swap,5,,6,Both confirmed it"])
+    expect result_of("6") == "exchanged_chip,,no_press"
+  })
+}

@@ -18,7 +18,8 @@ pub data Race {
   earliest_finish: Reading = 0,  // from the gun
 
   // The rest is what the officials decided, by bib.
-  kept: Set<Text> = Set(),  // No swap that the program finds for them is made.
+  swapped: Set<Text> = Set(),  // Their reads have already been given to the chips' wearers.
+  kept: Set<Text> = Set(),     // No swap that the program finds for them is made.
   disqualified: Set<Text> = Set(),
 }
 
