@@ -1,8 +1,8 @@
 // Picks each chip's valid time from all that the mat read.
 import ./race { Race, Read }
 
-// The time counts from the gun.
-pub data Chip { bib: Text, time: Int }
+// The time counts from the gun. An official time stands in for the chip of a runner who has none.
+pub data Chip { bib: Text, time: Int, is_official: Bool = false }
 
 pub type Chips {
   pub readonly list: List<Chip>,            // in order of time
@@ -30,35 +30,60 @@ pub spec fn is_valid_time(race: Race, bib: Text, time: Int) -> Bool {
     }
 }
 
-// A chip's valid time is its first read from the earliest finish on. Ties keep the reads' order.
+pub spec fn are_official_times_valid(race: Race) -> Bool {
+  every bib, time in race.official_times {
+    time >= race.earliest_finish and not has_valid_read(race, bib)
+  }
+}
+
+pub spec fn is_official_time(race: Race, bib: Text, time: Int) -> Bool {
+  race.official_times.get(bib) is some(given) and given == time
+}
+
+// A chip's valid time is its first read from the earliest finish on. Ties keep the reads' order,
+// and then that of the official times.
 pub fn Chips.new(race: Race) -> Chips {
+  proved require are_official_times_valid(race)
   claim every read in race.reads {
     if is_valid_read(race, read) { result.positions.has(read.bib) }
   }
 
-  claim every chip in result.list { is_valid_time(race, chip.bib, chip.time) }
+  claim every bib, _ in race.official_times { result.positions.has(bib) }
+  claim every chip in result.list {
+    if chip.is_official {
+      is_official_time(race, chip.bib, chip.time)
+    } else {
+      is_valid_time(race, chip.bib, chip.time)
+    }
+  }
 
   var list = List<Chip>(), positions = Map<Text, Size>()
-  in_order = race.reads.sorted_by(read => read.time)
-  for done, read in in_order {
+  var in_order = race.reads.map(read => Chip { bib: read.bib, time: read.time - race.gun })
+  in_order += race.official_times.map((bib, time) => Chip { bib, time, is_official: true })
+  in_order.sort_by(chip => chip.time)
+  for done, next in in_order {
     invariant every chip in list {
-      every i in done..in_order.size { chip.time <= in_order[i].time - race.gun }
+      every i in done..in_order.size { chip.time <= in_order[i].time }
     }
 
     invariant every i in 0..done {
-      if is_valid_read(race, in_order[i]) { positions.has(in_order[i].bib) }
+      if in_order[i].time >= race.earliest_finish { positions.has(in_order[i].bib) }
     }
 
-    time = read.time - race.gun
-    if time < race.earliest_finish or positions.has(read.bib) { continue }
-    positions[read.bib] = list.size
-    list.push(Chip { bib: read.bib, time })
+    if next.time < race.earliest_finish or positions.has(next.bib) { continue }
+    positions[next.bib] = list.size
+    list.push(next)
   }
 
   Chips { list, positions }
 }
 
 pub fn Chips.times(self) -> List<Int> { @list.map(chip => chip.time) }
+
+// Only these say anything about the backup clock.
+pub fn Chips.mat_times(self) -> List<Int> {
+  @list.filter_map(chip => if chip.is_official { none } else { chip.time })
+}
 
 test "a chip's time is its first read from the earliest finish on, and counts from the gun" {
   seen = [("a", 900), ("b", 50), ("c", 300), ("a", 400), ("b", 300), ("d", 100), ("e", 99)]

@@ -7,6 +7,8 @@ import ./review_item { Reason }
 // A chip's reads count as never made, up to and including a time from the gun if there is one.
 pub data Rejection { until: Reading?, line: Int }
 
+pub data OfficialTime { time: Reading, line: Int }
+
 // Names a review item by its cells in review.csv.
 pub data Settlement { reason: Reason, bibs: Text, time: Int?, note: Text, line: Int }
 
@@ -15,6 +17,7 @@ pub data Decisions {
   rejections: Map<Text, Rejection> = Map(),  // by the bib that the chip was issued with
   wearers: Map<Text, Text> = Map(),          // who wore each chip that was swapped
   kept: Set<Text> = Set(),                   // everybody in a swap row or a keep row
+  times: Map<Text, OfficialTime> = Map(),
   disqualified: Set<Text> = Set(),
   settlements: List<Settlement> = [],
 }
@@ -53,6 +56,12 @@ pub fn parse(text: Str, race: Race) -> Decisions {
       "keep" => {
         require_blank(row, [time_column, value_column])
         decisions.keep(row, runner_in(row, bib_column, race))
+      }
+      "time" => {
+        require_blank(row, [value_column])
+        bib = runner_in(row, bib_column, race)
+        if decisions.times.has(bib) { fail repeated(row) }
+        decisions.times[bib] = OfficialTime { time: row.time(time_column), line: row.line }
       }
       "dq" => {
         require_blank(row, [time_column, value_column])
@@ -114,7 +123,14 @@ fn parse_settlement(row: Row) -> Settlement {
 // Returns the race as the officials say that it was. Items are settled later, once they're listed.
 pub fn Decisions.apply(self, race: Race) -> Race {
   reads = @unrejected_reads(race).map(read => Read { ..read, bib: @wearer_of(read.bib) })
-  Race { ..race, reads, swapped: Set.of(@wearers.keys()), kept: @kept, disqualified: @disqualified }
+  Race {
+    ..race,
+    reads,
+    swapped: Set.of(@wearers.keys()),
+    kept: @kept,
+    official_times: @checked_times(race, reads),
+    disqualified: @disqualified,
+  }
 }
 
 fn Decisions.wearer_of(self, chip: Text) -> Text { @wearers.get(chip) else chip }
@@ -134,4 +150,27 @@ fn Decisions.rejects(self, read: Read, gun: Reading) -> Bool {
   rejection = @rejections.get(read.bib) else return false
   until = rejection.until else return true
   read.time <= gun + until
+}
+
+// `reads` are those that are left after the rejects and the swaps.
+fn Decisions.checked_times(self, race: Race, reads: [Read]) -> Map<Text, Reading> {
+  opening = race.gun + race.earliest_finish
+  timed = Set.of(
+    reads.filter(read => read.time >= opening and @times.has(read.bib)).map(read => read.bib)
+  )
+  var times = Map<Text, Reading>()
+  for bib, official in @times {
+    OfficialTime { time, line } = official
+    if time < race.earliest_finish {
+      fail BadInput { line, problem: "this time is before the earliest finish" }
+    }
+
+    if timed.has(bib) {
+      fail BadInput { line, problem: "bib {bib} has a chip time, which has to be rejected first" }
+    }
+
+    times[bib] = time
+  }
+
+  times
 }

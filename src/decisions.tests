@@ -40,6 +40,11 @@ test "a malformed row is refused with its line" {
     "keep,q,,,Why",
     "keep,a,0:15:00,,Why",
     "keep,a,,b,Why",
+    "time,a,,,Why",
+    "time,q,0:15:00,,Why",
+    "time,a,soon,,Why",
+    "time,a,-0:15:00,,Why",
+    "time,a,0:15:00,b,Why",
     "dq,,,,Why",
     "dq,q,,,Why",
     "dq,a,,,",
@@ -54,6 +59,7 @@ test "an action is refused the second time for a bib" {
     ("dq,a,,,Why", "dq,a,,,Why else"),
     ("reject,a,0:00:05,,Why", "reject,a,,,Why"),
     ("keep,a,,,Why", "keep,a,,,Why"),
+    ("time,a,0:15:00,,Why", "time,a,0:15:00,,Why"),
   )
   expect parse_lines([first, second]) fails BadInput { line: 3, .. }
 }
@@ -97,4 +103,27 @@ test "a swap gives every read of each chip to its wearer" {
 test "a reject names a chip as it was issued, even if its row is after the swap" {
   expect reads_after("a@900 b@950", ["swap,a,,b,Why", "reject,a,,,Why"]) == "a@950"
   expect reads_after("a@900", ["swap,a,,b,Why", "reject,b,,,Why"]) fails BadInput { line: 3, .. }
+}
+
+// The gun is at 10 s, and the earliest finish is a minute after it.
+fn official_times(reads: Str, rows: [Str]) -> Map<Text, Reading> {
+  race = Race { ..race_with(reads, ""), gun: 10_000, earliest_finish: 60_000 }
+  parse_lines(rows).apply(race).official_times
+}
+
+test "a time is refused before the earliest finish" {
+  expect official_times("", ["time,a,0:01:00,,Why"]).get("a") == 60_000
+  expect official_times("", ["time,a,0:00:59.999,,Why"]) fails BadInput { line: 2, .. }
+}
+
+test "a time is refused just for a runner who has a chip time after the rejects and swaps" {
+  time = "time,a,0:20:00,,Why"
+  expect official_times("a@69.999", [time]).has("a")
+  expect official_times("a@900", [time, each("reject,a,,,Why", "swap,a,,b,Why")]).has("a")
+  expect official_times("a@70", [time]) fails BadInput { line: 2, .. }
+  expect official_times("b@900", [time, "swap,a,,b,Why"]) fails BadInput { line: 2, .. }
+  expect official_times("a@900 a@999", [time, "reject,a,0:15:00,,Why"]) fails BadInput {
+    line: 2,
+    ..,
+  }
 }

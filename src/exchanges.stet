@@ -134,6 +134,7 @@ fn stray_sightings(race: Race, chips: Chips, clock: BackupClock, tolerance: Int)
       stray.chip < chip and is_stray(race, chips, clock, stray, tolerance)
     }
 
+    if read.is_official { continue }
     some([time]) = seen.get(read.bib) else continue
     if (time - read.time).abs() > 2 * tolerance { strays.push(Sighting { chip, time }) }
   }

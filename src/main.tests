@@ -558,3 +558,31 @@ test "a winner by a swap needs a press, as with their own chip" with scenarios {
     expect result_of("6") == "exchanged_chip,,no_press"
   })
 }
+
+test "times from the video are official, and take their presses" with scenarios {
+  with_example(() => {
+    run = run_decided(6, four_reads, six_presses, [
+      "time,5,3:20:00.2,,Seen on video",
+      "time,3,2:55:00.4,,Seen on video",
+    ])
+    expect run
+      == decided(summary(presses: 6, used: 6, finishers: 6, recovered: 0, untimed: 0, items: 0))
+    expect placed() == "1 2 3 4 5 6"
+    expect results_column(5) == "chip chip official chip official chip"
+    expect saved_rows("results.csv")[2][4..] == ["2:55:00.400", "official", "3", ""]
+    expect saved_rows("results.csv")[4][4..] == ["3:20:00.200", "official", "5", ""]
+    expect listed() == ""
+  })
+}
+
+test "an official time doesn't replace a chip time" with scenarios {
+  with_example(() => {
+    run = run_decided(6, four_reads, six_presses, [
+      "time,3,2:55:00.4,,Seen on video",
+      "time,4,3:09:59,,Seen on video",
+    ])
+    expect run
+      == refusal("decisions.csv: line 3: bib 4 has a chip time, which has to be rejected first")
+    expect saved_files() == (none, none)
+  })
+}

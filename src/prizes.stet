@@ -13,8 +13,8 @@ spec fn categories_of(race: Race, finish: Finish) -> [Text] {
   runner.categories
 }
 
-// Too few of those ahead have their own chip time, undoubted and more than `margin` earlier, to
-// fill the places.
+// Too few of those ahead have their own chip time or an official one, undoubted and more than
+// `margin` earlier, to fill the places.
 pub spec fn could_affect_prize(
   race: Race,
   ahead: [Finish],
@@ -33,7 +33,7 @@ pub spec fn could_affect_prize(
 }
 
 spec fn is_clear_of(other: Finish, doubted: Set<Text>, cutoff: Int) -> Bool {
-  other.source == :chip and other.time < cutoff and not doubted.has(other.bib)
+  other.source is :chip | :official and other.time < cutoff and not doubted.has(other.bib)
 }
 
 pub proof fn more_doubt_frees_more_places(
@@ -102,8 +102,8 @@ spec fn count_in(race: Race, finishes: [Finish], group: Group) -> Int {
 type Leaders { count: Int = 0, last_time: Int = 0 }
 
 // Returns, for each finisher, the groups in which they might be in a winning place. Only a runner
-// with their own chip's time, which nobody doubts and which is more than `margin` earlier, is sure
-// to stay ahead of them.
+// with their own chip's time or an official one, which nobody doubts and which is more than
+// `margin` earlier, is sure to stay ahead of them.
 pub fn at_stake(
   race: Race,
   finishes: [Finish],
@@ -140,7 +140,7 @@ pub fn at_stake(
       are_among(known, race, finishes[..done + 1], group, doubted)
     }
 
-    if finish.source != :chip or doubted.has(finish.bib) { continue }
+    if not finish.source.is_own_time() or doubted.has(finish.bib) { continue }
 
     groups = groups_of(race, finish)
     for counted, group in groups {

@@ -19,7 +19,8 @@ pub data Race {
 
   // The rest is what the officials decided, by bib.
   swapped: Set<Text> = Set(),  // Their reads have already been given to the chips' wearers.
-  kept: Set<Text> = Set(),     // No swap that the program finds for them is made.
+  kept: Set<Text> = Set(),  // No swap that the program finds for them is made.
+  official_times: Map<Text, Reading> = Map(),  // from the gun, in the order of their rows
   disqualified: Set<Text> = Set(),
 }
 

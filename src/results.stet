@@ -1,12 +1,15 @@
 // Works out who finished when, and where each time came from.
 import ./alignment { Crossing, Estimate }
 import ./backup_clock { BackupClock, Guess }
-import ./chips { Chips, has_valid_read, is_valid_read, is_valid_time }
+import ./chips { Chips, has_valid_read, is_official_time, is_valid_read, is_valid_time }
 import ./exchanges { Exchanges }
 import ./notes { Note, is_missed }
 import ./race { Race, are_in_order }
 
-pub type Source = chip | exchanged_chip | backup
+pub type Source = chip | exchanged_chip | backup | official
+
+// For prizes, an official time is as good as the runner's own chip time.
+pub fn Source.is_own_time(self) -> Bool { self is :chip | :official }
 
 // The time counts from the gun. `press` is the position of the press that supports it.
 pub data Finish { bib: Text, time: Int, source: Source, press: Size? }
@@ -52,6 +55,8 @@ spec fn has_true_source(race: Race, finish: Finish) -> Bool {
       read.bib != finish.bib and is_valid_time(race, read.bib, finish.time)
     }
     :backup => was_noted(race, finish) and not has_valid_read(race, finish.bib)
+    :official =>
+      is_official_time(race, finish.bib, finish.time) and not has_valid_read(race, finish.bib)
   }
 }
 
@@ -89,14 +94,20 @@ spec fn took_time_of(
 spec fn is_from_worn_chip(valid: Chips, exchanged: Exchanges, finish: Finish) -> Bool {
   issued = valid.positions.get(finish.bib) else return finish.source == :backup
   worn = exchanged.partner(issued)
-  valid.list.get(worn)?.time == finish.time
-    and finish.source == if worn == issued { Source.chip } else { Source.exchanged_chip }
+  chip = valid.list.get(worn) else return false
+  chip.time == finish.time
+    and if worn == issued {
+      finish.source == if chip.is_official { Source.official } else { Source.chip }
+    } else {
+      finish.source == :exchanged_chip
+    }
 }
 
 // `tolerance` is how far a press may be from the moment that its runner crossed.
 pub fn work_out(race: Race, tolerance: Int) -> Results {
   require tolerance >= 0
   proved require are_in_order(race.presses)
+  proved require chips.are_official_times_valid(race)
   claim presses_rise(result.finishes)
   claim is_ranked(result.finishes)
   claim every finish in result.finishes { has_true_source(race, finish) }
@@ -213,20 +224,29 @@ fn find_clock(race: Race, valid: Chips, tolerance: Int) -> BackupClock? {
   for press in race.presses {
     bib = press.bib else continue
     chip = valid.positions.get(bib) else continue
-    if not noted.has(chip) {
+    if not noted.has(chip) and not valid.list[chip].is_official {
       noted[chip] = Guess { press: press.time, chip: valid.list[chip].time }
     }
   }
 
-  backup_clock.find(race.presses.map(press => press.time), valid.times(), noted.values(), tolerance)
+  backup_clock.find(
+    race.presses.map(press => press.time),
+    valid.mat_times(),
+    noted.values(),
+    tolerance,
+  )
 }
 
 // This is `has_true_source` in terms of the valid chips.
 spec fn is_from(race: Race, valid: Chips, finish: Finish) -> Bool {
   match finish.source {
-    :chip => any chip in valid.list { chip.bib == finish.bib and chip.time == finish.time }
+    :chip | :official => any chip in valid.list {
+      chip.bib == finish.bib
+        and chip.time == finish.time
+        and chip.is_official == (finish.source == :official)
+    }
     :exchanged_chip => any chip in valid.list {
-      chip.bib != finish.bib and chip.time == finish.time
+      chip.bib != finish.bib and chip.time == finish.time and not chip.is_official
     }
     :backup => was_noted(race, finish) and not valid.positions.has(finish.bib)
   }
@@ -343,7 +363,8 @@ fn name_finishers(
     if crossing.chip is some(chip) {
       issued = exchanged.partner(chip)
       bib = valid.list[issued].bib
-      source: Source = if issued == chip { :chip } else { :exchanged_chip }
+      own: Source = if valid.list[chip].is_official { :official } else { :chip }
+      source: Source = if issued == chip { own } else { :exchanged_chip }
       if race.runners.has(bib) { finishes.push(Finish { bib, time, source, press }) }
     } else if press is some(at) and race.presses[at].bib is some(bib) {
       is_missing = race.runners.has(bib) and not valid.positions.has(bib) and not recovered.has(bib)

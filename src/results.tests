@@ -1,4 +1,4 @@
-import ./sample { race_with, tolerance }
+import ./sample { race_with, tolerance, with_official }
 
 // Shows the finishers other than the steady ones, to a tenth of a second, with their press numbers.
 fn finishers(race: Race) -> Text {
@@ -81,4 +81,39 @@ test "a bib that's noted over and over doesn't outvote the others on the clock" 
 test "keeping a third runner who fits doesn't make an exchange certain" {
   race = Race { ..race_with("a@900 x@1500 y@1500.5", "x@900 y@900.5 a@1500"), kept: Set.of(["y"]) }
   expect work_out(race, tolerance).finishes.all(finish => finish.source == :chip)
+}
+
+test "an official time replaces a recovered one, and takes a press as a chip would" {
+  (presses, expected) = each(
+    ("a@900.7", "a@900.0 official #5"),
+    ("@900.7", "a@900.0 official #5"),
+    ("a@950", "a@900.0 official"),
+    ("b@899.9", "b@899.9 backup #5, a@900.0 official"),
+  )
+  expect finishers(with_official(race_with("", presses), "a@900")) == expected
+}
+
+test "equal times go chips first, and then in the order of the rows" {
+  expect finishers(with_official(race_with("y@900", ""), "x@900 a@900 z@899 b@900"))
+    == "z@899.0 official, y@900.0 chip, x@900.0 official, a@900.0 official, b@900.0 official"
+}
+
+test "an official time is never swapped, and doesn't stop another swap" {
+  expect finishers(with_official(race_with("x@1500", "x@900 a@1500"), "a@900"))
+    == "a@900.0 official #5, x@1500.0 chip #6"
+  expect finishers(with_official(race_with("a@900 x@1500", "x@900 y@900.5 a@1500"), "y@1500.5"))
+    == "x@900.0 exchanged_chip #5, a@1500.0 exchanged_chip #7, y@1500.5 official"
+}
+
+test "official times don't find a clock, but stand without one" {
+  race =
+    with_official(Race { ..race_with("", "a@900 b@1000 x@1250"), reads: [] }, "a@900 b@1000 x@1250")
+  expect work_out(race, tolerance).clock is none
+  expect finishers(race) == "a@900.0 official, b@1000.0 official, x@1250.0 official"
+}
+
+test "nor do they move one" {
+  race = race_with("", "a@900 @1000")
+  expect work_out(with_official(race, "a@901 b@1001"), tolerance).clock
+    == work_out(race, tolerance).clock
 }

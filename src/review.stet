@@ -41,7 +41,7 @@ spec fn lists_unseen_winners(
   places: Prizes,
 ) -> Bool {
   every at, finish in finishes {
-    if finish.source == :chip
+    if finish.source is :chip | :official
         and finish.press is none
         and wins_prize(race, finishes[..at], finish, places) {
       has_item(items, :no_press, finish.bib)
@@ -164,9 +164,12 @@ fn no_press_items(race: Race, finishes: [Finish], places: Prizes) -> List<Item> 
   wins = prizes.won(race, finishes, places)
   var items = List<Item>()
   for at, finish in finishes {
-    if finish.source != :chip or finish.press is not none or wins[at].is_empty() { continue }
+    if not finish.source.is_own_time() or finish.press is not none or wins[at].is_empty() {
+      continue
+    }
+
     names = wins[at].map(group => group.describe()).join(" and ")
-    detail = "No press supports this chip time, which wins a prize {names}."
+    detail = "No press supports this {finish.source.name} time, which wins a prize {names}."
     items.push(Item { reason: :no_press, time: finish.time, bibs: [finish.bib], detail })
   }
 

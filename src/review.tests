@@ -1,7 +1,7 @@
 import ./race { Press, Runner }
 import ./results
 import ./review_item { Reason }
-import ./sample { race_with, tolerance }
+import ./sample { race_with, tolerance, with_official }
 
 // Shows each item's reason and bibs.
 fn reviewed(race: Race, overall: Size = 0, per_category: Size = 0) -> Text {
@@ -293,4 +293,26 @@ test "a disqualified runner gets no item about a prize, but keeps the others" {
 test "a swap that either runner is kept from is listed as a possible exchange" {
   race = Race { ..race_with("a@900 x@1500", "x@900 a@1500"), kept: Set.of([each("a", "x")]) }
   expect reviewed(race) == "possible_exchange x a, possible_exchange a x"
+}
+
+test "an official time fills a winning place, unless it has no press" {
+  (presses, expected) = each(("x@900", ""), ("@900", ""), ("", "prize y, no_press x"))
+  race = with_official(race_with("", "{presses} y@1000"), "x@900")
+  expect reviewed(race, per_category: 1) == expected
+}
+
+test "an official time counts as a chip in a crowd" {
+  race = with_official(race_with("a@900 x@901", "@900 @900.5 @901"), "b@900.5")
+  expect reviewed(race) == "crowd a b x"
+}
+
+test "a runner with an official time isn't listed for early reads, or for a note with no clock" {
+  race = Race {
+    ..race_with("a@5", ""),
+    earliest_finish: 50_000,
+    presses: [Press { time: 5000, bib: "a" }],
+  }
+
+  expect reviewed(race) == "no_clock, unused_note a, read_too_early a"
+  expect reviewed(with_official(race, "a@900")) == "no_clock"
 }

@@ -29,6 +29,11 @@ pub fn race_with(reads: Str, presses: Str) -> Race {
   }
 }
 
+// Gives the race these official times, which are written like reads.
+pub fn with_official(race: Race, times: Str) -> Race {
+  Race { ..race, official_times: Map.of_pairs(parse(times, 0)) }
+}
+
 fn parse(events: Str, lead: Int) -> List<(Text, Reading)> {
   events.words().map(event => {
     (bib, some(seconds)) = event.cut('@') else panic("expected bib@seconds")

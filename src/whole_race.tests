@@ -6,7 +6,7 @@ import ./race_time { Reading }
 import ./results { Results }
 import ./review
 import ./review_item { Reason }
-import ./sample { race_with, tolerance }
+import ./sample { race_with, tolerance, with_official }
 
 const places = Prizes { overall: 3, per_category: 3 }
 const no_prizes = Prizes { overall: 0, per_category: 0 }
@@ -188,8 +188,19 @@ fn muddle(reads: [(Bib, Tick)], presses: [(Bib?, Tick)]) -> Race {
   )
 }
 
-test "the rules hold in a muddle" (reads: List<(Bib, Tick)>, presses: List<(Bib?, Tick)>) {
-  race = muddle(reads, presses)
+// Leaves out the times that the decisions file would be refused for.
+fn with_times(race: Race, times: [(Bib, Tick)]) -> Race {
+  allowed =
+    times.filter(((bib, _)) => bib != :q and not race.reads.any(read => read.bib == bib.name))
+  with_official(race, allowed.map(((bib, tick)) => event(bib, tick)).join(" "))
+}
+
+test "the rules hold in a muddle" (
+  reads: List<(Bib, Tick)>,
+  presses: List<(Bib?, Tick)>,
+  times: List<(Bib, Tick)>,
+) {
+  race = with_times(muddle(reads, presses), each([], times))
   outcome = results.work_out(race, tolerance)
   items = review.list(race, outcome, Prizes { overall: 0, per_category: 1 }, tolerance)
   finishes = outcome.finishes
@@ -201,12 +212,16 @@ test "the rules hold in a muddle" (reads: List<(Bib, Tick)>, presses: List<(Bib?
     own = finishes.filter(finish => finish.bib == bib)
     first_read = race.reads.filter(it => it.bib == bib).map(it => it.time).min()
     is_noted = race.presses.any(press => press.bib == bib)
-    expect own.size == if first_read is not none or is_noted { 1 } else { 0 }
+    official = race.official_times.get(bib)
+    expect own.size
+      == if first_read is not none or is_noted or official is not none { 1 } else { 0 }
     finish = own.first() else continue
+    expect (finish.source == :official) == (official is not none)
     reasons = items.filter(item => item.bibs.has(bib)).map(item => item.reason)
     match finish.source {
       :chip => expect first_read == finish.time
       :exchanged_chip => expect first_read is not none and reasons.has(:exchanged_chips)
+      :official => expect official == finish.time
       :backup => {
         expect first_read is none and finish.press is some(at) and race.presses[at].bib == bib
         winner =
