@@ -1,5 +1,6 @@
 // Finds the chip times that the noted bibs cast doubt on.
 import ./alignment { Crossing }
+import ./chips { Chip }
 import ./race { Race }
 import ./race_time { show }
 import ./results { Results }
@@ -21,10 +22,11 @@ pub fn about_chips(race: Race, outcome: Results, tolerance: Int) -> List<Item> {
     // The crossing may be a tolerance away from its press, so its own time won't do here.
     beside = near(outcome.crossings, outcome.estimates[press].time, tolerance)
     if note is :conflicts(own) {
-      conflict = "{noted}, but its chip time is {show(outcome.chips.list[own].time)}"
-      suspects = beside.filter_map(other => other.chip).filter(chip => not confirmed.has(chip))
+      chip = outcome.chips.list[own]
+      conflict = "{noted}, but its {kind_of(chip)} time is {show(chip.time)}"
+      suspects = worn_chips(outcome, beside).filter(other => not confirmed.has(other))
       items.push(
-        if confirmed.has(own) or suspects.is_empty() {
+        if chip.is_official or confirmed.has(own) or suspects.is_empty() {
           Item { reason: :bib_conflict, time, bibs: [bib], detail: "{conflict}." }
         } else {
           possible_exchange(outcome, bib, time, conflict, suspects)
@@ -33,14 +35,20 @@ pub fn about_chips(race: Race, outcome: Results, tolerance: Int) -> List<Item> {
     } else if note is :agrees(own) {
       // If bibs were noted in the opposite order to their chips, one press is held back from its
       // chip. Within the tolerance, that makes a crowd, which is listed already.
-      own_time = outcome.chips.list[own].time
-      if (time - own_time).abs() <= tolerance { continue }
-      fact = "{noted}, out of turn for its chip time of {show(own_time)}"
-      suspects = beside.filter_map(other => other.chip).filter(chip => chip != own)
-      items.push(possible_exchange(outcome, bib, time, fact, suspects))
+      chip = outcome.chips.list[own]
+      if (time - chip.time).abs() <= tolerance { continue }
+      fact = "{noted}, out of turn for its {kind_of(chip)} time of {show(chip.time)}"
+      suspects = worn_chips(outcome, beside).filter(other => other != own)
+      items.push(
+        if chip.is_official or suspects.is_empty() {
+          Item { reason: :bib_conflict, time, bibs: [bib], detail: "{fact}." }
+        } else {
+          possible_exchange(outcome, bib, time, fact, suspects)
+        }
+      )
     } else if note == :missed {
       // A chip with no press, beside a press with no chip, may well be one runner.
-      suspects = beside.filter_map(other => if other.press is none { other.chip } else { none })
+      suspects = worn_chips(outcome, beside.filter(other => other.press is none))
       if suspects.is_empty() { continue }
       items.push(possible_exchange(outcome, bib, time, "{noted}, and has no chip time", suspects))
     }
@@ -52,6 +60,15 @@ pub fn about_chips(race: Race, outcome: Results, tolerance: Int) -> List<Item> {
 fn near(crossings: [Crossing], time: Int, tolerance: Int) -> [Crossing] {
   first = crossings.partition_point(other => other.time < time - tolerance)
   crossings[first..crossings.partition_point(other => other.time <= time + tolerance)]
+}
+
+// Nobody can have worn an official time.
+fn worn_chips(outcome: Results, crossings: [Crossing]) -> List<Size> {
+  crossings.filter_map(other => other.chip).filter(chip => not outcome.chips.list[chip].is_official)
+}
+
+fn kind_of(chip: Chip) -> Str {
+  if chip.is_official { "official" } else { "chip" }
 }
 
 fn possible_exchange(outcome: Results, bib: Str, time: Int, fact: Str, suspects: [Size]) -> Item {

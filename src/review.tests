@@ -316,3 +316,28 @@ test "a runner with an official time isn't listed for early reads, or for a note
   expect reviewed(race) == "no_clock, unused_note a, read_too_early a"
   expect reviewed(with_official(race, "a@900")) == "no_clock"
 }
+
+test "a bib that contradicts an official time is a conflict, and never a possible exchange" {
+  (reads, presses, expected) = each(
+    ("x@1500", "@900 a@1500", "bib_conflict a"),
+    ("x@1500", "x@900 @1500", "bib_conflict x"),
+    ("x@1500", "x@900 a@1500", "bib_conflict x, bib_conflict a"),
+    ("x@901.6", "x@900.4 a@901.4", "bib_conflict a, unclaimed_press"),
+    ("x@898.4", "a@899.2 x@899.8", "bib_conflict x, unclaimed_press"),
+    ("", "b@900", ""),
+  )
+  expect reviewed(with_official(race_with(reads, presses), "a@900")) == expected
+}
+
+test "a possible exchange leaves out an official time that's beside the chip" {
+  expect reviewed(with_official(race_with("b@900.5 x@1500", "x@900.5 @1500"), "a@900"))
+    == "possible_exchange x b"
+}
+
+test "an item says when a time is official" {
+  race = with_official(race_with("", "a@950"), "a@50")
+  expect details(race, :no_press)
+    == ["0:00:50.000 No press supports this official time, which wins a prize overall and in M."]
+  expect details(race, :bib_conflict)
+    == ["0:15:50.000 Bib a was noted at press 5, but its official time is 0:00:50.000."]
+}

@@ -221,7 +221,7 @@ test "the rules hold in a muddle" (
     match finish.source {
       :chip => expect first_read == finish.time
       :exchanged_chip => expect first_read is not none and reasons.has(:exchanged_chips)
-      :official => expect official == finish.time
+      :official => expect official == finish.time and not reasons.has(:possible_exchange)
       :backup => {
         expect first_read is none and finish.press is some(at) and race.presses[at].bib == bib
         winner =
