@@ -1,6 +1,7 @@
 // Finds the recovered times around which too little confirms the backup clock.
 import ./alignment { Crossing, Estimate }
 import ./chips { Chips }
+import ./notes { Note }
 import ./results { Results }
 import ./review_item { Item, has_item }
 
@@ -10,21 +11,25 @@ type Check { press: Size, fits: Bool }
 // How many checks on each side of a recovered time are looked at.
 const nearby_checks = 4
 
-// An earlier press pairs with a chip, and so does a later one.
-pub spec fn is_between_pairs(crossings: [Crossing], press: Size?) -> Bool {
+spec fn is_from_mat(chips: Chips, crossing: Crossing) -> Bool {
+  crossing.chip is some(at) and chips.list.get(at) is some(chip) and not chip.is_official
+}
+
+// An earlier press pairs with a chip that the mat read, and so does a later one.
+pub spec fn is_between_pairs(outcome: Results, press: Size?) -> Bool {
   at = press else return false
-  (any pair in crossings {
-    pair.chip is not none and pair.press is some(other) and other < at
+  (any pair in outcome.crossings {
+    is_from_mat(outcome.chips, pair) and pair.press is some(other) and other < at
   })
-    and any pair in crossings {
-      pair.chip is not none and pair.press is some(other) and other > at
+    and any pair in outcome.crossings {
+      is_from_mat(outcome.chips, pair) and pair.press is some(other) and other > at
     }
 }
 
 // Lists the recovered times where the clock can't be trusted, as when the timer was paused.
 pub fn list(outcome: Results, tolerance: Int) -> List<Item> {
   claim every finish in outcome.finishes {
-    if finish.source == :backup and not is_between_pairs(outcome.crossings, finish.press) {
+    if finish.source == :backup and not is_between_pairs(outcome, finish.press) {
       has_item(result, :unsure_clock, finish.bib)
     }
   }
@@ -32,14 +37,11 @@ pub fn list(outcome: Results, tolerance: Int) -> List<Item> {
   recovered = outcome.finishes.filter(finish => finish.source == :backup)
   if recovered.is_empty() { return [] }
 
+  mat = MatAlone(outcome, tolerance)
   var pairings = List<Check>(), sightings = List<Check>(), paired = List<Size>()
-  for crossing in outcome.crossings {
-    invariant every at in paired {
-      any pair in outcome.crossings { pair.chip is not none and pair.press == at }
-    }
-
+  for crossing in mat.crossings {
     press = crossing.press else continue
-    note = outcome.notes[press]
+    note = mat.notes[press]
     if note == :missed { continue }
     pairings.push(Check { press, fits: crossing.chip is not none })
     if crossing.chip is not none { paired.push(press) }
@@ -50,11 +52,12 @@ pub fn list(outcome: Results, tolerance: Int) -> List<Item> {
     }
   }
 
-  contest = Contest(outcome.estimates, outcome.chips, tolerance)
+  still_paired = presses_with_reads(outcome)
+  contest = Contest(mat.estimates, mat.times, tolerance)
   var items = List<Item>()
   for done, finish in recovered {
     invariant every i in 0..done {
-      is_between_pairs(outcome.crossings, recovered[i].press)
+      is_between_pairs(outcome, recovered[i].press)
         or has_item(items, :unsure_clock, recovered[i].bib)
     }
 
@@ -64,13 +67,57 @@ pub fn list(outcome: Results, tolerance: Int) -> List<Item> {
 
     // A neighbor's chip time that moves a time this far contradicts the clock.
     is_dragged = 3 * (finish.time - outcome.estimates[press].time).abs() > tolerance
-    if is_sure and not is_dragged and is_inside(paired, press) { continue }
+    is_flanked = is_inside(paired, press) and is_inside(still_paired, press)
+    if is_sure and not is_dragged and is_flanked { continue }
     detail =
       "Too little confirms the backup clock around press {press + 1}, so this time may be off."
     items.push(Item { reason: :unsure_clock, time: finish.time, bibs: [finish.bib], detail })
   }
 
   items
+}
+
+// How the presses would line up if no official time had been given. Such a time may have been taken
+// from the backup timer, so it mustn't vouch for the clock, even by explaining a press away.
+type MatAlone {
+  times: List<Int>,
+  notes: List<Note>,
+  estimates: List<Estimate>,
+  crossings: List<Crossing>,
+}
+
+fn MatAlone.new(outcome: Results, tolerance: Int) -> MatAlone {
+  Results { chips, notes, estimates, crossings, .. } = outcome
+  times = chips.mat_times()
+  if times.size == chips.list.size { return MatAlone { times, notes, estimates, crossings } }
+
+  var positions = List<Size?>(), count = 0
+  for chip in chips.list {
+    positions.push(if chip.is_official { none } else { count })
+    if not chip.is_official { count += 1 }
+  }
+
+  mat_notes = notes.map(note => match note {
+    :agrees(chip) => positions[chip].map(at => Note.agrees(at)) else Note.missed
+    :conflicts(chip) => positions[chip].map(at => Note.conflicts(at)) else Note.missed
+    :blank | :unknown | :missed => note
+  })
+
+  presses =
+    List.filled_by(notes.size, at => Estimate { ..estimates[at], hint: mat_notes[at].hint() })
+  MatAlone {
+    times,
+    notes: mat_notes,
+    estimates: presses,
+    crossings: alignment.align(presses, times, tolerance),
+  }
+}
+
+// The presses that pair with the mat's chips in the results, where official times may take some.
+fn presses_with_reads(outcome: Results) -> List<Size> {
+  outcome.crossings.filter_map(crossing => {
+    if outcome.chips.list[try crossing.chip].is_official { none } else { crossing.press }
+  })
 }
 
 // True if at least half of the nearest checks fit, both before the press and after it.
@@ -98,7 +145,7 @@ type Contest { own: List<Int>, rivals: List<List<Int>>, tolerance: Int }
 // chip. The busier the race, the less each press shows, and the more of them that takes.
 const contest_length = 50
 
-fn Contest.new(presses: [Estimate], chips: Chips, tolerance: Int) -> Contest {
+fn Contest.new(presses: [Estimate], chips: [Int], tolerance: Int) -> Contest {
   // In a crowd, a bib that's noted a little out of turn leaves its neighbors without their chips,
   // which isn't the clock's fault. A rival is held to the noted bibs, since they speak against it.
   unpinned = presses.map(press => {
@@ -115,9 +162,9 @@ fn Contest.new(presses: [Estimate], chips: Chips, tolerance: Int) -> Contest {
 
 // The total misfit before each press, and after the last. A press's misfit is the square of its
 // distance from its chip, or of the tolerance if it should have a chip and has none.
-fn running_misfit(presses: [Estimate], chips: Chips, tolerance: Int) -> List<Int> {
+fn running_misfit(presses: [Estimate], chips: [Int], tolerance: Int) -> List<Int> {
   var total = 0, totals: List<Int> = [0]
-  for crossing in alignment.align(presses, chips.times(), tolerance) {
+  for crossing in alignment.align(presses, chips, tolerance) {
     at = crossing.press else continue
     if crossing.chip is not none {
       total += (presses[at].time - crossing.time).pow(2)

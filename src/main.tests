@@ -586,3 +586,21 @@ test "an official time doesn't replace a chip time" with scenarios {
     expect saved_files() == (none, none)
   })
 }
+
+test "official times can lack a press or be contradicted, and don't confirm the clock"
+    with scenarios {
+  with_example(() => {
+    run = run_decided(
+      7,
+      "{three_reads} 3,2:55:00",
+      "0:25:00,7 {four_presses} 1:15:00,5 1:25:00,6",
+      ["time,6,3:25:00,,Copied from the list", "time,7,2:26:00,,Seen on video"],
+    )
+    expect run
+      == decided(summary(presses: 7, used: 6, finishers: 7, recovered: 1, untimed: 0, items: 4))
+    expect placed() == "7 1 2 3 4 5 6"
+    expect results_column(5) == "official chip chip chip chip backup official"
+    expect result_of("7") == "official,,no_press bib_conflict" and result_of("6") == "official,7,"
+    expect listed() == "no_press 7, bib_conflict 7, unsure_clock 5, unclaimed_press "
+  })
+}

@@ -80,7 +80,7 @@ pub fn list(race: Race, outcome: Results, places: Prizes, tolerance: Int) -> Lis
 
   // A recovered time is only trusted if a chip confirms the clock on each side of it.
   claim every finish in outcome.finishes {
-    if finish.source == :backup and not is_between_pairs(outcome.crossings, finish.press) {
+    if finish.source == :backup and not is_between_pairs(outcome, finish.press) {
       has_item(result, :unsure_clock, finish.bib)
     }
   }

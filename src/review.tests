@@ -341,3 +341,26 @@ test "an item says when a time is official" {
   expect details(race, :bib_conflict)
     == ["0:15:50.000 Bib a was noted at press 5, but its official time is 0:00:50.000."]
 }
+
+test "an official time doesn't confirm the clock" {
+  (presses, times) = each(
+    ("b@2400 a@2500", "a@2500"),                    // It's the only pair after b.
+    ("@870 @880 @890 b@900", "x@870 y@880 z@890"),  // The presses have no chips.
+  )
+  expect reviewed(with_official(race_with("", presses), times)) == "unsure_clock b"
+}
+
+test "nor does it by leaving a chip to a later press, or by taking a chip's only press" {
+  race = race_with("x@2400.2", "@2400 b@2400.1 @2400.6")
+  expect details(race, :unsure_clock).size == 1
+  expect details(with_official(race, "a@2400"), :unsure_clock).size == 1
+
+  race_after = race_with("x@2500.3", "b@2400 @2500")
+  expect reviewed(race_after) == ""
+  expect reviewed(with_official(race_after, "a@2500")) == "unsure_clock b"
+}
+
+test "bibs that contradict official times cast no doubt on the clock" {
+  race = with_official(race_with("", "x@870 y@880 z@890 b@900"), "x@1070 y@1080 z@1090")
+  expect details(race, :unsure_clock) == []
+}

@@ -160,6 +160,26 @@ test "nor does one where the timer jumps before the mat works, or after it fails
   expect wrong.filter(it => not it.is_unsure) == []
 }
 
+test "official times that are copied from a timer that jumped don't vouch for it" {
+  jump = Jump { at: 16_000_000, ahead: each(-40_000.0, 5000.0) }
+  var simulation = simulate_race(each(1, 2), 600, :a_fifth, jump)
+  simulation.race.reads.retain(read => not (15_500_000 <= read.time < 17_000_000))
+  race = simulation.race
+  before = results.work_out(race, tolerance)
+
+  // Every other recovered time is made official, just as it's listed.
+  copied = before.finishes.filter(finish => finish.source == :backup).chunks(2).map(two => two[0])
+  decided = Race { ..race, official_times: Map.of(copied, it => (it.bib, reading(F64(it.time)))) }
+  after = results.work_out(decided, tolerance)
+  expect after.clock == before.clock
+
+  doubted = review.list(race, before, places, tolerance)
+    .filter(item => item.reason == :unsure_clock and not decided.official_times.has(item.bibs[0]))
+  expect doubted.size > 0
+  expect review.list(decided, after, places, tolerance).filter(item => item.reason == :unsure_clock)
+    == doubted
+}
+
 test "with a steady timer, only the few times that were moved far are doubted" {
   set_time_limit(120s)
   found = simulate_race(1, each(600, 3000, 20_000), :missed_only).recoveries() else []
