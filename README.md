@@ -14,7 +14,8 @@ That writes results.csv and review.csv in tmp/race, as in [example/expected](exa
     Runners with no time: 1
     Items to review: 5
 
-To settle an item, correct the input files and run it again. 60,000 runners take about half a second.
+To settle an item, record [a decision](#decisions) and run it again. 60,000 runners take under a
+second, with or without 5,000 decisions.
 
 ## Input
 Three CSV files in UTF-8, each with a header. Times are H:MM:SS, with up to three decimals.
@@ -27,6 +28,7 @@ Three CSV files in UTF-8, each with a header. Times are H:MM:SS, with up to thre
 
 | Option | Default | |
 |-|-|-|
+| `--decisions` | | A fourth file, with [what the officials decided](#decisions). |
 | `--gun` | 0:00:00 | What the mat's clock showed at the start. Results count from it. |
 | `--earliest-finish` | 1:50:00 | How soon after the gun anybody can finish. An earlier read is ignored, and an earlier press gives no time. A shorter race needs a lower value, and 0:00:00 accepts every read from the gun on. |
 | `--tolerance` | 1.5s | How far a press may be from its finisher, from 1ms to 1m. |
@@ -43,7 +45,8 @@ time.
 ## Output
 results.csv has each runner's place, time and source, the number of the press that supports them,
 and their reasons for review. The source is `chip` (their own), `exchanged_chip` (the one that they
-wore), `backup` (estimated from a press at which their bib was noted) or `none`.
+wore), `backup` (estimated from a press at which their bib was noted), `official` (from a decision)
+or `none`.
 
 review.csv has these reasons, in this order:
 
@@ -51,10 +54,10 @@ review.csv has these reasons, in this order:
 |-|-|
 | `no_clock` | No offset and drift stood out, so the results only have chip times. |
 | `prize` | A recovered time could affect a prize. |
-| `no_press` | A runner's own chip time is in a winning place, and no press supports it. It stands. |
+| `no_press` | A runner's own chip time or official time is in a winning place, and no press supports it. It stands. |
 | `exchanged_chips` | Two runners were each noted at the other's chip time, and their times were swapped. |
 | `possible_exchange` | A runner was noted where another's chip crossed. No chip time was changed. |
-| `bib_conflict` | A runner was noted away from their chip time, which stands. |
+| `bib_conflict` | A runner was noted away from their chip time or official time, which stands, or out of turn with an official time. |
 | `unsure_clock` | Too little confirms the clock around a recovered time, as after the timer was paused or the mat failed for good. |
 | `unused_note` | A bib with no chip time was noted, but that press gave it no time. |
 | `unknown_chip`, `unknown_bib` | The bib isn't in the list of runners. |
@@ -64,6 +67,69 @@ review.csv has these reasons, in this order:
 | `crowd_mismatch` | A crowded finish whose chips and presses don't all pair up. |
 | `unclaimed_press` | A press outside a crowd has no chip. It's a slip, or a finisher with no time. |
 | `crowd` | A crowded finish whose chips and presses all pair up. |
+| `unused_decision` | A `settle` row matches no item. Correct it or remove it. |
+
+## Decisions
+`--decisions FILE` is read like the other inputs, and has the columns `action,bib,time,value,note`.
+Times count from the gun, every row needs a note, and a cell that an action doesn't use stays blank.
+Whatever the order of the rows, the actions apply in this one:
+
+| Action | bib | time | value | Effect |
+|-|-|-|-|-|
+| `reject` | any chip | optional | | The chip's reads up to and including the time, or else all, count as never made. |
+| `swap` | a runner | | another runner | Everything follows as if each chip had been issued to the other, who wore it. Such a time's source is `exchanged_chip`, with no `exchanged_chips` item. |
+| `keep` | a runner | | | A swap that the program finds for them isn't made, and is listed as a possible exchange. That also goes for the runners in a `swap`. |
+| `time` | a runner | their time | | They get an `official` time, in place of any recovered one. It counts as their own chip's for presses, crowds and prizes, but has no part in exchanges or the clock. Equal times go chips first, then in row order. |
+| `dq` | a runner | | | Their row stays, with `DQ` as its place. They hold no prize place and get no `prize` or `no_press` item, and those behind move up. |
+| `settle` | an item's bibs | its time | its reason | Settles each item with that reason, exactly those bibs, and a time within 0.25 s. Copy the cells from review.csv. A blank matches only a blank. |
+
+With the option, review.csv has a last column, `settled`, with the note of the first row that settles
+each item. results.csv gives only the reasons of open items, and "Items to review" counts only those.
+Settling changes no time, place or other item.
+
+These are bad input, and are reported with their line:
+- an unknown action or reason, or settling `unused_decision`
+- a cell that's missing, malformed, or filled but unused
+- a bib that isn't a runner's, except in `reject` and `settle`
+- a `reject` that removes no read
+- one action twice for a bib, except `settle`
+- a runner who is named more than once among the `swap` and `keep` rows
+- a `time` before the earliest finish, or for a runner who has a chip time after the rejects and swaps
+
+### An example
+The run at the top leaves five items:
+
+| Item | What the officials find | Action |
+|-|-|-|
+| `prize` 22 | The video gives her time. | `time` |
+| `exchanged_chips` 24, and the same for 16 | Both say that they wore each other's chips. | `swap` |
+| `crowd_mismatch` 17 25 18 | The video shows the order that the chips gave. | `settle` |
+| `unclaimed_press` at 4:12:29.997 | The video shows 28 finishing with no chip. | `time` |
+
+They also learn that 19 cut the course. So [example/decisions.csv](example/decisions.csv) is:
+
+    action,bib,time,value,note
+    time,22,2:53:20.4,,Seen on video
+    swap,24,,16,Both confirmed it
+    time,28,4:12:29.8,,Seen on video with no chip
+    dq,19,,,Cut the course
+    settle,17 25 18,3:29:58.700,crowd_mismatch,Video shows the same order
+
+Run it again with that file:
+
+    tmp/main example/runners.csv example/chips.csv example/presses.csv --gun 9:00:00 \
+      --decisions example/decisions.csv --out tmp/race
+
+Four items no longer arise, and the crowd stays in the list as settled. The files are as in
+[example/decided](example/decided), and it prints:
+
+    Backup clock: offset -1:59:59.911 at the gun, gains 0.41 s an hour
+    Presses: 15, of which 15 support a finisher
+    Finishers: 17, of whom 1 had their time recovered
+    Runners with no time: 0
+    Items to review: 0
+    Items settled: 1
+    Disqualified: 1
 
 ## What's proved
 These hold of the results and the review list as they're worked out, for any race and whichever clock

@@ -9,6 +9,9 @@ const chips_csv: Str = embed "../example/chips.csv"
 const presses_csv: Str = embed "../example/presses.csv"
 const example_results: Str = embed "../example/expected/results.csv"
 const example_review: Str = embed "../example/expected/review.csv"
+const decisions_csv: Str = embed "../example/decisions.csv"
+const decided_results: Str = embed "../example/decided/results.csv"
+const decided_review: Str = embed "../example/decided/review.csv"
 const example_command = "runners.csv chips.csv presses.csv --gun 9:00:00 --out out"
 
 fn with_example(scene: fn()) {
@@ -39,6 +42,30 @@ test "the example race" with scenarios {
 
     expect read_file("out/results.csv") == example_results
     expect read_file("out/review.csv") == example_review
+  })
+}
+
+test "the example's decisions leave no item open, in any order" with scenarios {
+  with_example(() => {
+    lines = decisions_csv.lines()
+    write_file(
+      "decisions.csv",
+      each(decisions_csv, "{lines[0]}\n{lines[1..].reversed().join("\n")}"),
+    )
+    expect run_command("{example_command} --decisions decisions.csv") == CommandResult {
+      stdout: """
+        Backup clock: offset -1:59:59.911 at the gun, gains 0.41 s an hour
+        Presses: 15, of which 15 support a finisher
+        Finishers: 17, of whom 1 had their time recovered
+        Runners with no time: 0
+        Items to review: 0
+        Items settled: 1
+        Disqualified: 1
+
+        """,
+    }
+
+    expect saved_files() == (decided_results, decided_review)
   })
 }
 
