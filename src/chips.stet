@@ -82,6 +82,10 @@ pub fn Chips.times(self) -> List<Int> { @list.map(chip => chip.time) }
 
 // Only these say anything about the backup clock.
 pub fn Chips.mat_times(self) -> List<Int> {
+  claim every j in 0..result.size {
+    every i in 0..j { result[i] <= result[j] }
+  }
+
   @list.filter_map(chip => if chip.is_official { none } else { chip.time })
 }
 

@@ -53,7 +53,7 @@ pub fn list(outcome: Results, tolerance: Int) -> List<Item> {
   }
 
   still_paired = presses_with_reads(outcome)
-  contest = Contest(mat.estimates, mat.times, tolerance)
+  contest = Contest(mat.estimates, outcome.chips, tolerance)
   var items = List<Item>()
   for done, finish in recovered {
     invariant every i in 0..done {
@@ -79,17 +79,12 @@ pub fn list(outcome: Results, tolerance: Int) -> List<Item> {
 
 // How the presses would line up if no official time had been given. Such a time may have been taken
 // from the backup timer, so it mustn't vouch for the clock, even by explaining a press away.
-type MatAlone {
-  times: List<Int>,
-  notes: List<Note>,
-  estimates: List<Estimate>,
-  crossings: List<Crossing>,
-}
+type MatAlone { notes: List<Note>, estimates: List<Estimate>, crossings: List<Crossing> }
 
 fn MatAlone.new(outcome: Results, tolerance: Int) -> MatAlone {
   Results { chips, notes, estimates, crossings, .. } = outcome
   times = chips.mat_times()
-  if times.size == chips.list.size { return MatAlone { times, notes, estimates, crossings } }
+  if times.size == chips.list.size { return MatAlone { notes, estimates, crossings } }
 
   var positions = List<Size?>(), count = 0
   for chip in chips.list {
@@ -106,7 +101,6 @@ fn MatAlone.new(outcome: Results, tolerance: Int) -> MatAlone {
   presses =
     List.filled_by(notes.size, at => Estimate { ..estimates[at], hint: mat_notes[at].hint() })
   MatAlone {
-    times,
     notes: mat_notes,
     estimates: presses,
     crossings: alignment.align(presses, times, tolerance),
@@ -145,7 +139,7 @@ type Contest { own: List<Int>, rivals: List<List<Int>>, tolerance: Int }
 // chip. The busier the race, the less each press shows, and the more of them that takes.
 const contest_length = 50
 
-fn Contest.new(presses: [Estimate], chips: [Int], tolerance: Int) -> Contest {
+fn Contest.new(presses: [Estimate], chips: Chips, tolerance: Int) -> Contest {
   // In a crowd, a bib that's noted a little out of turn leaves its neighbors without their chips,
   // which isn't the clock's fault. A rival is held to the noted bibs, since they speak against it.
   unpinned = presses.map(press => {
@@ -162,9 +156,9 @@ fn Contest.new(presses: [Estimate], chips: [Int], tolerance: Int) -> Contest {
 
 // The total misfit before each press, and after the last. A press's misfit is the square of its
 // distance from its chip, or of the tolerance if it should have a chip and has none.
-fn running_misfit(presses: [Estimate], chips: [Int], tolerance: Int) -> List<Int> {
+fn running_misfit(presses: [Estimate], chips: Chips, tolerance: Int) -> List<Int> {
   var total = 0, totals: List<Int> = [0]
-  for crossing in alignment.align(presses, chips, tolerance) {
+  for crossing in alignment.align(presses, chips.mat_times(), tolerance) {
     at = crossing.press else continue
     if crossing.chip is not none {
       total += (presses[at].time - crossing.time).pow(2)

@@ -1,5 +1,6 @@
 // What the officials decided, and how it's read from their CSV file.
 import csv
+import ./chips
 import ./race { BadInput, Race, Read, Row, parse_rows }
 import ./race_time { Reading }
 import ./review_item { Reason }
@@ -122,6 +123,8 @@ fn parse_settlement(row: Row) -> Settlement {
 
 // Returns the race as the officials say that it was. Items are settled later, once they're listed.
 pub fn Decisions.apply(self, race: Race) -> Race {
+  claim if succeeds { chips.are_official_times_valid(result) }
+
   reads = @unrejected_reads(race).map(read => Read { ..read, bib: @wearer_of(read.bib) })
   Race {
     ..race,

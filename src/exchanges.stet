@@ -36,6 +36,7 @@ spec fn is_stray(
 ) -> Bool {
   own = chips.list.get(seen.chip) else return false
   race.runners.has(own.bib)
+    and not own.is_official
     and was_noted_only_at(race.presses, clock, own.bib, seen.time)
     and (seen.time - own.time).abs() > 2 * tolerance
 }
@@ -69,6 +70,7 @@ pub spec fn wore(
   own = chips.list.get(issued) else return false
   worn = chips.list.get(other) else return false
   race.runners.has(own.bib)
+    and not own.is_official
     and was_noted_wearing(race, clock, own.bib, own.time, worn.time, tolerance)
 }
 
@@ -80,11 +82,15 @@ pub fn find(race: Race, chips: Chips, clock: BackupClock, tolerance: Int) -> Exc
     result.partner(chip) == chip or wore(race, chips, clock, chip, result.partner(chip), tolerance)
   }
 
+  claim every chip, issued in chips.list {
+    if issued.is_official or race.kept.has(issued.bib) { result.partner(chip) == chip }
+  }
+
   strays = stray_sightings(race, chips, clock, tolerance)
   var found = Exchanges()
   for stray in strays {
     invariant every chip, other in found.partners {
-      wore(race, chips, clock, chip, other, tolerance)
+      wore(race, chips, clock, chip, other, tolerance) and not race.kept.has(chips.list[chip].bib)
     }
 
     [other] = mirrors(stray, strays, chips, tolerance) else continue

@@ -141,8 +141,23 @@ pub fn work_out(race: Race, tolerance: Int) -> Results {
   // Every runner whose chip was read from the earliest finish on has a time from the mat.
   claim every read in race.reads {
     if is_valid_read(race, read) and race.runners.has(read.bib) {
-      any finish in result.finishes { finish.bib == read.bib and finish.source != :backup }
+      any finish in result.finishes {
+        finish.bib == read.bib and finish.source is :chip | :exchanged_chip
+      }
     }
+  }
+
+  // Every official time is in the results, and nobody who was to keep their chip has another's.
+  claim every bib, time in race.official_times {
+    if race.runners.has(bib) {
+      any finish in result.finishes {
+        finish.bib == bib and finish.time == time and finish.source == :official
+      }
+    }
+  }
+
+  claim every finish in result.finishes {
+    if race.kept.has(finish.bib) { finish.source != :exchanged_chip }
   }
 
   // If there's a clock, so has every runner who was noted from the earliest finish on.
@@ -292,6 +307,10 @@ fn name_finishers(
   proved require alignment.times_rise(crossings)
   proved require alignment.keeps_chips(crossings, valid.times(), valid.list.size)
   proved require every chip in 0..valid.list.size { exchanged.partner(chip) < valid.list.size }
+  proved require every at, chip in valid.list {
+    if chip.is_official { exchanged.partner(at) == at }
+  }
+
   claim presses_rise(result)
   claim is_ranked(result)
   claim every finish in result { is_from(race, valid, finish) }
