@@ -30,9 +30,39 @@ const time_column = 2
 const value_column = 3
 const note_column = 4
 
-pub fn parse(text: Str, race: Race) -> Decisions {
+pub fn parse(text: Str, race: Race) -> Decisions { from_rows(parse_rows(text, columns), race) }
+
+// The decisions have an entry for this row, under its own action.
+spec fn has_row(decisions: Decisions, row: Row) -> Bool {
+  [action, bib, _, value, note, ..] = row.cells else return false
+  match action {
+    "reject" => decisions.rejections.get(bib)?.line == row.line
+    "swap" => decisions.wearers.get(bib) == value
+      and decisions.wearers.get(value) == bib
+      and decisions.kept.has(bib)
+      and decisions.kept.has(value)
+    "keep" => decisions.kept.has(bib)
+    "time" => decisions.times.get(bib)?.line == row.line
+    "dq" => decisions.disqualified.has(bib)
+    "settle" => any it in decisions.settlements { it.line == row.line and it.note == note }
+    else => false
+  }
+}
+
+fn from_rows(rows: [Row], race: Race) -> Decisions {
+  // No row is skipped, or replaced by a later one.
+  claim if succeeds {
+    every row in rows { has_row(result, row) }
+  }
+
+  claim if succeeds {
+    every bib, _ in result.times { race.runners.has(bib) }
+  }
+
   var decisions = Decisions {}
-  for row in parse_rows(text, columns) {
+  for done, row in rows {
+    invariant every i in 0..done { has_row(decisions, rows[i]) }
+
     match row.cells[action_column] {
       "reject" => {
         require_blank(row, [value_column])
@@ -121,9 +151,64 @@ fn parse_settlement(row: Row) -> Settlement {
   Settlement { reason, bibs, time, note: row.cells[note_column], line: row.line }
 }
 
+spec fn are_rejections_used(decisions: Decisions, race: Race) -> Bool {
+  every bib, _ in decisions.rejections {
+    any read in race.reads { read.bib == bib and is_rejected(decisions, read, race.gun) }
+  }
+}
+
+// `after` is what the decisions leave of the read `before`.
+spec fn becomes(decisions: Decisions, gun: Int, before: Read, after: Read) -> Bool {
+  not is_rejected(decisions, before, gun)
+    and after.time == before.time
+    and after.bib == (decisions.wearers.get(before.bib) else before.bib)
+}
+
+spec fn is_rejected(decisions: Decisions, read: Read, gun: Int) -> Bool {
+  decisions.rejections.get(read.bib) is some(rejection)
+    and if rejection.until is some(until) { read.time - gun <= until }
+}
+
 // Returns the race as the officials say that it was. Items are settled later, once they're listed.
 pub fn Decisions.apply(self, race: Race) -> Race {
+  // A read only goes if it's rejected, and only changes hands to its wearer. No read is made up.
+  claim if succeeds {
+    every before in race.reads {
+      is_rejected(self, before, race.gun)
+        or any after in result.reads { becomes(self, race.gun, before, after) }
+    }
+  }
+
+  claim if succeeds {
+    every after in result.reads {
+      any before in race.reads { becomes(self, race.gun, before, after) }
+    }
+  }
+
+  // Each decision is obeyed, or else they're all refused.
+  claim if succeeds { are_rejections_used(self, race) }
+  claim if succeeds {
+    every bib, official in @times { result.official_times.get(bib) == official.time }
+  }
+
+  claim if succeeds {
+    every bib, _ in result.official_times { @times.has(bib) }
+  }
+
+  claim if succeeds {
+    result.kept == @kept and result.disqualified == @disqualified
+  }
+
   claim if succeeds { chips.are_official_times_valid(result) }
+
+  // No decision touches the rest of the evidence.
+  claim if succeeds {
+    identical(result.runners, race.runners) and identical(result.presses, race.presses)
+  }
+
+  claim if succeeds {
+    result.gun == race.gun and result.earliest_finish == race.earliest_finish
+  }
 
   reads = @unrejected_reads(race).map(read => Read { ..read, bib: @wearer_of(read.bib) })
   Race {
@@ -139,8 +224,25 @@ pub fn Decisions.apply(self, race: Race) -> Race {
 fn Decisions.wearer_of(self, chip: Text) -> Text { @wearers.get(chip) else chip }
 
 fn Decisions.unrejected_reads(self, race: Race) -> List<Read> {
+  claim if succeeds { are_rejections_used(self, race) }
+  claim if succeeds {
+    every read in race.reads { is_rejected(self, read, race.gun) or result.has(read) }
+  }
+
+  claim if succeeds {
+    every read in result {
+      race.reads.has(read) and not is_rejected(self, read, race.gun)
+    }
+  }
+
   removed = Set.of(race.reads.filter(read => @rejects(read, race.gun)).map(read => read.bib))
+  prove every bib in removed {
+    any read in race.reads { read.bib == bib and is_rejected(self, read, race.gun) }
+  }
+
   for bib, rejection in @rejections {
+    invariant every done, _ in @rejections { _rest.has(done) or removed.has(done) }
+
     if not removed.has(bib) {
       fail BadInput { line: rejection.line, problem: "this removes no read of chip {bib}" }
     }
@@ -163,6 +265,8 @@ fn Decisions.checked_times(self, race: Race, reads: [Read]) -> Map<Text, Reading
   )
   var times = Map<Text, Reading>()
   for bib, official in @times {
+    invariant every done, given in @times { _rest.has(done) or times.get(done) == given.time }
+
     OfficialTime { time, line } = official
     if time < race.earliest_finish {
       fail BadInput { line, problem: "this time is before the earliest finish" }
