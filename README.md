@@ -133,7 +133,9 @@ Four items no longer arise, and the crowd stays in the list as settled. The file
 
 ## What's proved
 These hold of the results and the review list as they're worked out, for any race and whichever clock
-is found. They don't show that it's the right clock, or that a run can't crash.
+is found. They don't show that it's the right clock, or that a run can't crash. They're about the race
+as it was decided: rejected reads are gone, a chip in a `swap` row is its wearer's own, and the
+disqualified have no part in the winning places.
 
 - No press supports two finishers, and the results never put a later press ahead of an earlier one.
 - A press is within the tolerance of the finisher whom it supports, once the clock's offset and drift
@@ -141,22 +143,32 @@ is found. They don't show that it's the right clock, or that a run can't crash.
 - The finishers are in order of time. Each is in the list of runners, and nobody finishes twice or
   before the earliest finish.
 - A runner whose chip was read at or after the earliest finish has a result, and it's never an
-  estimate. It's that chip's first such read, unless it was swapped.
-- In a swap, two runners each get the other's chip time, and both are marked and go to review. Each
-  was noted, always within the tolerance of their new time, and never within twice that of their old.
+  estimate or an official time. It's that chip's first such read, unless the program swapped it.
+- In a swap that the program makes, two runners each get the other's chip time, and both are marked
+  and go to review. Each was noted, always within the tolerance of their new time, and never within
+  twice that of their old.
 - A backup time only goes to a runner who has no such read, and whose bib was noted at that press.
   The press is never before the earliest finish. If a clock is found, every runner who was noted
   from then on has a result.
 - A backup time goes to review if it's in a winning place, overall or in any of the runner's
   categories. It also does unless all of those places are filled by runners with their own chip's
-  time, ahead by more than twice the tolerance, and not listed for `no_press`, `possible_exchange`,
-  `bib_conflict` or `read_again`.
+  time or an official one, ahead by more than twice the tolerance, and not listed for `no_press`,
+  `possible_exchange`, `bib_conflict` or `read_again`.
 - If a clock is found, everybody in a winning place has a press or an item for review. A winner with
-  their own chip's time and no press is listed for `no_press`.
+  their own chip's time or an official one, and no press, is listed for `no_press`.
 - A backup time is `unsure_clock` unless the alignment paired both an earlier press and a later one
-  with a chip.
-- A runner's reasons for the review column include every one that the review list gives them.
-  Turning them into text is only tested.
+  with a chip that the mat read.
+- A runner's reasons for the review column include every one that the items give them. Picking the
+  open items and turning the reasons into text are only tested.
+- Unless the decisions are refused, every row is recorded under its action, and none replaces another.
+  Reading the times, reasons and a `settle`'s bibs from the cells is only tested, and so is that
+  nothing else is recorded and that good rows aren't refused.
+- A read is only lost to a `reject` that covers it, and only changes hands to the wearer that a `swap`
+  names. No read is made up, and each `reject` removes one.
+- Each official time is in the results. Nobody in a `keep` or `swap` row is swapped by the program.
+- Settling loses, moves and changes no item. An item is open unless a row has its reason, its bibs and
+  a time within 0.25 s, and then it has the first such row's note. A row that matches no item is
+  listed as `unused_decision`.
 
 ## What's only tested
 All the test races are made up.
@@ -180,6 +192,11 @@ All the test races are made up.
   exchanged chips in a dense finish, the exchange is often not found.
 - That a recovered time isn't listed for a prize that it can't affect, against a plain model.
 - That a winner is listed for `no_press` only once, and nobody else is.
+- That the disqualified are marked `DQ` and get no `prize` or `no_press` item, that those behind move
+  up, and that a time from a `swap` row is shown as `exchanged_chip`.
+- That an official time doesn't help to find or confirm the clock, apart from the proof above, that it
+  has no part in a possible exchange, and that it comes after the chips with the same time.
+- That a `settle` which matches an item isn't also listed as unused, against a plain model.
 
 ## What's checked at run time
 That a fitted clock's offset and drift are within the wide bounds that the proofs assume, and that the
