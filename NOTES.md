@@ -1,7 +1,11 @@
 # Notes
 
 ## Open questions about the spec
-None.
+- **Should `--review-until` also leave out late prizes, swaps and unseen winners?** Its ticket leaves
+  out every open item with a later time, but that would break rules 4, 6 and 12, which it doesn't
+  name. We keep the rules. So a late `prize` or `exchanged_chips` item stays, and so does a late
+  `no_press`, unless an item that isn't late lists that runner. To leave those out too, the owner
+  would have to let the three rules count an item that's left out as having gone to review.
 
 ## Rules that must always hold
 1. One press of the button never supports two finishers.
@@ -22,6 +26,8 @@ None.
 13. No decision is silently dropped: each is obeyed, refused, or listed as `unused_decision`.
 14. An official time never helps to find or confirm the clock.
 15. Settling an item changes no time, place or other item.
+16. `--review-until` changes nobody's place, time, source or press.
+17. Every item is either in review.csv or counted as left out, and never both.
 
 ## Other rules
 - Bibs and categories are compared exactly, after trimming spaces, so 007 isn't 7.
@@ -70,3 +76,6 @@ None.
 - After a `swap`, review.csv calls each chip by its wearer's bib. A `reject` still names it by the bib
   that it was issued with.
 - Settling `no_clock` leaves the exit code at 1.
+- An item is late if its own time is after `--review-until`. A late item that stays for rule 4, 6 or
+  12 is open like any other, and isn't counted as left out. Whether a late `no_press` stays doesn't
+  depend on which other items are settled.
