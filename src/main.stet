@@ -3,6 +3,7 @@ import cli
 import file_changes
 import io
 import system
+import ./cutoff
 import ./decisions { Settlement }
 import ./prizes { Prizes }
 import ./race { BadInput, Race }
@@ -26,6 +27,7 @@ data Options {
   tolerance: Tolerance = 1.5s,        // how far a press may be from its finisher
   overall_prizes: Size = 3,           // how many places win a prize overall
   category_prizes: Size = 3,          // how many win one in each category
+  review_until: Text?,                // how long after the gun the review list is cut off
 }
 
 Options is cli.Cli {
@@ -35,7 +37,8 @@ Options is cli.Cli {
   out as "--out FOLDER",
   decisions as "--decisions FILE",
   gun as "--gun H:MM:SS",
-  earliest_finish as "--earliest-finish H:MM:SS"
+  earliest_finish as "--earliest-finish H:MM:SS",
+  review_until as "--review-until H:MM:SS"
 }
 
 type Failure = bad_input(Text) | write_failed(Text)
@@ -65,6 +68,11 @@ fn apply_decisions(file: cli.File?, take recorded: Race) -> (Race, List<Settleme
     rows = decisions.parse(text, recorded)
     (rows.apply(recorded), rows.settlements)
   })
+}
+
+fn parse_review_until(option: Text?) -> Int? {
+  given = try option
+  race_time.parse(given) else fail Failure.bad_input("--review-until must be H:MM:SS")
 }
 
 fn refuse_to_overwrite_inputs(options: Options, output: Path) {
@@ -101,17 +109,19 @@ fn save(options: Options, results_csv: Str, review_csv: Str) {
 // Returns the exit code.
 fn run(options: Options) -> u8 {
   has_decisions = options.decisions is not none
+  until = parse_review_until(options.review_until)
   (decided, settlements) = apply_decisions(options.decisions, load_race(options))
   tolerance = options.tolerance.ms()
   outcome = results.work_out(decided, tolerance)
   places = Prizes { overall: options.overall_prizes, per_category: options.category_prizes }
-  items = settling.settle(review.list(decided, outcome, places, tolerance), settlements)
+  whole_list = settling.settle(review.list(decided, outcome, places, tolerance), settlements)
+  (items, left_out) = cutoff.apply(whole_list, until)
   results_csv = report.results_csv(decided, outcome.finishes, items)
   save(options, results_csv, report.review_csv(items, has_decisions)) catch io.Error(e) {
     fail Failure.write_failed(e.unquoted())
   }
 
-  Console.print(report.summary(decided, outcome, items, has_decisions))
+  Console.print(report.summary(decided, outcome, items, has_decisions, left_out))
   if outcome.clock is none { 1 } else { 0 }
 }
 

@@ -631,3 +631,153 @@ test "official times can lack a press or be contradicted, and don't confirm the 
     expect listed() == "no_press 7, bib_conflict 7, unsure_clock 5, unclaimed_press "
   })
 }
+
+// The same summary, with the line that ends it if the review list is cut off.
+fn cut_off(whole: CommandResult, left_out: Int) -> CommandResult {
+  CommandResult { ..whole, stdout: "{whole.stdout}Items left out: {left_out}\n" }
+}
+
+// Each review item's reason and time.
+fn listed_times() -> Text {
+  saved_rows("review.csv").map(row => "{row[0]} {row[1]}").join(", ")
+}
+
+// The cells of the review column that aren't blank, each after its bib.
+fn flagged() -> Text {
+  saved_rows("results.csv").filter(row => row[7] != "").map(row => "{row[1]} {row[7]}").join(", ")
+}
+
+// Five runners finish. Two presses are slips, and the fifth is noted at one 10 minutes early.
+const five_reads = "1,2:30:00 2,2:41:00 3,2:55:00 4,3:10:00 5,3:40:00"
+const eight_presses = "0:30:00,1 0:41:00,2 0:45:00, 0:55:00,3 1:10:00,4 1:20:00, 1:30:00,5 1:40:00,"
+
+test "open items after --review-until are left out, and counted" with scenarios {
+  with_example(() => {
+    expect run_race([""; 5], five_reads, eight_presses, "--review-until 3:00:00")
+      == cut_off(summary(presses: 8, used: 5, finishers: 5, recovered: 0, untimed: 0, items: 1), 3)
+    expect listed_times() == "unclaimed_press 2:45:00.000" and flagged() == ""
+  })
+}
+
+test "a cut-off after every item only adds a line to the summary" with scenarios {
+  with_example(() => {
+    whole = run_race([""; 5], five_reads, eight_presses)
+    files = saved_files()
+    expect whole == summary(presses: 8, used: 5, finishers: 5, recovered: 0, untimed: 0, items: 4)
+    expect run_race([""; 5], five_reads, eight_presses, "--review-until 6:00:00")
+      == cut_off(whole, 0)
+    expect saved_files() == files and flagged() == "5 bib_conflict"
+    expect listed_times()
+      == "bib_conflict 3:30:00.000, unclaimed_press 2:45:00.000, "
+        + "unclaimed_press 3:20:00.000, unclaimed_press 3:30:00.000"
+  })
+}
+
+test "an item at the cut-off stays, and so does one with no time" with scenarios {
+  with_example(() => {
+    expect run_race(
+      [""; 6],
+      "{five_reads} 4,3:30:00 99,3:10:00.001 6,0:00:20",
+      "{four_presses} 1:40:00,5",
+      "--review-until 3:10:00",
+    ) == cut_off(summary(presses: 5, used: 5, finishers: 5, recovered: 0, untimed: 1, items: 2), 1)
+    expect listed() == "read_again 4, read_too_early 6"
+    expect flagged() == "4 read_again, 6 read_too_early"
+  })
+}
+
+test "a crowd that begins by the cut-off stays whole" with scenarios {
+  with_example(() => {
+    expect run_race(
+      [""; 9],
+      "{three_reads} 3,2:55:00 5,3:10:00.5 6,3:10:01 7,3:40:00 8,3:40:00.5 9,3:40:01",
+      "{four_presses} 1:10:00.5,5 1:10:01,6 1:40:00,7 1:40:00.5,8 1:40:01,9",
+      "--review-until 3:10:00.25",
+    ) == cut_off(summary(presses: 9, used: 9, finishers: 9, recovered: 0, untimed: 0, items: 1), 1)
+    expect listed() == "crowd 4 5 6" and flagged() == "4 crowd, 5 crowd, 6 crowd"
+  })
+}
+
+test "a recovered time stands when its item is left out" with scenarios {
+  with_example(() => {
+    expect run_race(
+      [""; 7],
+      "{four_reads} 5,3:20:00",
+      "{four_presses} 1:20:00,5 1:40:00,6 1:50:00,7",
+      "--review-until 3:00:00",
+    ) == cut_off(summary(presses: 7, used: 7, finishers: 7, recovered: 2, untimed: 0, items: 1), 1)
+    expect listed() == "prize 3" and flagged() == "3 prize"
+    expect saved_rows("results.csv")[6][4..] == ["3:50:00.000", "backup", "7", ""]
+  })
+}
+
+test "a settled item stays after the cut-off, and so does an unused decision" with scenarios {
+  with_example(() => {
+    rows: List<Text> = [
+      "settle,,3:20:00,unclaimed_press,A slip",
+      "settle,,3:50:00,unclaimed_press,Another slip",
+    ]
+    counts = summary(presses: 8, used: 5, finishers: 5, recovered: 0, untimed: 0, items: 2)
+    expect run_decided(5, five_reads, eight_presses, rows, "--review-until 3:00:00")
+      == cut_off(decided(counts, settled: 1), 2)
+    expect listed_times()
+      == "unclaimed_press 2:45:00.000, unclaimed_press 3:20:00.000, unused_decision "
+    expect settled_notes() == ["", "A slip", ""] and flagged() == ""
+    expect saved_rows("review.csv")[2][3] == "The decision on line 3 matches no item."
+  })
+}
+
+test "with no clock, a cut-off leaves no_clock listed and the exit code at 1" with scenarios {
+  with_example(() => {
+    expect run_race([""; 5], "{five_reads} 99,3:30:00", "", "--review-until 0:00:00")
+      == CommandResult {
+        exit_code: 1,
+        stdout: """
+          Backup clock: not found, so no press was used
+          Presses: 0, of which 0 support a finisher
+          Finishers: 5, of whom 0 had their time recovered
+          Runners with no time: 0
+          Items to review: 1
+          Items left out: 1
+
+          """,
+      }
+
+    expect listed() == "no_clock " and flagged() == ""
+  })
+}
+
+test "a malformed or negative cut-off is refused, and nothing is written" with scenarios {
+  with_example(() => {
+    value = each(" 3:30", " 3:30:00.0001", " -1:00:00", "=-0:00:00.001", "=")
+    expect run_race([""; 5], five_reads, eight_presses, "--review-until{value}")
+      == refusal("--review-until must be H:MM:SS")
+    expect saved_files() == (none, none)
+  })
+}
+
+test "the cut-off counts from the gun, and leaves the example's prize and swap listed"
+    with scenarios {
+  with_example(() => {
+    (until, crowd, left_out) = each(("0:00:00", "", 2), ("3:30:00", ", crowd_mismatch 17 25 18", 1))
+    run = run_command("{example_command} --review-until {until}")
+    expect run.exit_code == 0
+    expect run.stdout.ends_with("Items to review: {5 - left_out}\nItems left out: {left_out}\n")
+    expect listed() == "prize 22, exchanged_chips 24, exchanged_chips 16{crowd}"
+    expect result_of("22") == "backup,5,prize"
+    expect result_of("16") == "exchanged_chip,11,exchanged_chips"
+  })
+}
+
+test "a category's winners still go to review after the cut-off" with scenarios {
+  with_example(() => {
+    // The mat misses the first in F70, and the crew never sees the first in M70.
+    expect run_race(
+      ["M", "M", "M", "M", "F70", "M70"],
+      "{four_reads} 3,2:55:00",
+      "{four_presses} 1:20:00,5",
+      "--review-until 3:00:00",
+    ) == cut_off(summary(presses: 5, used: 5, finishers: 6, recovered: 1, untimed: 0, items: 2), 1)
+    expect listed() == "prize 5, no_press 6" and flagged() == "5 prize, 6 no_press"
+  })
+}

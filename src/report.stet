@@ -100,20 +100,30 @@ pub fn review_csv(items: [Item], has_decisions: Bool) -> Text {
 }
 
 // The lines that are printed after a run.
-pub fn summary(race: Race, outcome: Results, items: [Item], has_decisions: Bool) -> Text {
+pub fn summary(
+  race: Race,
+  outcome: Results,
+  items: [Item],
+  has_decisions: Bool,
+  left_out: Size?,
+) -> Text {
   finishes = outcome.finishes
   recovered = finishes.count(finish => finish.source == :backup)
   used = finishes.count(finish => finish.press is not none)
   open = items.count(item => item.settled is none)
-  lines = """
+  var lines = """
     Backup clock: {outcome.clock.map(describe_clock) else "not found, so no press was used"}
     Presses: {race.presses.size}, of which {used} support a finisher
     Finishers: {finishes.size}, of whom {recovered} had their time recovered
     Runners with no time: {race.runners.size - finishes.size}
     Items to review: {open}
     """
-  if not has_decisions { return lines }
-  "{lines}\nItems settled: {items.size - open}\nDisqualified: {race.disqualified.size}"
+  if has_decisions {
+    lines.add("\nItems settled: {items.size - open}\nDisqualified: {race.disqualified.size}")
+  }
+
+  if left_out is some(count) { lines.add("\nItems left out: {count}") }
+  lines
 }
 
 fn describe_clock(clock: BackupClock) -> Text {
