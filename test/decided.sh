@@ -1,7 +1,7 @@
 #!/bin/sh
-# Runs the built program on 60,000 runners with 5,000 decisions, and then settles every item that's
-# left, as it's listed. Each run takes under a second, and far longer than the limit if every row is
-# tried on every read or item.
+# Runs the built program on 60,000 runners with 5,000 decisions, cuts its review list off, and then
+# settles every item of the whole list, as it's listed. Each run takes under a second, and far longer
+# than the limit if every row is tried on every read or item.
 set -eu
 
 # The mat misses every 50th runner, and 3,000 of the presses are slips after the last finisher.
@@ -30,7 +30,7 @@ BEGIN {
 }'
 { echo time,bib; LC_ALL=C sort unsorted; } > presses.csv
 
-run() { timeout 15 "$PROGRAM" runners.csv chips.csv presses.csv --decisions decisions.csv --out out; }
+run() { timeout 15 "$PROGRAM" runners.csv chips.csv presses.csv --decisions decisions.csv --out out "$@"; }
 
 run > summary
 grep -qx 'Disqualified: 950' summary
@@ -42,9 +42,31 @@ test "$(grep -c '^read_again,\|^exchanged_chips,' out/review.csv)" = 0
 open=$(sed -n 's/^Items to review: //p' summary)
 test "$open" -ge 5000
 cut -d, -f1-7 out/results.csv > unsettled
-awk -F, 'NR > 1 { print "settle," $3 "," $2 "," $1 ",Checked" }' out/review.csv >> decisions.csv
+awk -F, 'NR > 1 { print "settle," $3 "," $2 "," $1 ",Checked" }' out/review.csv > settles
 
+# Every time here has one digit of hours, so they compare as text. The list is read twice, first for
+# the runners who have an item that isn't late.
+awk -F, '{ is_late = FNR > 1 && $2 > "3:30:00.000" }
+NR == FNR { if (!is_late) for (n = split($3, bibs, " "); n; n--) listed[bibs[n]] = 1; next }
+!is_late || $1 == "prize" || $1 == "no_press" && !($3 in listed)' out/review.csv out/review.csv > short
+kept=$(($(wc -l < short) - 1))
+test "$kept" -gt 0
+test "$kept" -lt "$open"
+
+run --review-until 3:30:00 > summary
+cmp short out/review.csv
+grep -qx "Items to review: $kept" summary
+test "$(tail -n 1 summary)" = "Items left out: $((open - kept))"
+cut -d, -f1-7 out/results.csv | cmp - unsettled
+
+cat settles >> decisions.csv
 run > summary
 grep -qx 'Items to review: 0' summary
 grep -qx "Items settled: $open" summary
 sed '1s/,review$//; 2,$s/,$//' out/results.csv | cmp - unsettled
+
+# Once every item is settled, no cut-off leaves one out.
+mv out whole
+run --review-until 0:00:00 > summary
+grep -qx 'Items left out: 0' summary
+diff -r whole out
