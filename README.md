@@ -34,6 +34,7 @@ Three CSV files in UTF-8, each with a header. Times are H:MM:SS, with up to thre
 | `--tolerance` | 1.5s | How far a press may be from its finisher, from 1ms to 1m. |
 | `--overall-prizes` | 3 | How many places win overall. |
 | `--category-prizes` | 3 | How many win in each category. Prizes don't roll down, so if yours do, count those places too. |
+| `--review-until` | | How long after the gun [the review list is cut off](#a-shorter-review-list). |
 
 The exit code is 0 if both files were written, 1 if they were but no clock fitted the presses, 2 for
 bad input, and 3 if they couldn't be written. If only the summary couldn't be printed, it's 101, or
@@ -68,6 +69,21 @@ review.csv has these reasons, in this order:
 | `unclaimed_press` | A press outside a crowd has no chip. It's a slip, or a finisher with no time. |
 | `crowd` | A crowded finish whose chips and presses all pair up. |
 | `unused_decision` | A `settle` row matches no item. Correct it or remove it. |
+
+### A shorter review list
+`--review-until H:MM:SS` leaves the open items with a later time out of review.csv, so that the front
+of the race can be checked first. It counts from the gun and may have up to three decimals, and a
+malformed or negative value is bad input. These items stay, in the same order and with the same text:
+- one whose own row has that time, an earlier one or none. So a crowd that begins by then stays whole,
+  though one of over 20 crossings is listed in pieces, and each piece goes by its own time.
+- a settled one, whatever its time. A `settle` row matches just what it would without the option.
+- `prize` and `exchanged_chips`, whatever their time, since those always go to review
+- `no_press`, whatever its time, unless its runner is in an item that stays by its time. A category can
+  be won at any hour, and every winner needs a press or an item.
+
+results.csv gives only the reasons of the open items that stay, and "Items to review" counts only
+those. The summary gains a last line, `Items left out: N`. No place, time, source or press changes,
+and nor does the exit code.
 
 ## Decisions
 `--decisions FILE` is read like the other inputs, and has the columns `action,bib,time,value,note`.
@@ -135,7 +151,8 @@ Four items no longer arise, and the crowd stays in the list as settled. The file
 These hold of the results and the review list as they're worked out, for any race and whichever clock
 is found. They don't show that it's the right clock, or that a run can't crash. They're about the race
 as it was decided: rejected reads are gone, a chip in a `swap` row is its wearer's own, and the
-disqualified have no part in the winning places.
+disqualified have no part in the winning places. The review list is the whole one, and the last two
+points say what `--review-until` leaves of it.
 
 - No press supports two finishers, and the results never put a later press ahead of an earlier one.
 - A press is within the tolerance of the finisher whom it supports, once the clock's offset and drift
@@ -169,6 +186,10 @@ disqualified have no part in the winning places.
 - Settling loses, moves and changes no item. An item is open unless a row has its reason, its bibs and
   a time within 0.25 s, and then it has the first such row's note. A row that matches no item is
   listed as `unused_decision`.
+- `--review-until` keeps just the items that are [described above](#a-shorter-review-list), unchanged
+  and in order, and counts all the others as left out. Without it, every item stays.
+- It never leaves out a settled item, a `prize` or an `exchanged_chips`, and a runner who was listed
+  for `no_press` is still in some item.
 
 ## What's only tested
 All the test races are made up.
@@ -197,6 +218,8 @@ All the test races are made up.
 - That an official time doesn't help to find or confirm the clock, apart from the proof above, that it
   has no part in a possible exchange, and that it comes after the chips with the same time.
 - That a `settle` which matches an item isn't also listed as unused, against a plain model.
+- That `--review-until` changes no place, time, source or press, nor the exit code, nor what a `settle`
+  matches.
 
 ## What's checked at run time
 That a fitted clock's offset and drift are within the wide bounds that the proofs assume, and that the
