@@ -148,48 +148,71 @@ Four items no longer arise, and the crowd stays in the list as settled. The file
     Disqualified: 1
 
 ## What's proved
-These hold of the results and the review list as they're worked out, for any race and whichever clock
-is found. They don't show that it's the right clock, or that a run can't crash. They're about the race
-as it was decided: rejected reads are gone, a chip in a `swap` row is its wearer's own, and the
-disqualified have no part in the winning places. The review list is the whole one, and the last two
-points say what `--review-until` leaves of it.
+These hold for any race, whichever clock is found. They share some limits:
+- They don't show that it's the right clock, or that a run can't crash.
+- They start from the rows that were read, and stop before the files are written. So the place
+  numbers, and the rest of the files' text, are only tested.
+- They're about the race after the decisions. Rejected reads are gone, a chip in a `swap` row is its
+  wearer's own, and the disqualified hold no winning place.
+- "Goes to review" means that the whole list has an item, which may since have been settled.
+  `--review-until` can leave some of those out, as the last group says.
 
+Below, a valid read is one at or after the earliest finish. A winner is anybody in a winning place,
+overall or in one of their categories.
+
+**Times and presses**
 - No press supports two finishers, and the results never put a later press ahead of an earlier one.
-- A press is within the tolerance of the finisher whom it supports, once the clock's offset and drift
-  are taken off. That goes for a backup time too.
+- A press is within the tolerance of the finisher whom it supports, once it's corrected for the
+  clock's offset and drift. That goes for a backup time too.
 - The finishers are in order of time. Each is in the list of runners, and nobody finishes twice or
   before the earliest finish.
-- A runner whose chip was read at or after the earliest finish has a result, and it's never an
-  estimate or an official time. It's that chip's first such read, unless the program swapped it.
-- In a swap that the program makes, two runners each get the other's chip time, and both are marked
-  and go to review. Each was noted, always within the tolerance of their new time, and never within
-  twice that of their old.
-- A backup time only goes to a runner who has no such read, and whose bib was noted at that press.
-  The press is never before the earliest finish. If a clock is found, every runner who was noted
-  from then on has a result.
-- A backup time goes to review if it's in a winning place, overall or in any of the runner's
-  categories. It also does unless all of those places are filled by runners with their own chip's
-  time or an official one, ahead by more than twice the tolerance, and not listed for `no_press`,
-  `possible_exchange`, `bib_conflict` or `read_again`.
-- If a clock is found, everybody in a winning place has a press or an item for review. A winner with
-  their own chip's time or an official one, and no press, is listed for `no_press`.
-- A backup time is `unsure_clock` unless the alignment paired both an earlier press and a later one
+- A runner whose chip has a valid read gets the time of the first one, unless the program swaps it.
+  They never get an estimate or an official time.
+- The program only swaps two runners who were both noted. Each note is within the tolerance of that
+  runner's new time, and over twice the tolerance from their old one. Each runner gets the other's
+  chip time, and goes to review.
+- A backup time only goes to a runner who has no valid read, and whose bib was noted at that press.
+  The press is never before the earliest finish.
+- If a clock is found, every runner who was noted at or after the earliest finish has a result.
+
+**Review**
+- A winner's backup time goes to review as `prize`.
+- So does any other backup time, unless every place that it could win is safely taken. That means
+  taken by a runner who:
+  - has their own chip's time or an official one,
+  - is ahead by more than twice the tolerance, and
+  - isn't listed for `no_press`, `possible_exchange`, `bib_conflict` or `read_again`.
+
+  This goes by the estimate. If that's further out, as after the timer jumps, it can cost its runner
+  a prize and have no `prize` item.
+- A backup time goes to review as `unsure_clock` unless an earlier press and a later one each pair
   with a chip that the mat read.
-- A runner's reasons for the review column include every one that the items give them. Picking the
-  open items and turning the reasons into text are only tested.
-- Unless the decisions are refused, every row is recorded under its action, and none replaces another.
-  Reading the times, reasons and a `settle`'s bibs from the cells is only tested, and so is that
-  nothing else is recorded and that good rows aren't refused.
+- If a clock is found, every winner has a press or goes to review. One with their own chip's time or
+  an official one, and no press, is listed for `no_press`.
+- When a runner's reasons are gathered for results.csv, none hides another. Picking the open items to
+  gather them from is only tested.
+
+**Decisions**
+- Unless the file is refused, every row is recorded under its action, and none replaces another. It's
+  only tested that the times, reasons and a `settle`'s bibs are read rightly from the cells, that
+  nothing else is recorded, and that good rows aren't refused.
 - A read is only lost to a `reject` that covers it, and only changes hands to the wearer that a `swap`
-  names. No read is made up, and each `reject` removes one.
-- Each official time is in the results. Nobody in a `keep` or `swap` row is swapped by the program.
-- Settling loses, moves and changes no item. An item is open unless a row has its reason, its bibs and
-  a time within 0.25 s, and then it has the first such row's note. A row that matches no item is
-  listed as `unused_decision`.
-- `--review-until` keeps just the items that are [described above](#a-shorter-review-list), unchanged
-  and in order, and counts all the others as left out. Without it, every item stays.
-- It never leaves out a settled item, a `prize` or an `exchanged_chips`, and a runner who was listed
-  for `no_press` is still in some item.
+  names. No read is made up, and each `reject` removes at least one.
+- Each official time is in the results. The program never swaps anybody in a `keep` or `swap` row.
+- Settling loses, moves and changes no item. An item stays open unless a row has its reason, its bibs
+  and a time within 0.25 s. It then has the first such row's note.
+- A `settle` row that matches no item is listed as `unused_decision`.
+
+**`--review-until`**
+- It keeps just the items that are [described above](#a-shorter-review-list), unchanged and in order,
+  and counts all the others as left out. Without it, every item stays.
+- It never leaves out a settled item, a `prize` or an `exchanged_chips`.
+- A runner who was listed for `no_press` is still in some item. That may be a settled one, about
+  something else.
+
+Any other late item can be left out, even if it bears on a prize. That includes an `unsure_clock`, and
+a `possible_exchange` or `bib_conflict` that doubts an early winner who was noted late. So run once
+without the option before you give out prizes.
 
 ## What's only tested
 All the test races are made up.
