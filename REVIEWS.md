@@ -79,3 +79,66 @@ These follow the ticket, README.md or NOTES.md, but could hurt.
 5. **Two noted bibs can confirm a wrong clock.** With the timer running from 4:00:00 to 5:00:00 in a
    race of 20,000, 5 of 8 races had recovered times that were out by over the tolerance, 41 in the
    worst. All were `unsure_clock`, but the exit code was 0, and the cut-off leaves late ones out.
+
+## 2027-01-08, at b40a1d2
+The code is the same as in the review above, so its two bugs still stand. Tried on the built program:
+- About 13,000 made-up races against their true times: a timer that jumps while the mat is down,
+  timers and mats that only work for a few runners, pace groups, whole-second times, drifts of over
+  0.5%, tolerances from 50ms to 1m, and the presses of another race. None panicked.
+- 9,000 small muddled races, each run again with all its items copied into `settle` rows, a third of
+  them with odd bibs. Every item was settled, and no result moved. Official times never moved the clock.
+- 60,000 runners with a frozen timer, a mat that stamps thousands of reads alike, and many ties. Each
+  took at most 3 s. With every bib noted, a jump and `--tolerance 1m`, it took 9 s and 2.3 GB.
+- CR line ends, stray quotes, an option given twice, an output that's a folder or a pipe, and a full
+  standard output.
+
+### Bug 3: a timer jump while the mat is down is taken for drift, and the wrong times go unlisted
+Of 200 runners, the mat reads the first 10 and the last 10. The crew notes every bib and presses
+exactly on time. The timer has no drift, but is paused for 20 s after runner 20.
+
+    awk 'function clock(t) { return sprintf("%d:%02d:%02d", t / 3600, t / 60 % 60, t % 60) }
+    BEGIN {
+      print "bib,name,category" > "runners.csv"; print "bib,time" > "chips.csv"; print "time,bib" > "presses.csv"
+      for (n = 1; n <= 200; n++) {
+        t = 9600 + 36 * n
+        print n ",R" n "," > "runners.csv"
+        if (n <= 10 || n > 190) print n "," clock(t) > "chips.csv"
+        print clock(t - 7200 - (n > 20 ? 20 : 0)) "," n > "presses.csv"
+      }
+    }'
+    tmp/main runners.csv chips.csv presses.csv --out out
+
+**Right answer:** runner 21 finished in 2:52:36, and gets that time or is listed as `unsure_clock`.
+README.md says that "when the timer jumps once, a recovered time that it puts out by more than the
+tolerance is `unsure_clock`". None of its exceptions fits: ten chips cross on each side, the jump is
+never undone, and it's 20 s in a race of 200.
+
+**What it did:** `loses 10.52 s an hour`, `Items to review: 0` and exit code 0. Runner 21 has
+2:52:17.586, which is 18 s fast. Of the 180 recovered times, 162 are out by more than the tolerance.
+
+It also happened in 424 of 1,483 made-up races of 100 to 400 runners, with one outage and a jump of
+10 to 30 s in it. The mat was down for over an hour in all 424, and the worst time was 29 s out. With
+a jump of 3 s, an outage of 15 minutes was enough to leave times 2 s out and unlisted.
+
+### For the owner to decide
+These follow the tickets, README.md or NOTES.md, or common practice, but could hurt.
+
+6. **No decision takes away a time that came from a misread bib.** The mat misses runner 5, and the
+   crew writes 8, who never started. A `time` row for 5 leaves both in the results at that time, with
+   8 holding the press and no item for either. `reject,8` is refused, since it removes no read. Only
+   a `dq`, or editing the presses, takes 8 out of the places.
+7. **One `reject` can undo hundreds of `settle` rows.** With every item settled, I rejected one chip
+   that had no press, in the thick of the field. In a race of 60,000, 930 to 1,807 of the 4,055 rows
+   then matched nothing, as the pieces of a long crowd had changed. It was 426 to 847 with 40,000
+   runners, and under 10 with 20,000. They're listed as `unused_decision`, but have to be written again.
+8. **Decisions can be lost without a word in two ways.** With `--decisions a.csv --decisions b.csv`,
+   a.csv is ignored. And if two rows have a ditto mark for a note, as in `dq,2,,,"` and then
+   `dq,1,,,"`, CSV makes the second row part of the first one's note. In both cases runner 1 still
+   won, with exit code 0.
+9. **A runner who stayed at home can win with no item.** Runner 8 wears the chip of runner 7, and is
+   noted. If the button is pressed twice, 0.3 s apart, 8 is recovered, 7 wins F, and the list is empty.
+   README.md only warns of this "in a dense finish". In a race of 20,000, 173 of 393 such chips were
+   only listed in a crowd.
+10. **One noted bib is enough to believe the presses of another race.** A clock was found, with exit
+    code 0, for 28 of 846 such files. In 24 of those, just one noted bib had a chip time. One race of
+    5,000 got 287 false times, though all were `unsure_clock`. NOTES.md reads as if it took two bibs.
