@@ -781,3 +781,41 @@ test "a category's winners still go to review after the cut-off" with scenarios 
     expect listed() == "prize 5, no_press 6" and flagged() == "5 prize, 6 no_press"
   })
 }
+
+test "an unsure time stays after the cut-off, since it may have cost its runner a prize"
+    with scenarios {
+  with_example(() => {
+    // The timer jumps a minute ahead, so the winner of F70 is recovered behind the runner-up.
+    expect run_race(
+      ["", "", "", "", "", "F70", "F70"],
+      "{three_reads} 3,2:55:00 5,3:59:00 7,4:00:00",
+      "{four_presses} 2:00:00, 2:00:30,6 2:01:00,",
+      "--category-prizes 1 --review-until 3:30:00",
+    ) == cut_off(summary(presses: 7, used: 6, finishers: 7, recovered: 1, untimed: 0, items: 1), 1)
+    expect listed() == "unsure_clock 6" and flagged() == "6 unsure_clock"
+    expect saved_rows("results.csv")[6][4] == "4:00:30.000"
+  })
+}
+
+test "so does every item that lists a winner" with scenarios {
+  with_example(() => {
+    // Runner 1 wins, but is noted last. Runner 7 wins F70 with no press, in a crowd that's settled.
+    write_file(
+      "decisions.csv",
+      "action,bib,time,value,note\nsettle,5 6 7,3:29:59.5,crowd_mismatch,Same order on video\n",
+    )
+    run = run_race(
+      ["", "", "", "", "", "", "F70", ""],
+      "{three_reads} 3,2:55:00 5,3:29:59.5 6,3:30:00 7,3:30:00.8 8,4:00:00",
+      "0:30:00, 0:41:00,2 0:55:00,3 1:10:00,4 1:29:59.5,5 1:30:00,6 1:45:00, 2:00:00,1",
+      "--decisions decisions.csv --review-until 3:30:00",
+    )
+    counts = summary(presses: 8, used: 7, finishers: 8, recovered: 0, untimed: 0, items: 2)
+    expect run == cut_off(decided(counts, settled: 1), 1)
+    expect listed() == "no_press 7, possible_exchange 1 8, crowd_mismatch 5 6 7"
+    expect settled_notes() == ["", "", "Same order on video"]
+    expect flagged() == "1 possible_exchange, 7 no_press, 8 possible_exchange"
+    expect placed() == "1 2 3 4 5 6 7 8"
+    expect saved_rows("results.csv").all(row => row[5] == "chip")
+  })
+}
