@@ -16,7 +16,7 @@ spec fn stays(item: Item, items: [Item], until: Int) -> Bool {
 }
 
 // Returns the items that stay, and how many are left out if there's a cut-off.
-pub fn apply(take items: List<Item>, cut_off: Int?) -> (List<Item>, Size?) {
+pub fn apply(take items: List<Item>, cut_off: Int?, winners: Set<Text>) -> (List<Item>, Size?) {
   // The items that stay keep their order and their text, and all the others are counted.
   claim if cut_off is some(time) {
     result.0 == (old items).filter(item => stays(item, old items, time))
@@ -34,6 +34,17 @@ pub fn apply(take items: List<Item>, cut_off: Int?) -> (List<Item>, Size?) {
   claim every bib: Text {
     if has_item(old items, :no_press, bib) {
       any item in result.0 { item.bibs.has(bib) }
+    }
+  }
+
+  // No unsure time is hidden, and nothing that's said of a winner.
+  claim every item in old items {
+    if item.reason == :unsure_clock { result.0.has(item) }
+  }
+
+  claim every item in old items {
+    every bib in winners {
+      if item.bibs.has(bib) { result.0.has(item) }
     }
   }
 

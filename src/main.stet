@@ -115,7 +115,8 @@ fn run(options: Options) -> u8 {
   outcome = results.work_out(decided, tolerance)
   places = Prizes { overall: options.overall_prizes, per_category: options.category_prizes }
   whole_list = settling.settle(review.list(decided, outcome, places, tolerance), settlements)
-  (items, left_out) = cutoff.apply(whole_list, until)
+  winners = prizes.winners(decided, outcome.finishes, places)
+  (items, left_out) = cutoff.apply(whole_list, until, winners)
   results_csv = report.results_csv(decided, outcome.finishes, items)
   save(options, results_csv, report.review_csv(items, has_decisions)) catch io.Error(e) {
     fail Failure.write_failed(e.unquoted())

@@ -91,6 +91,24 @@ pub fn won(race: Race, finishes: [Finish], prizes: Prizes) -> List<List<Group>> 
   wins
 }
 
+// The bibs of those who are in a winning place, once the disqualified are left out.
+pub fn winners(race: Race, finishes: [Finish], prizes: Prizes) -> Set<Text> {
+  spec eligible = finishes.filter(finish => not race.disqualified.has(finish.bib))
+  claim every bib: Text {
+    result.has(bib) == any at, finish in eligible {
+      finish.bib == bib and wins_prize(race, eligible[..at], finish, prizes)
+    }
+  }
+
+  contenders = finishes.filter(finish => not race.disqualified.has(finish.bib))
+  var bibs = Set<Text>()
+  for at, groups in won(race, contenders, prizes) {
+    if not groups.is_empty() { bibs.add(contenders[at].bib) }
+  }
+
+  bibs
+}
+
 spec fn count_in(race: Race, finishes: [Finish], group: Group) -> Int {
   match group {
     :overall => finishes.size
