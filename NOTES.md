@@ -1,11 +1,7 @@
 # Notes
 
 ## Open questions about the spec
-- **Should `--review-until` also leave out late prizes, swaps and unseen winners?** Its ticket leaves
-  out every open item with a later time, but that would break rules 4, 6 and 12, which it doesn't
-  name. We keep the rules. So a late `prize` or `exchanged_chips` item stays, and so does a late
-  `no_press`, unless an item that isn't late lists that runner. To leave those out too, the owner
-  would have to let the three rules count an item that's left out as having gone to review.
+None.
 
 ## Rules that must always hold
 1. One press of the button never supports two finishers.
@@ -28,6 +24,7 @@
 15. Settling an item changes no time, place or other item.
 16. `--review-until` changes nobody's place, time, source or press.
 17. Every item is either in review.csv or counted as left out, and never both.
+18. The cut-off never hides an unsure recovered time, or an item that lists a winner.
 
 ## Other rules
 - Bibs and categories are compared exactly, after trimming spaces, so 007 isn't 7.
@@ -76,6 +73,5 @@
 - After a `swap`, review.csv calls each chip by its wearer's bib. A `reject` still names it by the bib
   that it was issued with.
 - Settling `no_clock` leaves the exit code at 1.
-- An item is late if its own time is after `--review-until`. A late item that stays for rule 4, 6 or
-  12 is open like any other, and isn't counted as left out. Whether a late `no_press` stays doesn't
-  depend on which other items are settled.
+- An item is late if its own time is after `--review-until`. A late item that stays is open like any
+  other, and isn't counted as left out. An item lists a winner if one is in its bibs column.

@@ -77,9 +77,8 @@ malformed or negative value is bad input. These items stay, in the same order an
 - one whose own row has that time, an earlier one or none. So a crowd that begins by then stays whole,
   though one of over 20 crossings is listed in pieces, and each piece goes by its own time.
 - a settled one, whatever its time. A `settle` row matches just what it would without the option.
-- `prize` and `exchanged_chips`, whatever their time, since those always go to review
-- `no_press`, whatever its time, unless its runner is in an item that stays by its time. A category can
-  be won at any hour, and every winner needs a press or an item.
+- `prize`, `exchanged_chips` and `unsure_clock`, whatever their time
+- one that lists a runner in a winning place, whatever its time. A category can be won at any hour.
 
 results.csv gives only the reasons of the open items that stay, and "Items to review" counts only
 those. The summary gains a last line, `Items left out: N`. No place, time, source or press changes,
@@ -206,13 +205,12 @@ overall or in one of their categories.
 **`--review-until`**
 - It keeps just the items that are [described above](#a-shorter-review-list), unchanged and in order,
   and counts all the others as left out. Without it, every item stays.
-- It never leaves out a settled item, a `prize` or an `exchanged_chips`.
-- A runner who was listed for `no_press` is still in some item. That may be a settled one, about
-  something else.
+- It never leaves out a settled item, a `prize`, an `exchanged_chips` or an `unsure_clock`.
+- It never leaves out an item that lists a winner. The winners are proved to be worked out rightly,
+  and handing them to the cut-off is only tested.
 
-Any other late item can be left out, even if it bears on a prize. That includes an `unsure_clock`, and
-a `possible_exchange` or `bib_conflict` that doubts an early winner who was noted late. So run once
-without the option before you give out prizes.
+The winners are those of the results as they stand. A late item about anybody else can be left out,
+even if a decision on it would make them a winner.
 
 ## What's only tested
 All the test races are made up.

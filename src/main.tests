@@ -698,16 +698,16 @@ test "a crowd that begins by the cut-off stays whole" with scenarios {
   })
 }
 
-test "a recovered time stands when its item is left out" with scenarios {
+test "a recovered time that's unsure stays after the cut-off" with scenarios {
   with_example(() => {
     expect run_race(
       [""; 7],
       "{four_reads} 5,3:20:00",
       "{four_presses} 1:20:00,5 1:40:00,6 1:50:00,7",
       "--review-until 3:00:00",
-    ) == cut_off(summary(presses: 7, used: 7, finishers: 7, recovered: 2, untimed: 0, items: 1), 1)
-    expect listed() == "prize 3" and flagged() == "3 prize"
-    expect saved_rows("results.csv")[6][4..] == ["3:50:00.000", "backup", "7", ""]
+    ) == cut_off(summary(presses: 7, used: 7, finishers: 7, recovered: 2, untimed: 0, items: 2), 0)
+    expect listed() == "prize 3, unsure_clock 7" and flagged() == "3 prize, 7 unsure_clock"
+    expect saved_rows("results.csv")[6][4..] == ["3:50:00.000", "backup", "7", "unsure_clock"]
   })
 }
 
@@ -777,13 +777,13 @@ test "a category's winners still go to review after the cut-off" with scenarios 
       "{four_reads} 3,2:55:00",
       "{four_presses} 1:20:00,5",
       "--review-until 3:00:00",
-    ) == cut_off(summary(presses: 5, used: 5, finishers: 6, recovered: 1, untimed: 0, items: 2), 1)
-    expect listed() == "prize 5, no_press 6" and flagged() == "5 prize, 6 no_press"
+    ) == cut_off(summary(presses: 5, used: 5, finishers: 6, recovered: 1, untimed: 0, items: 3), 0)
+    expect listed() == "prize 5, no_press 6, unsure_clock 5"
+    expect flagged() == "5 prize unsure_clock, 6 no_press"
   })
 }
 
-test "an unsure time stays after the cut-off, since it may have cost its runner a prize"
-    with scenarios {
+test "so does an unsure time that may have cost its runner a prize" with scenarios {
   with_example(() => {
     // The timer jumps a minute ahead, so the winner of F70 is recovered behind the runner-up.
     expect run_race(
@@ -817,5 +817,16 @@ test "so does every item that lists a winner" with scenarios {
     expect flagged() == "1 possible_exchange, 7 no_press, 8 possible_exchange"
     expect placed() == "1 2 3 4 5 6 7 8"
     expect saved_rows("results.csv").all(row => row[5] == "chip")
+  })
+}
+
+test "a disqualified runner's late item is left out, and that of the runner who moves up stays"
+    with scenarios {
+  with_example(() => {
+    // The first and the fourth are noted again, long after they finished.
+    presses = "{four_presses} 1:20:00,1 1:30:00,4 1:40:00,5"
+    (row, expected) = each(("", "bib_conflict 1"), ("dq,1,,,Cut the course", "bib_conflict 4"))
+    expect run_decided(5, five_reads, presses, [row], "--review-until 3:00:00").exit_code == 0
+    expect listed() == expected
   })
 }

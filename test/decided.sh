@@ -44,11 +44,11 @@ test "$open" -ge 5000
 cut -d, -f1-7 out/results.csv > unsettled
 awk -F, 'NR > 1 { print "settle," $3 "," $2 "," $1 ",Checked" }' out/review.csv > settles
 
-# Every time here has one digit of hours, so they compare as text. The list is read twice, first for
-# the runners who have an item that isn't late.
-awk -F, '{ is_late = FNR > 1 && $2 > "3:30:00.000" }
-NR == FNR { if (!is_late) for (n = split($3, bibs, " "); n; n--) listed[bibs[n]] = 1; next }
-!is_late || $1 == "prize" || $1 == "no_press" && !($3 in listed)' out/review.csv out/review.csv > short
+# Every time here has one digit of hours, so they compare as text. The results give the winners.
+awk -F, 'NR == FNR { if ($1 ~ /^[0-9]/ && (++placed[$4] <= 3 || $1 <= 3)) wins[$2] = 1; next }
+{ stays = FNR == 1 || $2 <= "3:30:00.000" || $1 ~ /^(prize|exchanged_chips|unsure_clock)$/ }
+{ for (n = split($3, bibs, " "); n; n--) if (bibs[n] in wins) stays = 1 }
+stays' out/results.csv out/review.csv > short
 kept=$(($(wc -l < short) - 1))
 test "$kept" -gt 0
 test "$kept" -lt "$open"
