@@ -830,3 +830,58 @@ test "a disqualified runner's late item is left out, and that of the runner who 
     expect listed() == expected
   })
 }
+
+// Runs a race in which runner n finishes at `finish(n)` seconds, and is noted at `pressed(n)` on a
+// timer that was started two hours after the gun.
+fn run_all_noted(
+  runners: Size,
+  finish: fn(Int) -> Int,
+  pressed: fn(Int) -> Int,
+  is_read: fn(Int) -> Bool,
+) -> CommandResult {
+  bibs = List.filled_by(runners, at => at + 1)
+  run_race(
+    List.filled(runners, ""),
+    bibs.filter(n => is_read(n)).map(n => "{n},{race_time.show(1000 * finish(n))}").join(" "),
+    bibs.map(n => "{race_time.show(1000 * (pressed(n) - 7200))},{n}").join(" "),
+  )
+}
+
+test "a timer that's paused while the mat is down puts the times in between in doubt"
+    with scenarios {
+  with_example(() => {
+    run = run_all_noted(
+      200,
+      n => 9600 + 36 * n,
+      n => 9600 + 36 * n - if n > 20 { 20 } else { 0 },
+      n => n <= 10 or n > 190,
+    )
+    expect run == CommandResult {
+      stdout: """
+        Backup clock: offset -1:59:31.387 at the gun, loses 10.52 s an hour
+        Presses: 200, of which 200 support a finisher
+        Finishers: 200, of whom 180 had their time recovered
+        Runners with no time: 0
+        Items to review: 180
+
+        """,
+    }
+
+    expect listed() == List.filled_by(180, at => "unsure_clock {at + 11}").join(", ")
+    expect saved_rows("results.csv")[20][4..] == ["2:52:17.586", "backup", "21", "unsure_clock"]
+  })
+}
+
+test "five recovered times in a row are unsure, and four aren't" with scenarios {
+  with_example(() => {
+    expect run_all_noted(
+      22,
+      n => 9000 + 60 * n + n * n,
+      n => 9000 + 60 * n + n * n,
+      n => n is not 6..=9 | 14..=18,
+    ) == summary(presses: 22, used: 22, finishers: 22, recovered: 9, untimed: 0, items: 5)
+    expect listed() == List.filled_by(5, at => "unsure_clock {at + 14}").join(", ")
+    expect saved_rows("results.csv").filter(row => row[5] == "backup").map(row => row[1]).join(" ")
+      == "6 7 8 9 14 15 16 17 18"
+  })
+}
