@@ -11,25 +11,30 @@ type Check { press: Size, fits: Bool }
 // How many checks on each side of a recovered time are looked at.
 const nearby_checks = 4
 
+spec fn pairs_with_mat(outcome: Results, press: Int) -> Bool {
+  any pair in outcome.crossings {
+    pair.press is some(at) and at == press and is_from_mat(outcome.chips, pair)
+  }
+}
+
 spec fn is_from_mat(chips: Chips, crossing: Crossing) -> Bool {
   crossing.chip is some(at) and chips.list.get(at) is some(chip) and not chip.is_official
 }
 
-// An earlier press pairs with a chip that the mat read, and so does a later one.
-pub spec fn is_between_pairs(outcome: Results, press: Size?) -> Bool {
+// An earlier press pairs with a chip that the mat read, and so does a later one, with fewer than
+// five presses between them.
+pub spec fn is_between_close_pairs(outcome: Results, press: Size?) -> Bool {
   at = press else return false
-  (any pair in outcome.crossings {
-    is_from_mat(outcome.chips, pair) and pair.press is some(other) and other < at
-  })
-    and any pair in outcome.crossings {
-      is_from_mat(outcome.chips, pair) and pair.press is some(other) and other > at
-    }
+  any before in 0..at {
+    pairs_with_mat(outcome, before)
+      and any after in at + 1..=before + 5 { pairs_with_mat(outcome, after) }
+  }
 }
 
 // Lists the recovered times where the clock can't be trusted, as when the timer was paused.
 pub fn list(outcome: Results, tolerance: Int) -> List<Item> {
   claim every finish in outcome.finishes {
-    if finish.source == :backup and not is_between_pairs(outcome, finish.press) {
+    if finish.source == :backup and not is_between_close_pairs(outcome, finish.press) {
       has_item(result, :unsure_clock, finish.bib)
     }
   }
@@ -57,7 +62,7 @@ pub fn list(outcome: Results, tolerance: Int) -> List<Item> {
   var items = List<Item>()
   for done, finish in recovered {
     invariant every i in 0..done {
-      is_between_pairs(outcome, recovered[i].press)
+      is_between_close_pairs(outcome, recovered[i].press)
         or has_item(items, :unsure_clock, recovered[i].bib)
     }
 

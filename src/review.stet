@@ -1,5 +1,5 @@
 // Gathers all that an official should look at before the results are final.
-import ./clock_doubts { is_between_pairs }
+import ./clock_doubts { is_between_close_pairs }
 import ./crowds
 import ./doubts
 import ./loose_ends
@@ -78,9 +78,9 @@ pub fn list(race: Race, outcome: Results, places: Prizes, tolerance: Int) -> Lis
 
   claim if outcome.clock is not none { lists_unseen_winners(result, race, eligible, places) }
 
-  // A recovered time is only trusted if a chip confirms the clock on each side of it.
+  // A recovered time is only trusted if a chip confirms the clock close by, on each side of it.
   claim every finish in outcome.finishes {
-    if finish.source == :backup and not is_between_pairs(outcome, finish.press) {
+    if finish.source == :backup and not is_between_close_pairs(outcome, finish.press) {
       has_item(result, :unsure_clock, finish.bib)
     }
   }
