@@ -25,6 +25,7 @@ None.
 16. `--review-until` changes nobody's place, time, source or press.
 17. Every item is either in review.csv or counted as left out, and never both.
 18. The cut-off never hides an unsure recovered time, or an item that lists a winner.
+19. Five presses in a row with no chip never give a time that escapes review.
 
 ## Other rules
 - Bibs and categories are compared exactly, after trimming spaces, so 007 isn't 7.
@@ -47,6 +48,9 @@ None.
   elsewhere, or a clock that's one tolerance away fits the presses nearly as well. The presses are
   judged as they'd pair with no official times, so one that only an official time explains still
   counts against the clock. An official time can also move a recovered one, or take a chip's press.
+- Five presses in a row count as having no chip if that's so in the results, or would be with no
+  official times. A chip with no press doesn't break the run, and one that isn't a runner's does, if
+  it has a press.
 - Times are swapped only if each runner was noted just once, at the other's chip time and more than
   twice the tolerance from their own, and no third runner fits. With less evidence the times stand.
   Either way it goes to review.

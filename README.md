@@ -59,7 +59,7 @@ review.csv has these reasons, in this order:
 | `exchanged_chips` | Two runners were each noted at the other's chip time, and their times were swapped. |
 | `possible_exchange` | A runner was noted where another's chip crossed. No chip time was changed. |
 | `bib_conflict` | A runner was noted away from their chip time or official time, which stands, or out of turn with an official time. |
-| `unsure_clock` | Too little confirms the clock around a recovered time, as after the timer was paused or the mat failed for good. |
+| `unsure_clock` | Too little confirms the clock around a recovered time, as after the timer was paused or the mat failed for good. That includes any whose press is one of five or more in a row that pair with no chip that the mat read. |
 | `unused_note` | A bib with no chip time was noted, but that press gave it no time. |
 | `unknown_chip`, `unknown_bib` | The bib isn't in the list of runners. |
 | `read_again` | A chip was read again over a minute after its time, which stands. |
@@ -185,7 +185,8 @@ overall or in one of their categories.
   This goes by the estimate. If that's further out, as after the timer jumps, it can cost its runner
   a prize and have no `prize` item.
 - A backup time goes to review as `unsure_clock` unless an earlier press and a later one each pair
-  with a chip that the mat read.
+  with a chip that the mat read, with at most four presses between the two. Noted and blank presses
+  both count, and so do those of official times.
 - If a clock is found, every winner has a press or goes to review. One with their own chip's time or
   an official one, and no press, is listed for `no_press`.
 - When a runner's reasons are gathered for results.csv, none hides another. Picking the open items to
@@ -226,6 +227,10 @@ All the test races are made up.
   after it and one of them still pairs with a press. So can a jump that's soon undone, or one of a
   few seconds in a race of a few dozen, where it looks like drift. Nothing shows how late a missed
   runner's own press was.
+
+  A run of four or fewer presses with no chip isn't listed for its length, however long it lasts. A
+  pause in one can pass for drift, and put its times out by up to the length of the pause, with no
+  item. That takes a pause of no more than about 20 s for each hour that the run lasts.
 - That a read before the earliest finish has no part in the clock or in the review list, except as
   `read_before_gun` or `read_too_early`.
 - That the alignment is the best one that keeps the order, against a search of all of them.

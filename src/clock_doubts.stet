@@ -11,6 +11,9 @@ type Check { press: Size, fits: Bool }
 // How many checks on each side of a recovered time are looked at.
 const nearby_checks = 4
 
+// This many presses in a row with no chip leave the clock unconfirmed.
+const long_gap = 5
+
 spec fn pairs_with_mat(outcome: Results, press: Int) -> Bool {
   any pair in outcome.crossings {
     pair.press is some(at) and at == press and is_from_mat(outcome.chips, pair)
@@ -72,7 +75,7 @@ pub fn list(outcome: Results, tolerance: Int) -> List<Item> {
 
     // A neighbor's chip time that moves a time this far contradicts the clock.
     is_dragged = 3 * (finish.time - outcome.estimates[press].time).abs() > tolerance
-    is_flanked = is_inside(paired, press) and is_inside(still_paired, press)
+    is_flanked = is_in_short_gap(paired, press) and is_in_short_gap(still_paired, press)
     if is_sure and not is_dragged and is_flanked { continue }
     detail =
       "Too little confirms the backup clock around press {press + 1}, so this time may be off."
@@ -114,6 +117,8 @@ fn MatAlone.new(outcome: Results, tolerance: Int) -> MatAlone {
 
 // The presses that pair with the mat's chips in the results, where official times may take some.
 fn presses_with_reads(outcome: Results) -> List<Size> {
+  claim every press in result { pairs_with_mat(outcome, press) }
+
   outcome.crossings.filter_map(crossing => {
     if outcome.chips.list[try crossing.chip].is_official { none } else { crossing.press }
   })
@@ -127,10 +132,18 @@ fn mostly_fit(checks: [Check], press: Size) -> Bool {
   )
 }
 
-// Outside the presses that pair with chips, nothing would show that the timer had jumped.
-fn is_inside(paired: [Size], press: Size) -> Bool {
-  (some(first), some(last)) = (paired.first(), paired.last()) else return false
-  first < press < last
+// Outside the presses that pair with chips, nothing would show that the timer had jumped. In a long
+// gap between them, a jump would pass for drift.
+fn is_in_short_gap(paired: [Size], press: Size) -> Bool {
+  claim if result {
+    any before in paired {
+      any after in paired { before < press < after <= before + long_gap }
+    }
+  }
+
+  next = paired.partition_point(other => other < press)
+  (some(before), some(after)) = (paired.get(next - 1), paired.get(next)) else return false
+  before < press < after and after - before - 1 < long_gap
 }
 
 // Compares the clock with two rivals, one tolerance ahead of it and one behind. In a busy race,

@@ -150,9 +150,29 @@ test "so is one beside a few presses with no chip, however well the rest fit" {
   times = List.filled_by(40, n => 500 + 7 * n + if n < 20 { 0 } else { 1000 })
   reads = times.map(time => "q{time}@{time}").join(" ")
   presses = times.map(time => "@{time}").join(" ")
-  (strays, expected) =
-    each(("@870 @880 @890", 1), ("@910 @920 @930", 1), ("@880 @890 @910 @920", 0))
+  (strays, expected) = each(
+    ("@870 @880 @890", 1),
+    ("@910 @920 @930", 1),
+    ("@880 @890 @910", 0),
+    ("@890 @910 @920", 0),
+    ("@880 @890 @910 @920", 1),
+  )
   expect details(race_with(reads, "{presses} {strays} b@900"), :unsure_clock).size == expected
+}
+
+test "so is one of five presses in a row with no chip, whoever was noted or has an official time" {
+  (run, expected) = each(("a@900 b@910 x@920", 0), ("a@900 b@910 x@920 y@930", 1))
+  (press, official) = each(("", ""), ("z", ""), ("a", ""), ("q", ""), ("", "z"), ("z", "z"))
+  time = each(905, 935)
+  race = race_with("", "{run} {press}@{time}")
+  decided = if official.is_empty() { race } else { with_official(race, "{official}@{time}") }
+  expect reviewed(decided).count("unsure_clock b") == expected
+}
+
+test "a chip breaks such a run only if it has a press" {
+  presses = "a@900 b@910 x@920 y@930 z@940"
+  expect details(race_with("q@915", presses), :unsure_clock).size == 5
+  expect details(race_with("q@915", "{presses} @915"), :unsure_clock).size == 0
 }
 
 test "a recovered time in a winning place is listed, and one below them isn't" {
@@ -358,6 +378,18 @@ test "nor does it by leaving a chip to a later press, or by taking a chip's only
   race_after = race_with("x@2500.3", "b@2400 @2500")
   expect reviewed(race_after) == ""
   expect reviewed(with_official(race_after, "a@2500")) == "unsure_clock b"
+}
+
+test "nor does it by shortening a run with no chip, and it may join two runs into one" {
+  // With a's time, the chip is left to the second of six presses.
+  race = race_with("q@900.1", "@900 @900.5 b@910 x@920 y@930 z@940")
+  expect details(race, :unsure_clock).size == 4
+  expect details(with_official(race, "a@900"), :unsure_clock).size == 4
+
+  // Here a's time takes the chip's only press.
+  split = race_with("q@915.3", "b@900 x@910 @915 y@920 z@930")
+  expect details(split, :unsure_clock).size == 0
+  expect details(with_official(split, "a@915"), :unsure_clock).size == 4
 }
 
 test "bibs that contradict official times cast no doubt on the clock" {

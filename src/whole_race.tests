@@ -160,6 +160,18 @@ test "nor does one where the timer jumps before the mat works, or after it fails
   expect wrong.filter(it => not it.is_unsure) == []
 }
 
+test "nor does one where it jumps while the mat is down, and that passes for drift" {
+  jump = Jump { at: each(13_000_000, 16_000_000), ahead: each(-20_000.0, 5000.0) }
+  var simulation = simulate_race(each(1, 2), 300, :a_fifth, jump)
+  simulation.race.reads.retain(read => not (11_500_000 <= read.time < 18_000_000))
+  simulation.race.presses.retain(press => press.bib is not none)
+
+  found = simulation.recoveries() else panic("no clock")
+  wrong = found.filter(it => it.error.abs() > tolerance)
+  expect wrong.size > 0
+  expect wrong.filter(it => not it.is_unsure) == []
+}
+
 test "official times that are copied from a timer that jumped don't vouch for it" {
   jump = Jump { at: 16_000_000, ahead: each(-40_000.0, 5000.0) }
   var simulation = simulate_race(each(1, 2), 600, :a_fifth, jump)
