@@ -504,6 +504,17 @@ test "a bad decision is refused with its line, and nothing is written" with scen
   })
 }
 
+test "a second file of decisions is refused, and nothing is written" with scenarios {
+  with_example(() => {
+    write_file("a.csv", "action,bib,time,value,note\ndq,1,,,Cut the course\n")
+    write_file("b.csv", "action,bib,time,value,note\ndq,2,,,Cut the course\n")
+    second = each("--decisions b.csv", "--decisions=b.csv", "--decisions a.csv")
+    expect run_race([""; 4], "{three_reads} 3,2:55:00", four_presses, "--decisions a.csv {second}")
+      == refusal("--decisions can only be given once")
+    expect saved_files() == (none, none)
+  })
+}
+
 test "rejected reads count as never made" with scenarios {
   with_example(() => {
     run = run_decided(
