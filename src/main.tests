@@ -504,6 +504,16 @@ test "a bad decision is refused with its line, and nothing is written" with scen
   })
 }
 
+test "a row that runs over two lines is refused with its first, and nothing is written"
+    with scenarios {
+  with_example(() => {
+    rows: List<Text> = ["dq,3,,,Cut the course", "dq,2,,,\"", "dq,1,,,\""]
+    expect run_decided(4, "{three_reads} 3,2:55:00", four_presses, rows)
+      == refusal("decisions.csv: line 3: a quote isn't closed on this line, and a row can't run on")
+    expect saved_files() == (none, none)
+  })
+}
+
 test "a second file of decisions is refused, and nothing is written" with scenarios {
   with_example(() => {
     write_file("a.csv", "action,bib,time,value,note\ndq,1,,,Cut the course\n")
