@@ -504,6 +504,32 @@ test "a bad decision is refused with its line, and nothing is written" with scen
   })
 }
 
+const notes: [Str] = ["Why", `"Why, ""yes"""`, `"`, `"Why`, `Why"`, `"""`]
+
+test "however two decisions are written and handed in, both are obeyed or the run is refused"
+    with scenarios {
+  with_example(() => {
+    header = "action,bib,time,value,note\n"
+    (first, second) = ("dq,1,,,{each(notes)}", "dq,2,,,{each(notes)}")
+    files: List<Text> = match each<Str?>("\n", "\r\n", "\r", none) {
+      some(line_break) => [first + line_break + second]
+      none => [first, second]
+    }
+
+    var options = ""
+    for at, rows in files {
+      write_file("{at}.csv", header + rows)
+      options.add(" --decisions {at}.csv")
+    }
+
+    if run_race([""; 4], three_reads, four_presses, options.trim()).exit_code == 2 {
+      expect saved_files() == (none, none)
+    } else {
+      expect results_column(0) == "DQ DQ 1 2"
+    }
+  })
+}
+
 test "a row that runs over two lines is refused with its first, and nothing is written"
     with scenarios {
   with_example(() => {
