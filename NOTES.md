@@ -68,6 +68,7 @@ None.
   as it saves them may leave no results.csv. An input file is never overwritten.
 - A cell that a spreadsheet would run as a formula is written with a ' before it. A row that has
   such a sign further in, as every `read_too_early` does, may have all its cells in quotes.
+- If an option other than `--decisions` is repeated, its last value is used.
 - Actions and reasons are written in lower case. Only a `settle` may have a negative time.
 - A `settle` has to give the bibs in the order of the item, with one space between them. Its bibs and
   its time may be copied with or without a ' that review.csv put before them.

@@ -28,7 +28,7 @@ Three CSV files in UTF-8, each with a header. Times are H:MM:SS, with up to thre
 
 | Option | Default | |
 |-|-|-|
-| `--decisions` | | A fourth file, with [what the officials decided](#decisions). |
+| `--decisions` | | A fourth file, with [what the officials decided](#decisions). Giving this option more than once is bad input. |
 | `--gun` | 0:00:00 | What the mat's clock showed at the start. Results count from it. |
 | `--earliest-finish` | 1:50:00 | How soon after the gun anybody can finish. An earlier read is ignored, and an earlier press gives no time. A shorter race needs a lower value, and 0:00:00 accepts every read from the gun on. |
 | `--tolerance` | 1.5s | How far a press may be from its finisher, from 1ms to 1m. |

@@ -70,6 +70,16 @@ fn apply_decisions(file: cli.File?, take recorded: Race) -> (Race, List<Settleme
   })
 }
 
+// cli keeps the last value of a repeated option, which would drop the other files' decisions. It
+// can only refuse repeats of every option, and its help says of a list that it can be repeated.
+fn refuse_repeated_decisions() {
+  args = Env.args()
+  before_dashes = args[..args.find_where(arg => arg == "--") else args.size]
+  if before_dashes.count(arg => arg == "--decisions" or arg.starts_with("--decisions=")) > 1 {
+    fail Failure.bad_input("--decisions can only be given once")
+  }
+}
+
 fn parse_review_until(option: Text?) -> Int? {
   given = try option
   race_time.parse(given) else fail Failure.bad_input("--review-until must be H:MM:SS")
@@ -108,6 +118,7 @@ fn save(options: Options, results_csv: Str, review_csv: Str) {
 
 // Returns the exit code.
 fn run(options: Options) -> u8 {
+  refuse_repeated_decisions()
   has_decisions = options.decisions is not none
   until = parse_review_until(options.review_until)
   (decided, settlements) = apply_decisions(options.decisions, load_race(options))

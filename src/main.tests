@@ -551,6 +551,16 @@ test "a second file of decisions is refused, and nothing is written" with scenar
   })
 }
 
+test "any other option may be repeated, and an operand may look like that one" with scenarios {
+  with_example(() => {
+    write_file("decisions.csv", decisions_csv)
+    write_file("--decisions", presses_csv)
+    options = "--gun 8:00:00 --gun 9:00:00 --out out --decisions decisions.csv"
+    expect run_command("{options} -- runners.csv chips.csv --decisions").exit_code == 0
+    expect saved_files() == (decided_results, decided_review)
+  })
+}
+
 test "rejected reads count as never made" with scenarios {
   with_example(() => {
     run = run_decided(
