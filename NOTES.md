@@ -19,7 +19,7 @@ None.
 10. results.csv is never left beside the review.csv of another run.
 11. Nobody's result is earlier than the earliest finish, whatever its source.
 12. If there's a clock, nobody holds a winning place without either a press or an item for review.
-13. No decision is silently dropped: each is obeyed, refused, or listed as `unused_decision`.
+13. No decision is silently dropped: each that's given is obeyed, refused, or listed as `unused_decision`.
 14. An official time never helps to find or confirm the clock.
 15. Settling an item changes no time, place or other item.
 16. `--review-until` changes nobody's place, time, source or press.
@@ -69,6 +69,8 @@ None.
 - A cell that a spreadsheet would run as a formula is written with a ' before it. A row that has
   such a sign further in, as every `read_too_early` does, may have all its cells in quotes.
 - If an option other than `--decisions` is repeated, its last value is used.
+- The decisions file's header can't run over more than one line either, and nor can a cell in a column
+  that's ignored. A CR alone counts as a line break there.
 - Actions and reasons are written in lower case. Only a `settle` may have a negative time.
 - A `settle` has to give the bibs in the order of the item, with one space between them. Its bibs and
   its time may be copied with or without a ' that review.csv put before them.

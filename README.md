@@ -103,6 +103,8 @@ each item. results.csv gives only the reasons of open items, and "Items to revie
 Settling changes no time, place or other item.
 
 These are bad input, and are reported with their line:
+- a row that runs over more than one line, as when a ditto mark (") opens a quoted cell. Its first
+  line is reported.
 - an unknown action or reason, or settling `unused_decision`
 - a cell that's missing, malformed, or filled but unused
 - a bib that isn't a runner's, except in `reject` and `settle`
@@ -195,7 +197,8 @@ overall or in one of their categories.
 **Decisions**
 - Unless the file is refused, every row is recorded under its action, and none replaces another. It's
   only tested that the times, reasons and a `settle`'s bibs are read rightly from the cells, that
-  nothing else is recorded, and that good rows aren't refused.
+  nothing else is recorded, and that good rows aren't refused. So is the refusal of a second file, or
+  of a row that runs on, which would lose decisions before they became rows.
 - A read is only lost to a `reject` that covers it, and only changes hands to the wearer that a `swap`
   names. No read is made up, and each `reject` removes at least one.
 - Each official time is in the results. The program never swaps anybody in a `keep` or `swap` row.

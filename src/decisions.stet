@@ -30,7 +30,27 @@ const time_column = 2
 const value_column = 3
 const note_column = 4
 
-pub fn parse(text: Str, race: Race) -> Decisions { from_rows(parse_rows(text, columns), race) }
+pub fn parse(text: Str, race: Race) -> Decisions {
+  require_closed_quotes(text)
+  from_rows(parse_rows(text, columns), race)
+}
+
+// CSV lets a quoted cell run on to later lines, where it would swallow their decisions. Any other
+// mistake in a line is left for `parse_rows` to report.
+fn require_closed_quotes(text: Str) {
+  for at, line in text.lines() {
+    // An editor shows a CR alone as a line break too.
+    for piece in line.split('\r') {
+      _ = csv.rows(piece, ',') catch e {
+        if e.kind != :unclosed_quote { continue }
+        fail BadInput {
+          line: at + 1,
+          problem: "a quote isn't closed on this line, and a row can't run on",
+        }
+      }
+    }
+  }
+}
 
 // The decisions have an entry for this row, under its own action.
 spec fn has_row(decisions: Decisions, row: Row) -> Bool {

@@ -54,6 +54,23 @@ test "a malformed row is refused with its line" {
   expect parse_lines(["settle,,,no_clock,Why", row]) fails BadInput { line: 3, .. }
 }
 
+test "a row that runs on is refused with its first line, whatever follows and whichever cell it is" {
+  start = each(`dq,a,,,"`, `dq,a,,,"Why`, `dq,a,,,Why,"`, `"dq`, `"`)
+  rest = each(`"`, `dq,b,,,"`, `dq,b,,,"Why"`, `dq,b,,,Why`, `",,,"`)
+  text = "action,bib,time,value,note,by\n\n{start}{each("\n", "\r\n", "\r")}{rest}\n"
+  expect parse(text, race_with("", "")) fails BadInput { line: 3, .. }
+}
+
+test "so is a header that runs on" {
+  text = "{each("", "\u{feff}")}\"by\ndq,a,,,Why\",action,bib,time,value,note\n"
+  expect parse(text, race_with("", "")) fails BadInput { line: 1, .. }
+}
+
+test "a cell on one line may hold quotes" {
+  expect parse_lines([`settle,,,no_clock,"A ""slip"", they say"`]).settlements.map(it => it.note)
+    == [`A "slip", they say`]
+}
+
 test "an action is refused the second time for a bib" {
   (first, second) = each(
     ("dq,a,,,Why", "dq,a,,,Why else"),

@@ -6,6 +6,10 @@ test "columns are found by name, in a file as a spreadsheet saves it" {
   expect runners.get("8") == Runner { name: "Bo", categories: [] }
 }
 
+test "a quoted cell may run over two lines" {
+  expect parse_runners("bib,name,category\n7,\"Ito\nMei\",F").get("7")?.name == "Ito\nMei"
+}
+
 test "a press needs no bib, and two may share a time" {
   expect parse_presses("time,bib\n0:00:01\n0:00:01,\n0:00:02, 7\n") == [
     Press { time: 1000, bib: none },
