@@ -636,6 +636,24 @@ test "a swap isn't undone by bibs that were noted at the chips as they were issu
   })
 }
 
+test "after a swap, a detail names a chip as it was issued" with scenarios {
+  with_example(() => {
+    run = run_decided(
+      6,
+      "{three_reads} 3,2:55:00 6,3:12:00 5,3:15:00 5,3:40:00",
+      "{four_presses} 1:12:00, 1:40:00,",
+      ["swap,5,,6,Both confirmed it"],
+    )
+    expect run
+      == decided(summary(presses: 6, used: 5, finishers: 6, recovered: 0, untimed: 0, items: 2))
+    expect listed() == "read_again 6, unclaimed_press " and flagged() == "6 read_again"
+    expect listed_times() == "read_again 3:15:00.000, unclaimed_press 3:40:00.000"
+    expect saved_rows("review.csv")[0][3]
+      == "Chip 5 was read again at 3:40:00.000. Its first read was used."
+    expect placed() == "1 2 3 4 5 6" and results_column(4).ends_with("3:12:00.000 3:15:00.000")
+  })
+}
+
 test "a winner by a swap needs a press, as with their own chip" with scenarios {
   with_example(() => {
     _ = run_decided(6, "{three_reads} 5,2:20:00", four_presses, ["swap,5,,6,Both confirmed it"])
