@@ -1,5 +1,6 @@
 // Tries the results and the review list together, on races that are made up at random.
 import random
+import ./decisions
 import ./prizes { Prizes }
 import ./race { Press, Race, Read, Runner }
 import ./race_time { Reading }
@@ -291,6 +292,56 @@ test "reads before the earliest finish change nothing, except to list a chip tha
       expect listed == [if last < gun { :read_before_gun } else { :read_too_early }]
     }
   }
+}
+
+// The bibs that follow the word "chip" in a detail, as in "Chip a was" and "chip a or b,".
+fn chips_named(detail: Str) -> List<Text> {
+  var named = List<Text>(), follows_chip = false
+  for word in detail.lower_ascii().replace(",", "").words() {
+    if follows_chip and Bib.from_name(word) is not none {
+      named.push(word)
+    } else if word != "or" {
+      follows_chip = word == "chip"
+    }
+  }
+
+  named
+}
+
+test "whoever wore it, a chip that a detail names was read as the detail says" {
+  var rng = random.new(each(1..=4)), reasons = Set<Reason>()
+  swaps = each("swap,a,,b,Why", "swap,a,,x,Why\nswap,y,,b,Why")
+  (gun, opening) = (20_000, 50_000)
+  for _ in 0..100 {
+    var recorded = Race { ..close_finish(edit rng), gun, earliest_finish: opening - gun }
+    for bib in Bib.all {
+      time = rng.choice([10_000.0, 30_000.0, 1_000_000.0]) else panic("there's a choice")
+      if rng.chance(0.5) {
+        recorded.reads.push(Read { bib: bib.name, time: reading(time) })
+      }
+    }
+
+    race = decisions.parse("action,bib,time,value,note\n{swaps}", recorded).apply(recorded)
+    for item in review.list(race, results.work_out(race, tolerance), places, tolerance) {
+      for chip in chips_named(item.detail) {
+        reasons.add(item.reason)
+        reads = recorded.reads.filter(read => read.bib == chip).map(read => Int(read.time))
+        (first, last) = (reads.filter(time => time >= opening).min(), reads.max())
+        listed = item.time.map(time => time + gun)
+        expect match item.reason {
+          :read_before_gun => last is some(time) and time < gun
+          :read_too_early => last is some(time) and gun <= time < opening
+          :read_again => first == listed and last != first
+          :unknown_chip => first == listed
+          :possible_exchange =>
+            (first, listed) is (some(read), some(noted)) and (read - noted).abs() <= 2 * tolerance
+          else => false
+        }
+      }
+    }
+  }
+
+  expect reasons.size == 5
 }
 
 // Up to four runners and a press for each, in any order within 4 s. The mat may have missed a chip,
