@@ -77,8 +77,6 @@ None.
 - A `settle` that only matches items which an earlier row settled isn't unused.
 - A `keep` for a runner with no swap to stop, or a `swap` of two chips that weren't read, is obeyed,
   and changes nothing.
-- After a `swap`, review.csv calls each chip by its wearer's bib. A `reject` still names it by the bib
-  that it was issued with.
 - Settling `no_clock` leaves the exit code at 1.
 - An item is late if its own time is after `--review-until`. A late item that stays is open like any
   other, and isn't counted as left out. An item lists a winner if one is in its bibs column.

@@ -102,6 +102,9 @@ With the option, review.csv has a last column, `settled`, with the note of the f
 each item. results.csv gives only the reasons of open items, and "Items to review" counts only those.
 Settling changes no time, place or other item.
 
+An item's detail names a chip by the bib that it was issued with, as `reject` does. After a `swap`,
+the bibs column has the runner who wore it, and that's what a `settle` matches.
+
 These are bad input, and are reported with their line:
 - a row that runs over more than one line, as when a ditto mark (") opens a quoted cell. Its first
   line is reported.
@@ -246,6 +249,7 @@ All the test races are made up.
   up, and that a time from a `swap` row is shown as `exchanged_chip`.
 - That an official time doesn't help to find or confirm the clock, apart from the proof above, that it
   has no part in a possible exchange, and that it comes after the chips with the same time.
+- That a chip which a detail names is the one that the mat read, even after a `swap`.
 - That a `settle` which matches an item isn't also listed as unused, against a plain model.
 - That `--review-until` changes no place, time, source or press, nor the exit code, nor what a `settle`
   matches.

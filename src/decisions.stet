@@ -234,7 +234,7 @@ pub fn Decisions.apply(self, race: Race) -> Race {
   Race {
     ..race,
     reads,
-    swapped: Set.of(@wearers.keys()),
+    swapped: @wearers,  // A swap is mutual, so each wore the chip of their own chip's wearer.
     kept: @kept,
     official_times: @checked_times(race, reads),
     disqualified: @disqualified,

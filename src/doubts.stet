@@ -29,7 +29,7 @@ pub fn about_chips(race: Race, outcome: Results, tolerance: Int) -> List<Item> {
         if chip.is_official or confirmed.has(own) or suspects.is_empty() {
           Item { reason: :bib_conflict, time, bibs: [bib], detail: "{conflict}." }
         } else {
-          possible_exchange(outcome, bib, time, conflict, suspects)
+          possible_exchange(race, outcome, bib, time, conflict, suspects)
         }
       )
     } else if note is :agrees(own) {
@@ -43,14 +43,16 @@ pub fn about_chips(race: Race, outcome: Results, tolerance: Int) -> List<Item> {
         if chip.is_official or suspects.is_empty() {
           Item { reason: :bib_conflict, time, bibs: [bib], detail: "{fact}." }
         } else {
-          possible_exchange(outcome, bib, time, fact, suspects)
+          possible_exchange(race, outcome, bib, time, fact, suspects)
         }
       )
     } else if note == :missed {
       // A chip with no press, beside a press with no chip, may well be one runner.
       suspects = worn_chips(outcome, beside.filter(other => other.press is none))
       if suspects.is_empty() { continue }
-      items.push(possible_exchange(outcome, bib, time, "{noted}, and has no chip time", suspects))
+      items.push(
+        possible_exchange(race, outcome, bib, time, "{noted}, and has no chip time", suspects)
+      )
     }
   }
 
@@ -71,10 +73,18 @@ fn kind_of(chip: Chip) -> Str {
   if chip.is_official { "official" } else { "chip" }
 }
 
-fn possible_exchange(outcome: Results, bib: Str, time: Int, fact: Str, suspects: [Size]) -> Item {
+fn possible_exchange(
+  race: Race,
+  outcome: Results,
+  bib: Str,
+  time: Int,
+  fact: Str,
+  suspects: [Size],
+) -> Item {
   others = suspects.map(chip => outcome.chips.list[chip].bib)
   var bibs: List<Text> = [bib]
   bibs.extend(others)
-  detail = "{fact}. The runner may have worn chip {others.join(" or ")}, which crossed here."
+  names = others.map(other => race.chip_name(other)).join(" or ")
+  detail = "{fact}. The runner may have worn chip {names}, which crossed here."
   Item { reason: :possible_exchange, time, bibs, detail }
 }

@@ -12,7 +12,7 @@ pub fn of_reads(race: Race, outcome: Results) -> List<Item> {
   var items = List<Item>(), listed = Set<Text>()
   for chip in outcome.chips.list {
     if race.runners.has(chip.bib) { continue }
-    detail = "Chip {chip.bib} isn't in the list of runners, so it has no result."
+    detail = "Chip {race.chip_name(chip.bib)} isn't in the list of runners, so it has no result."
     items.push(Item { reason: :unknown_chip, time: chip.time, bibs: [chip.bib], detail })
   }
 
@@ -20,20 +20,20 @@ pub fn of_reads(race: Race, outcome: Results) -> List<Item> {
   started = Set.of(race.reads.filter(read => read.time >= race.gun).map(read => read.bib))
   for read in race.reads {
     if listed.has(read.bib) { continue }
-    (bib, time) = (read.bib, read.time - race.gun)
+    (bib, name, time) = (read.bib, race.chip_name(read.bib), read.time - race.gun)
     if outcome.chips.positions.get(bib) is some(chip) {
       first = outcome.chips.list[chip].time
       if time - first <= lingering { continue }
-      detail = "Chip {bib} was read again at {show(time)}. Its first read was used."
+      detail = "Chip {name} was read again at {show(time)}. Its first read was used."
       items.push(Item { reason: :read_again, time: first, bibs: [bib], detail })
     } else if finished.has(bib) {
       continue
     } else if started.has(bib) {
       detail =
-        "Chip {bib} was only read before the --earliest-finish of {show(race.earliest_finish)}."
+        "Chip {name} was only read before the --earliest-finish of {show(race.earliest_finish)}."
       items.push(Item { reason: :read_too_early, bibs: [bib], detail })
     } else {
-      detail = "Chip {bib} was only read before the gun, at {show(read.time)} on the mat's clock."
+      detail = "Chip {name} was only read before the gun, at {show(read.time)} on the mat's clock."
       items.push(Item { reason: :read_before_gun, bibs: [bib], detail })
     }
 

@@ -4,7 +4,7 @@ import ./race_time { Reading }
 
 pub data Runner { name: Text, categories: List<Text> }
 
-// The mat saw the chip that was issued with this bib.
+// The mat saw the chip that was issued with this bib. A swap then gives the read to its wearer.
 pub data Read { bib: Text, time: Reading }
 
 // The time is on the backup clock. The bib is there if the crew noted one.
@@ -18,11 +18,14 @@ pub data Race {
   earliest_finish: Reading = 0,  // from the gun
 
   // The rest is what the officials decided, by bib.
-  swapped: Set<Text> = Set(),  // Their reads have already been given to the chips' wearers.
+  swapped: Map<Text, Text> = Map(),  // the chip that each wore, whose reads are now under their bib
   kept: Set<Text> = Set(),  // No swap that the program finds for them is made.
   official_times: Map<Text, Reading> = Map(),  // from the gun, in the order of their rows
   disqualified: Set<Text> = Set(),
 }
+
+// The bib that was issued with the chip whose reads are under this one. A `reject` goes by it too.
+pub fn Race.chip_name(self, bib: Text) -> Text { @swapped.get(bib) else bib }
 
 pub data BadInput { line: Int, problem: Text }
 
