@@ -30,6 +30,44 @@ test "finds the offset and the drift with no noted bibs, despite missed and extr
   expect chips.all(chip => (clock.race_time(shown(truth, chip)) - chip).abs() <= 200)
 }
 
+// Any clock with a drift of up to 0.5%.
+fn any_clock(edit rng: random.Rng) -> BackupClock {
+  BackupClock { offset: 30_000_000.0 * rng.float(), drift: 0.01 * (rng.float() - 0.5) }
+}
+
+test "bibs that agree on a clock give one, whichever part of the race the timer covers" {
+  set_time_limit(120s)
+  var rng = random.new(each(1..=6))
+  (truth, chips) = (any_clock(edit rng), field(edit rng, 4000))
+  first = rng.below(3400)
+  var timed = chips[first..first + rng.between(20, 600)].map(chip => {
+    Guess { press: shown(truth, chip + rng.between(-500, 500)), chip }
+  })
+
+  rng.shuffle(edit timed)
+  noted = timed[..rng.between(2, 3)]
+  clock = find(timed.map(guess => guess.press).sorted(), chips, noted, tolerance)
+    else panic("no clock was found")
+  expect noted.all(guess => clock.fits(guess, tolerance))
+}
+
+test "they agree if each is within the tolerance of it, however near or far apart they are" {
+  var rng = random.new(1)
+  (allowed, span) = (each(20, tolerance, 60_000), each(5000, 600_000, 20_000_000))
+  for _ in 0..40 {
+    truth = any_clock(edit rng)
+    noted = List.filled_by(rng.between(2, 6), _ => {
+      chip = 7_000_000 + rng.below(span)
+
+      // A little of the tolerance is left for rounding.
+      Guess { press: shown(truth, chip + rng.between(3 - allowed, allowed - 3)), chip }
+    })
+
+    (presses, chips) = (noted.map(it => it.press).sorted(), noted.map(it => it.chip).sorted())
+    expect find(presses, chips, noted, allowed) is not none
+  }
+}
+
 test "finishers at even intervals need a noted bib" {
   chips = List.filled_by(20, n => 9_000_000 + n * 10_000)
   presses = chips[1..].map(chip => chip + 555_000)
