@@ -35,7 +35,9 @@ None.
   midnight has to go on to 24:00:00, and hours go up to 999.
 - The backup clock has one offset and one drift, and drifts of up to 0.5% are searched. It's believed
   if most noted bibs fit it, or if it explains twice as many isolated finishers as any other clock.
-  That takes at least two noted bibs, or three isolated finishers.
+  That takes at least two noted bibs, or three isolated finishers. Failing that, two or more noted
+  bibs with chip times give a clock if they all agree, which means that each is within the tolerance
+  of it. A bib counts at the first press where it was noted.
 - A press whose noted bib has no chip time is kept for that runner, and never pairs with a chip.
 - A runner with no chip time who is noted twice gets the earlier press, and the later goes to review.
   A press from before the earliest finish doesn't count, even if it would be moved past that moment.

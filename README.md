@@ -40,8 +40,11 @@ The exit code is 0 if both files were written, 1 if they were but no clock fitte
 bad input, and 3 if they couldn't be written. If only the summary couldn't be printed, it's 101, or
 141 for a closed pipe.
 
-A clock may not be found if the timer covers only part of a large race and no noted bib has a chip
-time.
+Two or more noted bibs with chip times are enough to find a clock if they all agree on one, however
+little of the race the timer covers. But so few can give a rough clock, and recovered times far from
+them may be out by several seconds. So note more, from the timer's first minutes to its last. If the
+timer covers only part of a large race, and there's only one such bib or they disagree, a clock may
+not be found.
 
 ## Output
 results.csv has each runner's place, time and source, the number of the press that supports them,
@@ -227,6 +230,7 @@ All the test races are made up.
   The one exception is a proof that presses which are out of order never reach the alignment.
 - That the clock is found, and that missed runners are recovered to within about a second. This is
   tried on simulated races of up to 60,000 runners.
+- That two or more noted bibs which agree give a clock, even if the timer covers little of the race.
 - That when the timer jumps once, a recovered time that it puts out by more than the tolerance is
   `unsure_clock`, even if only missed runners were noted. That's judged from how the presses around it
   fit, so many right times are listed too. A jump can be missed if only a chip or two cross before or

@@ -16,9 +16,11 @@ const drift_step = 0.000_05
 const drift_steps = 100  // each way, which covers a clock that's 0.5% fast or slow
 const noted_votes = 3    // for a guess that comes from a noted bib, where any other has one
 const least_pattern = 3  // Some offset and drift will fit any two guesses.
+const least_bibs = 2     // Some offset will fit any one.
 const press_landmarks = 100
 const chip_landmarks = 400
 const refinements = 5
+const halvings = 30  // which leave under a millisecond of drift in 1,000 hours
 
 pub fn BackupClock.race_time(self, press: Int) -> Int {
   require -100_000_000_000 <= press <= 100_000_000_000
@@ -48,19 +50,71 @@ fn BackupClock.fits(self, guess: Guess, tolerance: Int) -> Bool {
   (@race_time(guess.press) - guess.chip).abs() <= tolerance
 }
 
+fn BackupClock.fits_all(self, guesses: [Guess], tolerance: Int) -> Bool {
+  guesses.all(guess => @fits(guess, tolerance))
+}
+
 // Both lists of times have to be in order, and `noted` has a guess for each noted bib that has a
-// chip time. Returns none unless the noted bibs or the pattern of the times single out one clock.
+// chip time. Returns none unless the noted bibs agree on a clock, or the pattern singles one out.
 pub fn find(presses: [Int], chips: [Int], noted: [Guess], tolerance: Int) -> BackupClock? {
   lone_chips = landmarks(chips, chip_landmarks, tolerance)
   pattern = landmarks(presses, press_landmarks, tolerance)
     .flat_map(press => lone_chips.map(chip => Guess { press, chip }))
 
-  var clock = (try vote(pattern, noted, tolerance)).clock
+  clock = refine((try vote(pattern, noted, tolerance)).clock, presses, chips, noted, tolerance)
+  if is_convincing(clock, pattern, noted, tolerance) { return clock }
+
+  // If the timer covers only part of the race, its landmarks aren't the mat's, and a chance pattern
+  // can outvote a few bibs.
+  find_by_bibs(presses, chips, noted, tolerance)
+}
+
+// Returns a clock that every noted bib fits, if there's one and there are at least two of them.
+fn find_by_bibs(presses: [Int], chips: [Int], noted: [Guess], tolerance: Int) -> BackupClock? {
+  if noted.size < least_bibs { return none }
+
+  // A few bibs can't tell drift from late presses. So we start from a clock with little drift, and
+  // from the line that's closest to them, and the other presses choose between the two.
+  var starts: List<BackupClock> = [try agreed_clock(noted, tolerance)]
+  if fit(noted, tolerance) is some(line) and line.fits_all(noted, tolerance) { starts.push(line) }
+  clocks = starts.map(start => {
+    refined = refine(start, presses, chips, noted, tolerance)
+    if refined.fits_all(noted, tolerance) { refined } else { start }
+  })
+
+  clocks.max_by(clock => sure_guesses(clock, presses, chips, noted, tolerance).size)
+}
+
+// Searches for a clock that all the guesses fit, from no drift on, by halving the range of drifts.
+fn agreed_clock(guesses: [Guess], tolerance: Int) -> BackupClock? {
+  var high = drift_step * F64(drift_steps), low = -high
+  for _ in 0..halvings {
+    drift = (low + high) / 2.0
+    least = try guesses.min_by(guess => guess.offset(drift))
+    most = try guesses.max_by(guess => guess.offset(drift))
+    clock = BackupClock { offset: F64(least.offset(drift) + most.offset(drift)) / 2.0, drift }
+    if clock.fits_all(guesses, tolerance) { return clock }
+
+    // More drift lowers the offset of a later guess by more.
+    if most.chip > least.chip { low = drift } else { high = drift }
+  }
+
+  none
+}
+
+fn refine(
+  rough: BackupClock,
+  presses: [Int],
+  chips: [Int],
+  noted: [Guess],
+  tolerance: Int,
+) -> BackupClock {
+  var clock = rough
   for _ in 0..refinements {
     clock = fit(sure_guesses(clock, presses, chips, noted, tolerance), tolerance) else break
   }
 
-  if is_convincing(clock, pattern, noted, tolerance) { clock } else { none }
+  clock
 }
 
 // The times that are furthest from their neighbors. In a crowd, every offset fits somebody.
@@ -163,7 +217,7 @@ fn is_convincing(clock: BackupClock, pattern: [Guess], noted: [Guess], tolerance
   bibs = noted.count(guess => clock.fits(guess, tolerance))
   unexplained = pattern.filter(guess => not clock.fits(guess, tolerance))
   explained = pattern.size - unexplained.size
-  if 2 * bibs > noted.size and (bibs >= 2 or explained >= least_pattern) { return true }
+  if 2 * bibs > noted.size and (bibs >= least_bibs or explained >= least_pattern) { return true }
 
   explained >= least_pattern and explained >= 2 * (vote(unexplained, [], tolerance)?.votes else 0)
 }

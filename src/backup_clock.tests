@@ -68,6 +68,29 @@ test "they agree if each is within the tolerance of it, however near or far apar
   }
 }
 
+test "bibs that don't all agree give no clock by themselves" {
+  // In ten minutes, a drift of 0.5% and a tolerance at each end explain 6 s.
+  pair = [Guess { press: 0, chip: 9_000_000 }, Guess { press: 600_000, chip: 9_600_000 }]
+  late = Guess { ..pair[1], press: 600_000 + each(-6100, 6100) }
+  misread = Guess { press: 300_000, chip: 9_303_100 }
+  expect find_by_bibs([], [], pair, tolerance) == BackupClock { offset: -9_000_000.0, drift: 0.0 }
+  expect find_by_bibs([], [], [pair[0], late], tolerance) is none
+  expect find_by_bibs([], [], [pair[0], misread, pair[1]], tolerance) is none
+  expect find_by_bibs([], [], pair[..1], tolerance) is none
+}
+
+test "the other presses tell whether two bibs differ by drift or by a late press" {
+  var rng = random.new(each(1..=4))
+  (drift, delay) = each((0.002, 0), (0.0, 1200))
+  (truth, chips) = (BackupClock { offset: 500_000.0, drift }, field(edit rng, 2000))
+  timed = chips[400..1600]
+  var presses = timed.map(chip => shown(truth, chip))
+  presses[700] += delay
+  noted = [500, 700].map(at => Guess { press: presses[at], chip: timed[at] })
+  clock = find_by_bibs(presses.sorted(), chips, noted, tolerance) else panic("no clock was found")
+  expect timed.all(chip => (clock.race_time(shown(truth, chip)) - chip).abs() <= 200)
+}
+
 test "finishers at even intervals need a noted bib" {
   chips = List.filled_by(20, n => 9_000_000 + n * 10_000)
   presses = chips[1..].map(chip => chip + 555_000)
