@@ -126,7 +126,12 @@ fn run(options: Options) -> u8 {
   outcome = results.work_out(decided, tolerance)
   places = Prizes { overall: options.overall_prizes, per_category: options.category_prizes }
   whole_list = settling.settle(review.list(decided, outcome, places, tolerance), settlements)
-  winners = prizes.winners(decided, outcome.finishes, places)
+  winners: Set<Text> = if until is none {
+    Set()
+  } else {
+    prizes.winners(decided, outcome.finishes, places)
+  }
+
   (items, left_out) = cutoff.apply(whole_list, until, winners)
   results_csv = report.results_csv(decided, outcome.finishes, items)
   save(options, results_csv, report.review_csv(items, has_decisions)) catch io.Error(e) {
