@@ -110,7 +110,7 @@ the bibs column has the runner who wore it, and that's what a `settle` matches.
 
 These are bad input, and are reported with their line:
 - a row that runs over more than one line, as when a ditto mark (") opens a quoted cell. Its first
-  line is reported.
+  line is the one that's reported.
 - an unknown action or reason, or settling `unused_decision`
 - a cell that's missing, malformed, or filled but unused
 - a bib that isn't a runner's, except in `reject` and `settle`
@@ -162,7 +162,7 @@ These hold for any race, whichever clock is found. They share some limits:
 - They're about the race after the decisions. Rejected reads are gone, a chip in a `swap` row is its
   wearer's own, and the disqualified hold no winning place.
 - "Goes to review" means that the whole list has an item, which may since have been settled.
-  `--review-until` can leave some of those out, as the last group says.
+  `--review-until` leaves out none of the items that are promised below.
 
 Below, a valid read is one at or after the earliest finish. A winner is anybody in a winning place,
 overall or in one of their categories.
@@ -231,6 +231,7 @@ All the test races are made up.
 - That the clock is found, and that missed runners are recovered to within about a second. This is
   tried on simulated races of up to 60,000 runners.
 - That two or more noted bibs which agree give a clock, even if the timer covers little of the race.
+  Such a clock may be [rougher than that](#input).
 - That when the timer jumps once, a recovered time that it puts out by more than the tolerance is
   `unsure_clock`, even if only missed runners were noted. That's judged from how the presses around it
   fit, so many right times are listed too. A jump can be missed if only a chip or two cross before or
@@ -240,7 +241,7 @@ All the test races are made up.
 
   A run of four or fewer presses with no chip isn't listed for its length, however long it lasts. A
   pause in one can pass for drift, and put its times out by up to the length of the pause, with no
-  item. That takes a pause of no more than about 20 s for each hour that the run lasts.
+  item. A pause of 20 s in a run that lasts an hour, for example, looks like a drift of about 0.5%.
 - That a read before the earliest finish has no part in the clock or in the review list, except as
   `read_before_gun` or `read_too_early`.
 - That the alignment is the best one that keeps the order, against a search of all of them.
