@@ -36,9 +36,11 @@ Three CSV files in UTF-8, each with a header. Times are H:MM:SS, with up to thre
 | `--category-prizes` | 3 | How many win in each category. Prizes don't roll down, so if yours do, count those places too. |
 | `--review-until` | | How long after the gun [the review list is cut off](#a-shorter-review-list). |
 
-The exit code is 0 if both files were written, 1 if they were but no clock fitted the presses, 2 for
-bad input, and 3 if they couldn't be written. If only the summary couldn't be printed, it's 101, or
-141 for a closed pipe.
+If an option other than `--decisions` is repeated, its last value is used.
+
+The exit code is 0 if both files were written, 1 if they were but no clock fitted the presses (even
+if that item is settled), 2 for bad input, and 3 if they couldn't be written. If only the summary
+couldn't be printed, it's 101, or 141 for a closed pipe.
 
 Two or more noted bibs with chip times are enough to find a clock if they all agree on one, however
 little of the race the timer covers. But so few can give a rough clock, and recovered times far from
@@ -81,7 +83,8 @@ malformed or negative value is bad input. These items stay, in the same order an
   though one of over 20 crossings is listed in pieces, and each piece goes by its own time.
 - a settled one, whatever its time. A `settle` row matches just what it would without the option.
 - `prize`, `exchanged_chips` and `unsure_clock`, whatever their time
-- one that lists a runner in a winning place, whatever its time. A category can be won at any hour.
+- one whose bibs include a runner in a winning place, whatever its time. A category can be won at any
+  hour.
 
 results.csv gives only the reasons of the open items that stay, and "Items to review" counts only
 those. The summary gains a last line, `Items left out: N`. No place, time, source or press changes,
