@@ -1,30 +1,13 @@
 // These tests run the real main on a simulated machine.
-import csv
 import server/scenarios {
   CommandResult, check_concurrent, main_host, read_file, run_command, write_file,
 }
-
-const runners_csv: Str = embed "../example/runners.csv"
-const chips_csv: Str = embed "../example/chips.csv"
-const presses_csv: Str = embed "../example/presses.csv"
-const example_results: Str = embed "../example/expected/results.csv"
-const example_review: Str = embed "../example/expected/review.csv"
-const decisions_csv: Str = embed "../example/decisions.csv"
-const decided_results: Str = embed "../example/decided/results.csv"
-const decided_review: Str = embed "../example/decided/review.csv"
-const example_command = "runners.csv chips.csv presses.csv --gun 9:00:00 --out out"
-
-fn with_example(scene: fn()) {
-  scenarios.run(main, autostart: false, files: [], () => {
-    write_file("runners.csv", runners_csv)
-    write_file("chips.csv", chips_csv)
-    write_file("presses.csv", presses_csv)
-    scene()
-  })
-}
-
-fn refusal(message: Str) -> CommandResult {
-  CommandResult { exit_code: 2, stderr: "chiptimes: {message}\n" }
+import ./command/helpers {
+  chips_csv, cut_off, decided, decided_results, decided_review, decisions_csv, eight_presses,
+  example_command, example_results, example_review, five_reads, flagged, four_presses, four_reads,
+  listed, listed_times, placed, presses_csv, refusal, result_of, results_column, run_all_noted,
+  run_decided, run_race, runners_csv, saved_files, saved_rows, settled_notes, six_presses, summary,
+  three_reads, with_example,
 }
 
 test "the example race" with scenarios {
@@ -80,13 +63,6 @@ test "the options say how many places win" with scenarios {
     expect run_command("{example_command} {options}").exit_code == 0
     expect read_file("out/review.csv") is some(text) and text.count("\nprize,") == expected
   })
-}
-
-// The row of results.csv for this bib, from its source on.
-fn result_of(bib: Str) -> Text {
-  sheet = read_file("out/results.csv") else panic("the results weren't written")
-  row = sheet.lines().first_where(line => line.split(',').get(1) == bib) else panic("no such row")
-  row.split(',').list()[5..].join(",")
 }
 
 test "unless the options say otherwise, third place wins and fourth doesn't" with scenarios {
@@ -196,8 +172,6 @@ test "new results aren't saved unless their review list is" with scenarios {
 // The mat's missing read of Ana Costa turns up, so her recovered time no longer needs review.
 const corrected_chips = chips_csv + "22,11:53:20.5\n"
 
-fn saved_files() -> (Text?, Text?) { (read_file("out/results.csv"), read_file("out/review.csv")) }
-
 test "a disk that fills up never leaves old results beside a new review list" with scenarios {
   with_example(() => {
     expect run_command(example_command).exit_code == 0
@@ -242,57 +216,6 @@ test "a name can't run as a formula in a spreadsheet" with scenarios {
     expect read_file("out/results.csv") is some(text) and text.contains("'=1+1")
   })
 }
-
-// Runs a race whose runners have the bibs 1, 2 and so on, with one entry each in `categories`.
-// `reads` and `presses` are the rows of those files, with spaces between them.
-fn run_race(categories: [Str], reads: Str, presses: Str, options: Str = "") -> CommandResult {
-  var runners = "bib,name,category\n"
-  for at, category in categories { runners.add("{at + 1},Runner {at + 1},{category}\n") }
-  write_file("runners.csv", runners)
-  write_file("chips.csv", "bib,time {reads} ".replace(" ", "\n"))
-  write_file("presses.csv", "time,bib {presses} ".replace(" ", "\n"))
-  run_command("runners.csv chips.csv presses.csv --out out {options}".trim())
-}
-
-// A good run, with a steady timer that was started two hours after the gun.
-fn summary(
-  presses: Int,
-  used: Int,
-  finishers: Int,
-  recovered: Int,
-  untimed: Int,
-  items: Int,
-) -> CommandResult {
-  CommandResult {
-    stdout: """
-      Backup clock: offset -2:00:00.000 at the gun, gains 0.00 s an hour
-      Presses: {presses}, of which {used} support a finisher
-      Finishers: {finishers}, of whom {recovered} had their time recovered
-      Runners with no time: {untimed}
-      Items to review: {items}
-
-      """,
-  }
-}
-
-fn saved_rows(name: Str) -> List<List<Text>> {
-  sheet = read_file("out/{name}") else panic("the file wasn't written")
-  csv.rows(sheet, ',')[1..]
-}
-
-// The bibs in order of place.
-fn placed() -> Text {
-  saved_rows("results.csv").filter(row => row[0] != "").map(row => row[1]).join(" ")
-}
-
-// Each review item's reason and bibs.
-fn listed() -> Text {
-  saved_rows("review.csv").map(row => "{row[0]} {row[2]}").join(", ")
-}
-
-// Four runners finish, and the mat misses the third.
-const three_reads = "1,2:30:00 2,2:41:00 4,3:10:00"
-const four_presses = "0:30:00,1 0:41:00,2 0:55:00,3 1:10:00,4"
 
 test "a runner who is read at the start and drops out doesn't win" with scenarios {
   with_example(() => {
@@ -379,33 +302,6 @@ test "times from before the mat works, and after it fails for good, are listed" 
   })
 }
 
-// Runs a race of this many runners, with these rows of decisions.
-fn run_decided(
-  runners: Size,
-  reads: Str,
-  presses: Str,
-  rows: [Text],
-  options: Str = "",
-) -> CommandResult {
-  write_file("decisions.csv", "action,bib,time,value,note\n{rows.join("\n")}\n")
-  run_race(List.filled(runners, ""), reads, presses, "--decisions decisions.csv {options}")
-}
-
-// The same summary, with the lines that follow it if there are decisions.
-fn decided(plain: CommandResult, settled: Int = 0, disqualified: Int = 0) -> CommandResult {
-  CommandResult {
-    ..plain,
-    stdout: "{plain.stdout}Items settled: {settled}\nDisqualified: {disqualified}\n",
-  }
-}
-
-// The last cell of each review item.
-fn settled_notes() -> List<Text> { saved_rows("review.csv").map(row => row[4]) }
-
-// Six runners finish. The mat misses the third and the fifth, and only the third is noted.
-const four_reads = "{three_reads} 6,3:40:00"
-const six_presses = "{four_presses} 1:20:00, 1:40:00,6"
-
 test "a row settles an item within 0.25 s of it, or is listed as unused" with scenarios {
   with_example(() => {
     run = run_decided(6, four_reads, six_presses, [
@@ -467,9 +363,6 @@ test "the decisions are never overwritten" with scenarios {
     expect read_file(name) == "action,bib,time,value,note\n"
   })
 }
-
-// One column of results.csv.
-fn results_column(at: Size) -> Text { saved_rows("results.csv").map(row => row[at]).join(" ") }
 
 test "the disqualified keep their rows, and those behind move up to their prizes" with scenarios {
   with_example(() => {
@@ -707,25 +600,6 @@ test "official times can lack a press or be contradicted, and don't confirm the 
   })
 }
 
-// The same summary, with the line that ends it if the review list is cut off.
-fn cut_off(whole: CommandResult, left_out: Int) -> CommandResult {
-  CommandResult { ..whole, stdout: "{whole.stdout}Items left out: {left_out}\n" }
-}
-
-// Each review item's reason and time.
-fn listed_times() -> Text {
-  saved_rows("review.csv").map(row => "{row[0]} {row[1]}").join(", ")
-}
-
-// The cells of the review column that aren't blank, each after its bib.
-fn flagged() -> Text {
-  saved_rows("results.csv").filter(row => row[7] != "").map(row => "{row[1]} {row[7]}").join(", ")
-}
-
-// Five runners finish. Two presses are slips, and the fifth is noted at one 10 minutes early.
-const five_reads = "1,2:30:00 2,2:41:00 3,2:55:00 4,3:10:00 5,3:40:00"
-const eight_presses = "0:30:00,1 0:41:00,2 0:45:00, 0:55:00,3 1:10:00,4 1:20:00, 1:30:00,5 1:40:00,"
-
 test "open items after --review-until are left out, and counted" with scenarios {
   with_example(() => {
     expect run_race([""; 5], five_reads, eight_presses, "--review-until 3:00:00")
@@ -904,22 +778,6 @@ test "a disqualified runner's late item is left out, and that of the runner who 
     expect run_decided(5, five_reads, presses, [row], "--review-until 3:00:00").exit_code == 0
     expect listed() == expected
   })
-}
-
-// Runs a race in which runner n finishes at `finish(n)` seconds, and is noted at `pressed(n)` on a
-// timer that was started two hours after the gun.
-fn run_all_noted(
-  runners: Size,
-  finish: fn(Int) -> Int,
-  pressed: fn(Int) -> Int,
-  is_read: fn(Int) -> Bool,
-) -> CommandResult {
-  bibs = List.filled_by(runners, at => at + 1)
-  run_race(
-    List.filled(runners, ""),
-    bibs.filter(n => is_read(n)).map(n => "{n},{race_time.show(1000 * finish(n))}").join(" "),
-    bibs.map(n => "{race_time.show(1000 * (pressed(n) - 7200))},{n}").join(" "),
-  )
 }
 
 test "a timer that's paused while the mat is down puts the times in between in doubt"

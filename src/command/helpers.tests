@@ -1,0 +1,157 @@
+// What the tests of the whole command share. They run the real main on a simulated machine.
+import csv
+import server/scenarios { CommandResult, read_file, run_command, write_file }
+import ../main
+import ../race_time
+
+pub const runners_csv: Str = embed "../../example/runners.csv"
+pub const chips_csv: Str = embed "../../example/chips.csv"
+pub const presses_csv: Str = embed "../../example/presses.csv"
+pub const example_results: Str = embed "../../example/expected/results.csv"
+pub const example_review: Str = embed "../../example/expected/review.csv"
+pub const decisions_csv: Str = embed "../../example/decisions.csv"
+pub const decided_results: Str = embed "../../example/decided/results.csv"
+pub const decided_review: Str = embed "../../example/decided/review.csv"
+pub const example_command = "runners.csv chips.csv presses.csv --gun 9:00:00 --out out"
+
+pub fn with_example(scene: fn()) {
+  scenarios.run(main.main, autostart: false, files: [], () => {
+    write_file("runners.csv", runners_csv)
+    write_file("chips.csv", chips_csv)
+    write_file("presses.csv", presses_csv)
+    scene()
+  })
+}
+
+// Runs a race whose runners have the bibs 1, 2 and so on, with one entry each in `categories`.
+// `reads` and `presses` are the rows of those files, with spaces between them.
+pub fn run_race(categories: [Str], reads: Str, presses: Str, options: Str = "") -> CommandResult {
+  var runners = "bib,name,category\n"
+  for at, category in categories { runners.add("{at + 1},Runner {at + 1},{category}\n") }
+  write_file("runners.csv", runners)
+  write_file("chips.csv", "bib,time {reads} ".replace(" ", "\n"))
+  write_file("presses.csv", "time,bib {presses} ".replace(" ", "\n"))
+  run_command("runners.csv chips.csv presses.csv --out out {options}".trim())
+}
+
+// Runs a race of this many runners, with these rows of decisions.
+pub fn run_decided(
+  runners: Size,
+  reads: Str,
+  presses: Str,
+  rows: [Text],
+  options: Str = "",
+) -> CommandResult {
+  write_file("decisions.csv", "action,bib,time,value,note\n{rows.join("\n")}\n")
+  run_race(List.filled(runners, ""), reads, presses, "--decisions decisions.csv {options}")
+}
+
+// Runs a race in which runner n finishes at `finish(n)` seconds, and is noted at `pressed(n)` on a
+// timer that was started two hours after the gun.
+pub fn run_all_noted(
+  runners: Size,
+  finish: fn(Int) -> Int,
+  pressed: fn(Int) -> Int,
+  is_read: fn(Int) -> Bool,
+) -> CommandResult {
+  bibs = List.filled_by(runners, at => at + 1)
+  run_race(
+    List.filled(runners, ""),
+    bibs.filter(n => is_read(n)).map(n => "{n},{race_time.show(1000 * finish(n))}").join(" "),
+    bibs.map(n => "{race_time.show(1000 * (pressed(n) - 7200))},{n}").join(" "),
+  )
+}
+
+// Four runners finish, and the mat misses the third.
+pub const three_reads = "1,2:30:00 2,2:41:00 4,3:10:00"
+pub const four_presses = "0:30:00,1 0:41:00,2 0:55:00,3 1:10:00,4"
+
+// Six runners finish. The mat misses the third and the fifth, and only the third is noted.
+pub const four_reads = "{three_reads} 6,3:40:00"
+pub const six_presses = "{four_presses} 1:20:00, 1:40:00,6"
+
+// Five runners finish. Two presses are slips, and the fifth is noted at one 10 minutes early.
+pub const five_reads = "1,2:30:00 2,2:41:00 3,2:55:00 4,3:10:00 5,3:40:00"
+
+pub const eight_presses =
+  "0:30:00,1 0:41:00,2 0:45:00, 0:55:00,3 1:10:00,4 1:20:00, 1:30:00,5 1:40:00,"
+
+// A good run, with a steady timer that was started two hours after the gun.
+pub fn summary(
+  presses: Int,
+  used: Int,
+  finishers: Int,
+  recovered: Int,
+  untimed: Int,
+  items: Int,
+) -> CommandResult {
+  CommandResult {
+    stdout: """
+      Backup clock: offset -2:00:00.000 at the gun, gains 0.00 s an hour
+      Presses: {presses}, of which {used} support a finisher
+      Finishers: {finishers}, of whom {recovered} had their time recovered
+      Runners with no time: {untimed}
+      Items to review: {items}
+
+      """,
+  }
+}
+
+// The same summary, with the lines that follow it if there are decisions.
+pub fn decided(plain: CommandResult, settled: Int = 0, disqualified: Int = 0) -> CommandResult {
+  CommandResult {
+    ..plain,
+    stdout: "{plain.stdout}Items settled: {settled}\nDisqualified: {disqualified}\n",
+  }
+}
+
+// The same summary, with the line that ends it if the review list is cut off.
+pub fn cut_off(whole: CommandResult, left_out: Int) -> CommandResult {
+  CommandResult { ..whole, stdout: "{whole.stdout}Items left out: {left_out}\n" }
+}
+
+pub fn refusal(message: Str) -> CommandResult {
+  CommandResult { exit_code: 2, stderr: "chiptimes: {message}\n" }
+}
+
+pub fn saved_files() -> (Text?, Text?) {
+  (read_file("out/results.csv"), read_file("out/review.csv"))
+}
+
+pub fn saved_rows(name: Str) -> List<List<Text>> {
+  sheet = read_file("out/{name}") else panic("the file wasn't written")
+  csv.rows(sheet, ',')[1..]
+}
+
+// The row of results.csv for this bib, from its source on.
+pub fn result_of(bib: Str) -> Text {
+  sheet = read_file("out/results.csv") else panic("the results weren't written")
+  row = sheet.lines().first_where(line => line.split(',').get(1) == bib) else panic("no such row")
+  row.split(',').list()[5..].join(",")
+}
+
+// The bibs in order of place.
+pub fn placed() -> Text {
+  saved_rows("results.csv").filter(row => row[0] != "").map(row => row[1]).join(" ")
+}
+
+// One column of results.csv.
+pub fn results_column(at: Size) -> Text { saved_rows("results.csv").map(row => row[at]).join(" ") }
+
+// The cells of the review column that aren't blank, each after its bib.
+pub fn flagged() -> Text {
+  saved_rows("results.csv").filter(row => row[7] != "").map(row => "{row[1]} {row[7]}").join(", ")
+}
+
+// Each review item's reason and bibs.
+pub fn listed() -> Text {
+  saved_rows("review.csv").map(row => "{row[0]} {row[2]}").join(", ")
+}
+
+// Each review item's reason and time.
+pub fn listed_times() -> Text {
+  saved_rows("review.csv").map(row => "{row[0]} {row[1]}").join(", ")
+}
+
+// The last cell of each review item.
+pub fn settled_notes() -> List<Text> { saved_rows("review.csv").map(row => row[4]) }
