@@ -3,11 +3,11 @@ import server/scenarios {
   CommandResult, check_concurrent, main_host, read_file, run_command, write_file,
 }
 import ./command/helpers {
-  chips_csv, cut_off, decided, decided_results, decided_review, decisions_csv, eight_presses,
-  example_command, example_results, example_review, five_reads, flagged, four_presses, four_reads,
-  listed, listed_times, placed, presses_csv, refusal, result_of, results_column, run_all_noted,
-  run_decided, run_race, runners_csv, saved_files, saved_rows, settled_notes, six_presses, summary,
-  three_reads, with_example,
+  Finisher, chips_csv, cut_off, decided, decided_results, decided_review, decisions_csv,
+  decisions_header, eight_presses, example_command, example_results, example_review, five_reads,
+  flagged, four_presses, four_reads, listed, listed_times, on_empty_disk, placed, presses_csv,
+  record, refusal, result_of, results_column, run_race, runners_csv, saved_files, saved_rows,
+  settled_notes, six_presses, summary, three_reads, with_example,
 }
 
 test "the example race" with scenarios {
@@ -218,7 +218,7 @@ test "a name can't run as a formula in a spreadsheet" with scenarios {
 }
 
 test "a runner who is read at the start and drops out doesn't win" with scenarios {
-  with_example(() => {
+  on_empty_disk(() => {
     expect run_race([""; 5], "5,0:00:05 {three_reads}", four_presses)
       == summary(presses: 4, used: 4, finishers: 4, recovered: 1, untimed: 1, items: 2)
     expect placed() == "1 2 3 4"
@@ -227,7 +227,7 @@ test "a runner who is read at the start and drops out doesn't win" with scenario
 }
 
 test "the start may cross the finish mat" with scenarios {
-  with_example(() => {
+  on_empty_disk(() => {
     early = "6,8:50:00 5,8:55:00 1,9:00:01 2,9:00:01.2 3,9:00:01.5 4,9:00:02 5,9:00:02.2"
     expect run_race(
       [""; 6],
@@ -243,7 +243,7 @@ test "the start may cross the finish mat" with scenarios {
 }
 
 test "the earliest finish is 1:50:00 unless it's given" with scenarios {
-  with_example(() => {
+  on_empty_disk(() => {
     (time, expected) = each(("1:49:59.999", "1 2 3 4"), ("1:50:00", "5 1 2 3 4"))
     expect run_race([""; 5], "5,{time} {three_reads}", four_presses).exit_code == 0
     expect placed() == expected
@@ -251,7 +251,7 @@ test "the earliest finish is 1:50:00 unless it's given" with scenarios {
 }
 
 test "neither a read nor a press gives a time before the earliest finish" with scenarios {
-  with_example(() => {
+  on_empty_disk(() => {
     (reads, presses) = ("5,2:29:59.999 {three_reads}", "0:29:00,6 {four_presses}")
     expect run_race([""; 6], reads, presses, "--earliest-finish 2:30:00")
       == summary(presses: 5, used: 4, finishers: 4, recovered: 1, untimed: 2, items: 3)
@@ -261,7 +261,7 @@ test "neither a read nor a press gives a time before the earliest finish" with s
 }
 
 test "a malformed earliest finish is refused, and nothing is written" with scenarios {
-  with_example(() => {
+  on_empty_disk(() => {
     expect run_race([""; 5], three_reads, four_presses, "--earliest-finish soon")
       == refusal("--earliest-finish must be H:MM:SS")
     expect saved_files() == (none, none)
@@ -269,7 +269,7 @@ test "a malformed earliest finish is refused, and nothing is written" with scena
 }
 
 test "a winner whom the crew never saw is listed, and doesn't safely fill a place" with scenarios {
-  with_example(() => {
+  on_empty_disk(() => {
     (time, option) = each(("2:20:00", ""), ("0:00:05", "--earliest-finish 0:00:00"))
     expect run_race([""; 5], "5,{time} {three_reads}", four_presses, option)
       == summary(presses: 4, used: 4, finishers: 5, recovered: 1, untimed: 0, items: 2)
@@ -280,7 +280,7 @@ test "a winner whom the crew never saw is listed, and doesn't safely fill a plac
 }
 
 test "so is the winner of two categories, once, but not a runner who wins nothing" with scenarios {
-  with_example(() => {
+  on_empty_disk(() => {
     expect run_race(
       ["M", "M", "M", "M", "F;F40", "F", "M"],
       "{three_reads} 3,2:55:00 5,2:58:00 7,3:05:00",
@@ -293,7 +293,7 @@ test "so is the winner of two categories, once, but not a runner who wins nothin
 }
 
 test "times from before the mat works, and after it fails for good, are listed" with scenarios {
-  with_example(() => {
+  on_empty_disk(() => {
     presses = "0:25:00,7 {four_presses} 1:15:00,5 1:25:00,6"
     expect run_race([""; 7], "{three_reads} 3,2:55:00", presses)
       == summary(presses: 7, used: 7, finishers: 7, recovered: 3, untimed: 0, items: 4)
@@ -303,8 +303,8 @@ test "times from before the mat works, and after it fails for good, are listed" 
 }
 
 test "a row settles an item within 0.25 s of it, or is listed as unused" with scenarios {
-  with_example(() => {
-    run = run_decided(6, four_reads, six_presses, [
+  on_empty_disk(() => {
+    run = run_race([""; 6], four_reads, six_presses, decisions: [
       "settle,3,2:55:00.25,prize,Video agrees",
       "settle,,3:20:00.251,unclaimed_press,A slip",
     ])
@@ -323,7 +323,7 @@ test "a file with no decisions only adds a column and the last lines of the summ
     with scenarios {
   with_example(() => {
     plain = run_command(example_command)
-    write_file("decisions.csv", "action,bib,time,value,note\n")
+    write_file("decisions.csv", decisions_header)
     expect run_command("{example_command} --decisions decisions.csv") == decided(plain)
     expect saved_files()
       == (example_results, example_review.replace("\n", ",\n").replace("detail,", "detail,settled"))
@@ -331,9 +331,9 @@ test "a file with no decisions only adds a column and the last lines of the summ
 }
 
 test "an item is settled by its cells as they're listed, with or without a '" with scenarios {
-  with_example(() => {
+  on_empty_disk(() => {
     (reads, presses) = ("1,2:30:00 2,2:41:00 =9,2:45:00 3,0:00:05", "0:00:00 3:30:00,1 3:41:00,2")
-    _ = run_decided(3, reads, presses, [])
+    _ = run_race([""; 3], reads, presses, decisions: [])
     rows = saved_rows("review.csv").map(row => "settle,{row[2]},{row[1]},{row[0]},Seen")
     expect rows == [
       "settle,'=9,2:45:00.000,unknown_chip,Seen",
@@ -342,14 +342,21 @@ test "an item is settled by its cells as they're listed, with or without a '" wi
     ]
 
     mark = each("'", "")
-    expect run_decided(3, reads, presses, rows.map(row => row.replace("'", mark))).exit_code == 0
+    expect run_race(
+      [""; 3],
+      reads,
+      presses,
+      decisions: rows.map(row => row.replace("'", mark)),
+    ).exit_code == 0
     expect settled_notes() == ["Seen", "Seen", "Seen"]
   })
 }
 
 test "settling no_clock leaves the exit code at 1" with scenarios {
-  with_example(() => {
-    expect run_decided(4, three_reads, "", ["settle,,,no_clock,The timer broke"]).exit_code == 1
+  on_empty_disk(() => {
+    expect run_race([""; 4], three_reads, "", decisions: [
+      "settle,,,no_clock,The timer broke",
+    ]).exit_code == 1
     expect settled_notes() == ["The timer broke"]
   })
 }
@@ -357,20 +364,20 @@ test "settling no_clock leaves the exit code at 1" with scenarios {
 test "the decisions are never overwritten" with scenarios {
   with_example(() => {
     name = each("results.csv", "review.csv")
-    write_file(name, "action,bib,time,value,note\n")
+    write_file(name, decisions_header)
     expect run_command("runners.csv chips.csv presses.csv --decisions {name} --out .")
       == refusal("{name} would be overwritten, so choose another --out")
-    expect read_file(name) == "action,bib,time,value,note\n"
+    expect read_file(name) == decisions_header
   })
 }
 
 test "the disqualified keep their rows, and those behind move up to their prizes" with scenarios {
-  with_example(() => {
-    run = run_decided(
-      7,
+  on_empty_disk(() => {
+    run = run_race(
+      [""; 7],
       "1,2:30:00 2,2:41:00 3,2:55:00 4,3:00:00 6,3:40:00",
       "0:30:00,1 0:41:00,2 0:55:00,3 1:10:00,5 1:40:00,6",
-      ["dq,2,,,Cut the course", "dq,7,,,Took a lift"],
+      decisions: ["dq,2,,,Cut the course", "dq,7,,,Took a lift"],
     )
     counts = summary(presses: 5, used: 5, finishers: 6, recovered: 1, untimed: 1, items: 2)
     expect run == decided(counts, disqualified: 2)
@@ -382,7 +389,7 @@ test "the disqualified keep their rows, and those behind move up to their prizes
 }
 
 test "a bad decision is refused with its line, and nothing is written" with scenarios {
-  with_example(() => {
+  on_empty_disk(() => {
     (row, problem) = each(
       ("ban,1,,,Why", "\"ban\" isn't an action"),
       ("dq,1", "the note is blank"),
@@ -391,7 +398,7 @@ test "a bad decision is refused with its line, and nothing is written" with scen
       ("dq,6,,,Why", "bib 6 already has a dq row"),
       ("reject,1,2:29:59.999,,Why", "this removes no read of chip 1"),
     )
-    expect run_decided(6, four_reads, six_presses, ["dq,6,,,Cut the course", row])
+    expect run_race([""; 6], four_reads, six_presses, decisions: ["dq,6,,,Cut the course", row])
       == refusal("decisions.csv: line 3: {problem}")
     expect saved_files() == (none, none)
   })
@@ -401,8 +408,7 @@ const notes: [Str] = ["Why", `"Why, ""yes"""`, `"`, `"Why`, `Why"`, `"""`]
 
 test "however two decisions are written and handed in, both are obeyed or the run is refused"
     with scenarios {
-  with_example(() => {
-    header = "action,bib,time,value,note\n"
+  on_empty_disk(() => {
     (first, second) = ("dq,1,,,{each(notes)}", "dq,2,,,{each(notes)}")
     files: List<Text> = match each<Str?>("\n", "\r\n", "\r", none) {
       some(line_break) => [first + line_break + second]
@@ -411,7 +417,7 @@ test "however two decisions are written and handed in, both are obeyed or the ru
 
     var options = ""
     for at, rows in files {
-      write_file("{at}.csv", header + rows)
+      write_file("{at}.csv", decisions_header + rows)
       options.add(" --decisions {at}.csv")
     }
 
@@ -425,18 +431,18 @@ test "however two decisions are written and handed in, both are obeyed or the ru
 
 test "a row that runs over two lines is refused with its first, and nothing is written"
     with scenarios {
-  with_example(() => {
+  on_empty_disk(() => {
     rows: List<Text> = ["dq,3,,,Cut the course", "dq,2,,,\"", "dq,1,,,\""]
-    expect run_decided(4, "{three_reads} 3,2:55:00", four_presses, rows)
+    expect run_race([""; 4], "{three_reads} 3,2:55:00", four_presses, decisions: rows)
       == refusal("decisions.csv: line 3: a quote isn't closed on this line, and a row can't run on")
     expect saved_files() == (none, none)
   })
 }
 
 test "a second file of decisions is refused, and nothing is written" with scenarios {
-  with_example(() => {
-    write_file("a.csv", "action,bib,time,value,note\ndq,1,,,Cut the course\n")
-    write_file("b.csv", "action,bib,time,value,note\ndq,2,,,Cut the course\n")
+  on_empty_disk(() => {
+    write_file("a.csv", "{decisions_header}dq,1,,,Cut the course\n")
+    write_file("b.csv", "{decisions_header}dq,2,,,Cut the course\n")
     second = each("--decisions b.csv", "--decisions=b.csv", "--decisions a.csv")
     expect run_race([""; 4], "{three_reads} 3,2:55:00", four_presses, "--decisions a.csv {second}")
       == refusal("--decisions can only be given once")
@@ -455,17 +461,17 @@ test "any other option may be repeated, and an operand may look like that one" w
 }
 
 test "rejected reads count as never made" with scenarios {
-  with_example(() => {
-    run = run_decided(
-      6,
+  on_empty_disk(() => {
+    run = run_race(
+      [""; 6],
       "5,11:20:00 5,11:20:00.3 6,11:25:00 1,11:30:00 99,11:35:00 2,11:41:00 4,12:10:00 5,12:20:00",
       "{four_presses} 1:20:00,",
-      [
+      "--gun 9:00:00",
+      decisions: [
         "reject,5,2:20:00.3,,Passed the mat with a lap to go",
         "reject,6,,,Dropped out",
         "reject,99,,,Test chip",
       ],
-      "--gun 9:00:00",
     )
     expect run
       == decided(summary(presses: 5, used: 5, finishers: 5, recovered: 1, untimed: 1, items: 1))
@@ -477,12 +483,15 @@ test "rejected reads count as never made" with scenarios {
 }
 
 test "a swap that's found isn't made for a runner who is kept" with scenarios {
-  with_example(() => {
-    run = run_decided(
-      6,
+  on_empty_disk(() => {
+    run = run_race(
+      [""; 6],
       "{four_reads} 3,2:55:00 5,3:20:00",
       "0:30:00,1 0:41:00,2 0:55:00,5 1:10:00,4 1:20:00,3 1:40:00,6",
-      ["settle,5 3,2:55:00,possible_exchange,The bib was misread", "keep,3,,,Video shows 3 first"],
+      decisions: [
+        "settle,5 3,2:55:00,possible_exchange,The bib was misread",
+        "keep,3,,,Video shows 3 first",
+      ],
     )
     counts = summary(presses: 6, used: 6, finishers: 6, recovered: 0, untimed: 0, items: 1)
     expect run == decided(counts, settled: 1)
@@ -493,13 +502,13 @@ test "a swap that's found isn't made for a runner who is kept" with scenarios {
 }
 
 test "a swap holds with one chip unread, and isn't listed" with scenarios {
-  with_example(() => {
-    run = run_decided(
-      6,
+  on_empty_disk(() => {
+    run = run_race(
+      [""; 6],
       "{four_reads} 5,2:55:00",
       "0:30:00,1 0:41:00,2 0:55:00, 1:10:00,4 1:20:00,5 1:40:00,6",
-      ["swap,3,,5,Both confirmed it"],
       "--overall-prizes 4",
+      decisions: ["swap,3,,5,Both confirmed it"],
     )
     expect run
       == decided(summary(presses: 6, used: 6, finishers: 6, recovered: 1, untimed: 0, items: 0))
@@ -512,30 +521,34 @@ test "a swap holds with one chip unread, and isn't listed" with scenarios {
 }
 
 test "a swap holds with no clock" with scenarios {
-  with_example(() => {
-    expect run_decided(4, three_reads, "", ["swap,4,,1,Both confirmed it"]).exit_code == 1
+  on_empty_disk(() => {
+    expect run_race([""; 4], three_reads, "", decisions: ["swap,4,,1,Both confirmed it"]).exit_code
+      == 1
     expect placed() == "4 2 1" and results_column(5) == "exchanged_chip chip exchanged_chip none"
     expect listed() == "no_clock "
   })
 }
 
 test "a swap isn't undone by bibs that were noted at the chips as they were issued" with scenarios {
-  with_example(() => {
-    _ = run_decided(6, "{four_reads} 3,2:55:00 5,3:20:00", "{four_presses} 1:20:00,5 1:40:00,6", [
-      "swap,3,,5,Why",
-    ])
+  on_empty_disk(() => {
+    _ = run_race(
+      [""; 6],
+      "{four_reads} 3,2:55:00 5,3:20:00",
+      "{four_presses} 1:20:00,5 1:40:00,6",
+      decisions: ["swap,3,,5,Why"],
+    )
     expect placed() == "1 2 5 4 3 6"
     expect listed() == "possible_exchange 3 5, possible_exchange 5 3"
   })
 }
 
 test "after a swap, a detail names a chip as it was issued" with scenarios {
-  with_example(() => {
-    run = run_decided(
-      6,
+  on_empty_disk(() => {
+    run = run_race(
+      [""; 6],
       "{three_reads} 3,2:55:00 6,3:12:00 5,3:15:00 5,3:40:00",
       "{four_presses} 1:12:00, 1:40:00,",
-      ["swap,5,,6,Both confirmed it"],
+      decisions: ["swap,5,,6,Both confirmed it"],
     )
     expect run
       == decided(summary(presses: 6, used: 5, finishers: 6, recovered: 0, untimed: 0, items: 2))
@@ -548,15 +561,17 @@ test "after a swap, a detail names a chip as it was issued" with scenarios {
 }
 
 test "a winner by a swap needs a press, as with their own chip" with scenarios {
-  with_example(() => {
-    _ = run_decided(6, "{three_reads} 5,2:20:00", four_presses, ["swap,5,,6,Both confirmed it"])
+  on_empty_disk(() => {
+    _ = run_race([""; 6], "{three_reads} 5,2:20:00", four_presses, decisions: [
+      "swap,5,,6,Both confirmed it",
+    ])
     expect result_of("6") == "exchanged_chip,,no_press"
   })
 }
 
 test "times from the video are official, and take their presses" with scenarios {
-  with_example(() => {
-    run = run_decided(6, four_reads, six_presses, [
+  on_empty_disk(() => {
+    run = run_race([""; 6], four_reads, six_presses, decisions: [
       "time,5,3:20:00.2,,Seen on video",
       "time,3,2:55:00.4,,Seen on video",
     ])
@@ -571,8 +586,8 @@ test "times from the video are official, and take their presses" with scenarios 
 }
 
 test "an official time doesn't replace a chip time" with scenarios {
-  with_example(() => {
-    run = run_decided(6, four_reads, six_presses, [
+  on_empty_disk(() => {
+    run = run_race([""; 6], four_reads, six_presses, decisions: [
       "time,3,2:55:00.4,,Seen on video",
       "time,4,3:09:59,,Seen on video",
     ])
@@ -584,12 +599,12 @@ test "an official time doesn't replace a chip time" with scenarios {
 
 test "official times can lack a press or be contradicted, and don't confirm the clock"
     with scenarios {
-  with_example(() => {
-    run = run_decided(
-      7,
+  on_empty_disk(() => {
+    run = run_race(
+      [""; 7],
       "{three_reads} 3,2:55:00",
       "0:25:00,7 {four_presses} 1:15:00,5 1:25:00,6",
-      ["time,6,3:25:00,,Copied from the list", "time,7,2:26:00,,Seen on video"],
+      decisions: ["time,6,3:25:00,,Copied from the list", "time,7,2:26:00,,Seen on video"],
     )
     expect run
       == decided(summary(presses: 7, used: 6, finishers: 7, recovered: 1, untimed: 0, items: 4))
@@ -601,7 +616,7 @@ test "official times can lack a press or be contradicted, and don't confirm the 
 }
 
 test "open items after --review-until are left out, and counted" with scenarios {
-  with_example(() => {
+  on_empty_disk(() => {
     expect run_race([""; 5], five_reads, eight_presses, "--review-until 3:00:00")
       == cut_off(summary(presses: 8, used: 5, finishers: 5, recovered: 0, untimed: 0, items: 1), 3)
     expect listed_times() == "unclaimed_press 2:45:00.000" and flagged() == ""
@@ -609,7 +624,7 @@ test "open items after --review-until are left out, and counted" with scenarios 
 }
 
 test "a cut-off after every item only adds a line to the summary" with scenarios {
-  with_example(() => {
+  on_empty_disk(() => {
     whole = run_race([""; 5], five_reads, eight_presses)
     files = saved_files()
     expect whole == summary(presses: 8, used: 5, finishers: 5, recovered: 0, untimed: 0, items: 4)
@@ -623,7 +638,7 @@ test "a cut-off after every item only adds a line to the summary" with scenarios
 }
 
 test "an item at the cut-off stays, and so does one with no time" with scenarios {
-  with_example(() => {
+  on_empty_disk(() => {
     expect run_race(
       [""; 6],
       "{five_reads} 4,3:30:00 99,3:10:00.001 6,0:00:20",
@@ -636,7 +651,7 @@ test "an item at the cut-off stays, and so does one with no time" with scenarios
 }
 
 test "a crowd that begins by the cut-off stays whole" with scenarios {
-  with_example(() => {
+  on_empty_disk(() => {
     expect run_race(
       [""; 9],
       "{three_reads} 3,2:55:00 5,3:10:00.5 6,3:10:01 7,3:40:00 8,3:40:00.5 9,3:40:01",
@@ -648,7 +663,7 @@ test "a crowd that begins by the cut-off stays whole" with scenarios {
 }
 
 test "a recovered time that's unsure stays after the cut-off" with scenarios {
-  with_example(() => {
+  on_empty_disk(() => {
     expect run_race(
       [""; 7],
       "{four_reads} 5,3:20:00",
@@ -661,13 +676,13 @@ test "a recovered time that's unsure stays after the cut-off" with scenarios {
 }
 
 test "a settled item stays after the cut-off, and so does an unused decision" with scenarios {
-  with_example(() => {
+  on_empty_disk(() => {
     rows: List<Text> = [
       "settle,,3:20:00,unclaimed_press,A slip",
       "settle,,3:50:00,unclaimed_press,Another slip",
     ]
     counts = summary(presses: 8, used: 5, finishers: 5, recovered: 0, untimed: 0, items: 2)
-    expect run_decided(5, five_reads, eight_presses, rows, "--review-until 3:00:00")
+    expect run_race([""; 5], five_reads, eight_presses, "--review-until 3:00:00", decisions: rows)
       == cut_off(decided(counts, settled: 1), 2)
     expect listed_times()
       == "unclaimed_press 2:45:00.000, unclaimed_press 3:20:00.000, unused_decision "
@@ -677,7 +692,7 @@ test "a settled item stays after the cut-off, and so does an unused decision" wi
 }
 
 test "with no clock, a cut-off leaves no_clock listed and the exit code at 1" with scenarios {
-  with_example(() => {
+  on_empty_disk(() => {
     expect run_race([""; 5], "{five_reads} 99,3:30:00", "", "--review-until 0:00:00")
       == CommandResult {
         exit_code: 1,
@@ -697,7 +712,7 @@ test "with no clock, a cut-off leaves no_clock listed and the exit code at 1" wi
 }
 
 test "a malformed or negative cut-off is refused, and nothing is written" with scenarios {
-  with_example(() => {
+  on_empty_disk(() => {
     value = each(" 3:30", " 3:30:00.0001", " -1:00:00", "=-0:00:00.001", "=")
     expect run_race([""; 5], five_reads, eight_presses, "--review-until{value}")
       == refusal("--review-until must be H:MM:SS")
@@ -719,7 +734,7 @@ test "the cut-off counts from the gun, and leaves the example's prize and swap l
 }
 
 test "a category's winners still go to review after the cut-off" with scenarios {
-  with_example(() => {
+  on_empty_disk(() => {
     // The mat misses the first in F70, and the crew never sees the first in M70.
     expect run_race(
       ["M", "M", "M", "M", "F70", "M70"],
@@ -733,7 +748,7 @@ test "a category's winners still go to review after the cut-off" with scenarios 
 }
 
 test "so does an unsure time that may have cost its runner a prize" with scenarios {
-  with_example(() => {
+  on_empty_disk(() => {
     // The timer jumps a minute ahead, so the winner of F70 is recovered behind the runner-up.
     expect run_race(
       ["", "", "", "", "", "F70", "F70"],
@@ -747,17 +762,14 @@ test "so does an unsure time that may have cost its runner a prize" with scenari
 }
 
 test "so does every item that lists a winner" with scenarios {
-  with_example(() => {
+  on_empty_disk(() => {
     // Runner 1 wins, but is noted last. Runner 7 wins F70 with no press, in a crowd that's settled.
-    write_file(
-      "decisions.csv",
-      "action,bib,time,value,note\nsettle,5 6 7,3:29:59.5,crowd_mismatch,Same order on video\n",
-    )
     run = run_race(
       ["", "", "", "", "", "", "F70", ""],
       "{three_reads} 3,2:55:00 5,3:29:59.5 6,3:30:00 7,3:30:00.8 8,4:00:00",
       "0:30:00, 0:41:00,2 0:55:00,3 1:10:00,4 1:29:59.5,5 1:30:00,6 1:45:00, 2:00:00,1",
-      "--decisions decisions.csv --review-until 3:30:00",
+      "--review-until 3:30:00",
+      decisions: ["settle,5 6 7,3:29:59.5,crowd_mismatch,Same order on video"],
     )
     counts = summary(presses: 8, used: 7, finishers: 8, recovered: 0, untimed: 0, items: 2)
     expect run == cut_off(decided(counts, settled: 1), 1)
@@ -771,25 +783,26 @@ test "so does every item that lists a winner" with scenarios {
 
 test "a disqualified runner's late item is left out, and that of the runner who moves up stays"
     with scenarios {
-  with_example(() => {
+  on_empty_disk(() => {
     // The first and the fourth are noted again, long after they finished.
     presses = "{four_presses} 1:20:00,1 1:30:00,4 1:40:00,5"
     (row, expected) = each(("", "bib_conflict 1"), ("dq,1,,,Cut the course", "bib_conflict 4"))
-    expect run_decided(5, five_reads, presses, [row], "--review-until 3:00:00").exit_code == 0
+    expect run_race([""; 5], five_reads, presses, "--review-until 3:00:00", decisions: [
+      row,
+    ]).exit_code == 0
     expect listed() == expected
   })
 }
 
 test "a timer that's paused while the mat is down puts the times in between in doubt"
     with scenarios {
-  with_example(() => {
-    run = run_all_noted(
-      200,
-      n => 9600 + 36 * n,
-      n => 9600 + 36 * n - if n > 20 { 20 } else { 0 },
-      n => n <= 10 or n > 190,
-    )
-    expect run == CommandResult {
+  on_empty_disk(() => {
+    (reads, presses) = record(200, bib => {
+      (time, paused) = (9600 + 36 * bib, if bib > 20 { 20 } else { 0 })
+      Finisher { time, is_read: bib <= 10 or bib > 190, pressed: time - paused }
+    })
+
+    expect run_race([""; 200], reads, presses) == CommandResult {
       stdout: """
         Backup clock: offset -1:59:31.387 at the gun, loses 10.52 s an hour
         Presses: 200, of which 200 support a finisher
@@ -806,13 +819,14 @@ test "a timer that's paused while the mat is down puts the times in between in d
 }
 
 test "five recovered times in a row are unsure, and four aren't" with scenarios {
-  with_example(() => {
-    expect run_all_noted(
-      22,
-      n => 9000 + 60 * n + n * n,
-      n => 9000 + 60 * n + n * n,
-      n => n is not 6..=9 | 14..=18,
-    ) == summary(presses: 22, used: 22, finishers: 22, recovered: 9, untimed: 0, items: 5)
+  on_empty_disk(() => {
+    (reads, presses) = record(22, bib => {
+      time = 9000 + 60 * bib + bib * bib
+      Finisher { time, is_read: bib is not 6..=9 | 14..=18, pressed: time }
+    })
+
+    expect run_race([""; 22], reads, presses)
+      == summary(presses: 22, used: 22, finishers: 22, recovered: 9, untimed: 0, items: 5)
     expect listed() == List.filled_by(5, at => "unsure_clock {at + 14}").join(", ")
     expect saved_rows("results.csv").filter(row => row[5] == "backup").map(row => row[1]).join(" ")
       == "6 7 8 9 14 15 16 17 18"
@@ -841,18 +855,19 @@ const gaps = """
   """
 
 test "two noted bibs give the clock of a timer that only covers the busy middle" with scenarios {
-  with_example(() => {
-    var time = 9_000_000, reads = List<Text>(), presses = List<Text>()
-    for at, gap in gaps.words().list() {
-      bib = at + 1
-      time += 1000 * (gap.to_int() else panic("it's a number"))
-      is_missed = bib is 240 | 280 | 320 | 360
-      if not is_missed { reads.push("{bib},{race_time.show(time)}") }
-      note = if is_missed or bib is 250 | 350 { "{bib}" } else { "" }
-      if 200 < bib <= 400 { presses.push("{race_time.show(time - 7_200_000)},{note}") }
-    }
+  on_empty_disk(() => {
+    seconds = gaps.words().map(gap => gap.to_int() else panic("it's a number"))
+    (reads, presses) = record(600, bib => {
+      (time, is_missed) = (9000 + seconds[..bib].sum(), bib is 240 | 280 | 320 | 360)
+      Finisher {
+        time,
+        is_read: not is_missed,
+        pressed: if 200 < bib <= 400 { time } else { none },
+        is_noted: is_missed or bib is 250 | 350,
+      }
+    })
 
-    expect run_race([""; 600], reads.join(" "), presses.join(" "))
+    expect run_race([""; 600], reads, presses)
       == summary(presses: 200, used: 200, finishers: 600, recovered: 4, untimed: 0, items: 3)
     expect listed() == "no_press 1, no_press 2, no_press 3"
     recovered = saved_rows("results.csv").filter(row => row[5] == "backup")

@@ -13,9 +13,13 @@ pub const decisions_csv: Str = embed "../../example/decisions.csv"
 pub const decided_results: Str = embed "../../example/decided/results.csv"
 pub const decided_review: Str = embed "../../example/decided/review.csv"
 pub const example_command = "runners.csv chips.csv presses.csv --gun 9:00:00 --out out"
+pub const decisions_header = "action,bib,time,value,note\n"
 
+pub fn on_empty_disk(scene: fn()) { scenarios.run(main.main, autostart: false, files: [], scene) }
+
+// The disk starts with the example race, which `example_command` runs.
 pub fn with_example(scene: fn()) {
-  scenarios.run(main.main, autostart: false, files: [], () => {
+  on_empty_disk(() => {
     write_file("runners.csv", runners_csv)
     write_file("chips.csv", chips_csv)
     write_file("presses.csv", presses_csv)
@@ -23,43 +27,45 @@ pub fn with_example(scene: fn()) {
   })
 }
 
-// Runs a race whose runners have the bibs 1, 2 and so on, with one entry each in `categories`.
-// `reads` and `presses` are the rows of those files, with spaces between them.
-pub fn run_race(categories: [Str], reads: Str, presses: Str, options: Str = "") -> CommandResult {
-  var runners = "bib,name,category\n"
+// Runs a race whose runners have the bibs 1, 2 and so on, with one entry each in `categories`. So
+// `[""; 5]` is five runners with no category. `reads` and `presses` are the rows of those files,
+// with spaces between them. `--decisions` is passed if `decisions` is, even with no rows.
+pub fn run_race(
+  categories: [Str],
+  reads: Str,
+  presses: Str,
+  options: Str = "",
+  decisions: List<Text>? = none,
+) -> CommandResult {
+  var runners = "bib,name,category\n", command = "runners.csv chips.csv presses.csv --out out"
   for at, category in categories { runners.add("{at + 1},Runner {at + 1},{category}\n") }
   write_file("runners.csv", runners)
   write_file("chips.csv", "bib,time {reads} ".replace(" ", "\n"))
   write_file("presses.csv", "time,bib {presses} ".replace(" ", "\n"))
-  run_command("runners.csv chips.csv presses.csv --out out {options}".trim())
+  if decisions is some(rows) {
+    write_file("decisions.csv", "{decisions_header}{rows.join("\n")}\n")
+    command.add(" --decisions decisions.csv")
+  }
+
+  run_command("{command} {options}".trim())
 }
 
-// Runs a race of this many runners, with these rows of decisions.
-pub fn run_decided(
-  runners: Size,
-  reads: Str,
-  presses: Str,
-  rows: [Text],
-  options: Str = "",
-) -> CommandResult {
-  write_file("decisions.csv", "action,bib,time,value,note\n{rows.join("\n")}\n")
-  run_race(List.filled(runners, ""), reads, presses, "--decisions decisions.csv {options}")
-}
+// One runner of a race that's too long to write out. Both times are in seconds from the gun.
+pub data Finisher { time: Int, is_read: Bool, pressed: Int?, is_noted: Bool = true }
 
-// Runs a race in which runner n finishes at `finish(n)` seconds, and is noted at `pressed(n)` on a
-// timer that was started two hours after the gun.
-pub fn run_all_noted(
-  runners: Size,
-  finish: fn(Int) -> Int,
-  pressed: fn(Int) -> Int,
-  is_read: fn(Int) -> Bool,
-) -> CommandResult {
-  bibs = List.filled_by(runners, at => at + 1)
-  run_race(
-    List.filled(runners, ""),
-    bibs.filter(n => is_read(n)).map(n => "{n},{race_time.show(1000 * finish(n))}").join(" "),
-    bibs.map(n => "{race_time.show(1000 * (pressed(n) - 7200))},{n}").join(" "),
-  )
+// Returns the reads and the presses of runners 1 to `size`, as `run_race` takes them. The timer was
+// started two hours after the gun.
+pub fn record(size: Size, finisher_of: fn(Int) -> Finisher) -> (Text, Text) {
+  var reads = List<Text>(), presses = List<Text>()
+  for bib in 1..=size {
+    finisher = finisher_of(bib)
+    if finisher.is_read { reads.push("{bib},{race_time.show(1000 * finisher.time)}") }
+    pressed = finisher.pressed else continue
+    note = if finisher.is_noted { "{bib}" } else { "" }
+    presses.push("{race_time.show(1000 * (pressed - 7200))},{note}")
+  }
+
+  (reads.join(" "), presses.join(" "))
 }
 
 // Four runners finish, and the mat misses the third.
