@@ -5,9 +5,8 @@ import server/scenarios {
 import ./command/helpers {
   Finisher, chips_csv, cut_off, decided, decided_results, decided_review, decisions_csv,
   decisions_header, eight_presses, example_command, example_results, example_review, five_reads,
-  flagged, four_presses, four_reads, listed, listed_times, on_empty_disk, placed, presses_csv,
-  record, refusal, result_of, results_column, run_race, runners_csv, saved_files, saved_rows,
-  settled_notes, six_presses, summary, three_reads, with_example,
+  four_presses, four_reads, on_empty_disk, presses_csv, record, refusal, results, review, run_race,
+  runners_csv, saved_files, six_presses, summary, three_reads, with_example,
 }
 
 test "the example race" with scenarios {
@@ -61,7 +60,7 @@ test "the options say how many places win" with scenarios {
       ("--category-prizes 5", 2),
     )
     expect run_command("{example_command} {options}").exit_code == 0
-    expect read_file("out/review.csv") is some(text) and text.count("\nprize,") == expected
+    expect review().having("reason", "prize").size() == expected
   })
 }
 
@@ -69,13 +68,13 @@ test "unless the options say otherwise, third place wins and fourth doesn't" wit
   with_example(() => {
     // The first four are all in M, and the mat misses the third or the fourth.
     (read, bib, expected) =
-      each(("13,11:44:10.5\n", "13", "backup,3,prize"), ("21,11:49:33.1\n", "21", "backup,4,"))
+      each(("13,11:44:10.5\n", "13", "backup 3 prize"), ("21,11:49:33.1\n", "21", "backup 4 -"))
     write_file("runners.csv", runners_csv.replace("Mei Ito,F", "Ken Ito,M"))
     write_file("chips.csv", chips_csv.replace(read, ""))
     write_file("presses.csv", presses_csv.replace("0:44:11.61,", "0:44:11.61,13"))
     other_prizes = each("--overall-prizes", "--category-prizes")
     expect run_command("{example_command} {other_prizes} 0").exit_code == 0
-    expect result_of(bib) == expected
+    expect results().having("bib", bib).show("source press review") == expected
   })
 }
 
@@ -84,7 +83,7 @@ test "the tolerance is 1.5 s unless it's given" with scenarios {
     (last_of_three, expected) = each(("12:30:00.2", true), ("12:30:00.201", false))
     write_file("chips.csv", chips_csv.replace("12:29:59.9", last_of_three))
     expect run_command(example_command).exit_code == 0
-    expect result_of("25").contains("crowd") == expected
+    expect results().having("bib", "25").show("review").contains("crowd") == expected
   })
 }
 
@@ -92,9 +91,9 @@ test "the tolerance says how far a press may be from its finisher" with scenario
   with_example(() => {
     // Sam Okafor's press comes 2 s late.
     write_file("presses.csv", presses_csv.replace("1:07:17", "0:58:44.30,\n1:07:17"))
-    (option, expected) = each(("", "chip,,"), (" --tolerance 3s", "chip,6,"))
+    (option, expected) = each(("", "chip - -"), (" --tolerance 3s", "chip 6 -"))
     expect run_command(example_command + option).exit_code == 0
-    expect result_of("14") == expected
+    expect results().having("bib", "14").show("source press review") == expected
   })
 }
 
@@ -103,18 +102,18 @@ test "the tolerance sets the margin for a prize" with scenarios {
     // Mei Ito wins F, 3.5 s ahead of Ana Costa's recovered time.
     write_file("chips.csv", chips_csv.replace("11:49:33.1", "11:53:17.0"))
     write_file("presses.csv", presses_csv.replace("0:49:34.40", "0:53:18.30"))
-    (option, expected) = each(("", "backup,5,"), (" --tolerance 2s", "backup,5,prize"))
+    (option, expected) = each(("", "backup 5 -"), (" --tolerance 2s", "backup 5 prize"))
     expect run_command("{example_command} --category-prizes 1{option}").exit_code == 0
-    expect result_of("22") == expected
+    expect results().having("bib", "22").show("source press review") == expected
   })
 }
 
 test "the tolerance says what's a crowd" with scenarios {
   with_example(() => {
     // Eva Lind is the second of three who finish in 1.2 s.
-    (tolerance, expected) = each(("1200ms", "chip,,crowd_mismatch"), ("1199ms", "chip,,"))
+    (tolerance, expected) = each(("1200ms", "chip - crowd_mismatch"), ("1199ms", "chip - -"))
     expect run_command("{example_command} --tolerance {tolerance}").exit_code == 0
-    expect result_of("25") == expected
+    expect results().having("bib", "25").show("source press review") == expected
   })
 }
 
@@ -123,7 +122,8 @@ test "a crowd doesn't hide a prize in the results" with scenarios {
     write_file("chips.csv", chips_csv.replace("11:58:41.0", "11:53:20.1\n28,11:53:21.0"))
     write_file("presses.csv", presses_csv.replace("21.83,22", "21.4\n0:53:21.83,22\n0:53:22.3"))
     expect run_command(example_command).exit_code == 0
-    expect result_of("22") == "backup,6,prize crowd_mismatch"
+    expect results().having("bib", "22").show("source press review")
+      == "backup 6 prize crowd_mismatch"
   })
 }
 
@@ -132,7 +132,7 @@ test "with no usable presses, the chip times are written and the exit code is 1"
     write_file("presses.csv", "time,bib\n")
     run = run_command(example_command)
     expect run.exit_code == 1 and run.stdout.starts_with("Backup clock: not found")
-    expect read_file("out/results.csv") is some(text) and text.count(",chip,") == 14
+    expect results().having("source", "chip").size() == 14
   })
 }
 
@@ -213,7 +213,7 @@ test "a name can't run as a formula in a spreadsheet" with scenarios {
   with_example(() => {
     write_file("runners.csv", "bib,name,category\n1,=1+1,\n")
     _ = run_command(example_command)
-    expect read_file("out/results.csv") is some(text) and text.contains("'=1+1")
+    expect results().show("name") == "'=1+1"
   })
 }
 
@@ -221,8 +221,8 @@ test "a runner who is read at the start and drops out doesn't win" with scenario
   on_empty_disk(() => {
     expect run_race([""; 5], "5,0:00:05 {three_reads}", four_presses)
       == summary(presses: 4, used: 4, finishers: 4, recovered: 1, untimed: 1, items: 2)
-    expect placed() == "1 2 3 4"
-    expect listed() == "prize 3, read_too_early 5"
+    expect results().filled("place").show("bib") == "1, 2, 3, 4"
+    expect review().show("reason bibs") == "prize 3, read_too_early 5"
   })
 }
 
@@ -235,18 +235,17 @@ test "the start may cross the finish mat" with scenarios {
       four_presses,
       "--gun 9:00:00",
     ) == summary(presses: 4, used: 4, finishers: 4, recovered: 1, untimed: 2, items: 3)
-    expect placed() == "1 2 3 4"
-    expect listed() == "prize 3, read_before_gun 6, read_too_early 5"
-    expect saved_rows("results.csv").map(row => row[4])
-      == ["2:30:00.000", "2:41:00.000", "2:55:00.000", "3:10:00.000", "", ""]
+    expect results().filled("place").show("bib") == "1, 2, 3, 4"
+    expect review().show("reason bibs") == "prize 3, read_before_gun 6, read_too_early 5"
+    expect results().show("time") == "2:30:00.000, 2:41:00.000, 2:55:00.000, 3:10:00.000, -, -"
   })
 }
 
 test "the earliest finish is 1:50:00 unless it's given" with scenarios {
   on_empty_disk(() => {
-    (time, expected) = each(("1:49:59.999", "1 2 3 4"), ("1:50:00", "5 1 2 3 4"))
+    (time, expected) = each(("1:49:59.999", "1, 2, 3, 4"), ("1:50:00", "5, 1, 2, 3, 4"))
     expect run_race([""; 5], "5,{time} {three_reads}", four_presses).exit_code == 0
-    expect placed() == expected
+    expect results().filled("place").show("bib") == expected
   })
 }
 
@@ -255,8 +254,8 @@ test "neither a read nor a press gives a time before the earliest finish" with s
     (reads, presses) = ("5,2:29:59.999 {three_reads}", "0:29:00,6 {four_presses}")
     expect run_race([""; 6], reads, presses, "--earliest-finish 2:30:00")
       == summary(presses: 5, used: 4, finishers: 4, recovered: 1, untimed: 2, items: 3)
-    expect placed() == "1 2 3 4"
-    expect listed() == "prize 3, unused_note 6, read_too_early 5"
+    expect results().filled("place").show("bib") == "1, 2, 3, 4"
+    expect review().show("reason bibs") == "prize 3, unused_note 6, read_too_early 5"
   })
 }
 
@@ -273,9 +272,9 @@ test "a winner whom the crew never saw is listed, and doesn't safely fill a plac
     (time, option) = each(("2:20:00", ""), ("0:00:05", "--earliest-finish 0:00:00"))
     expect run_race([""; 5], "5,{time} {three_reads}", four_presses, option)
       == summary(presses: 4, used: 4, finishers: 5, recovered: 1, untimed: 0, items: 2)
-    expect placed() == "5 1 2 3 4"
-    expect listed() == "prize 3, no_press 5"
-    expect result_of("5") == "chip,,no_press"
+    expect results().filled("place").show("bib") == "5, 1, 2, 3, 4"
+    expect review().show("reason bibs") == "prize 3, no_press 5"
+    expect results().having("bib", "5").show("source press review") == "chip - no_press"
   })
 }
 
@@ -287,8 +286,8 @@ test "so is the winner of two categories, once, but not a runner who wins nothin
       "0:30:00,1 0:41:00,2 0:55:00,3 1:02:00,6 1:10:00,4",
       "--category-prizes 1",
     ) == summary(presses: 5, used: 5, finishers: 7, recovered: 1, untimed: 0, items: 2)
-    expect placed() == "1 2 3 5 6 7 4"
-    expect listed() == "prize 6, no_press 5"
+    expect results().filled("place").show("bib") == "1, 2, 3, 5, 6, 7, 4"
+    expect review().show("reason bibs") == "prize 6, no_press 5"
   })
 }
 
@@ -297,8 +296,8 @@ test "times from before the mat works, and after it fails for good, are listed" 
     presses = "0:25:00,7 {four_presses} 1:15:00,5 1:25:00,6"
     expect run_race([""; 7], "{three_reads} 3,2:55:00", presses)
       == summary(presses: 7, used: 7, finishers: 7, recovered: 3, untimed: 0, items: 4)
-    expect placed() == "7 1 2 3 4 5 6"
-    expect listed() == "prize 7, unsure_clock 7, unsure_clock 5, unsure_clock 6"
+    expect results().filled("place").show("bib") == "7, 1, 2, 3, 4, 5, 6"
+    expect review().show("reason bibs") == "prize 7, unsure_clock 7, unsure_clock 5, unsure_clock 6"
   })
 }
 
@@ -310,12 +309,13 @@ test "a row settles an item within 0.25 s of it, or is listed as unused" with sc
     ])
     counts = summary(presses: 6, used: 5, finishers: 5, recovered: 1, untimed: 1, items: 2)
     expect run == decided(counts, settled: 1)
-    expect placed() == "1 2 3 4 6"
-    expect result_of("3") == "backup,3," and result_of("5") == "none,,"
-    expect listed() == "prize 3, unclaimed_press , unused_decision "
-    expect settled_notes() == ["Video agrees", "", ""]
-    expect saved_rows("review.csv")[2]
-      == ["unused_decision", "", "", "The decision on line 3 matches no item.", ""]
+    expect results().filled("place").show("bib") == "1, 2, 3, 4, 6"
+    expect results().having("bib", "3").show("source press review") == "backup 3 -"
+    expect results().having("bib", "5").show("source press review") == "none - -"
+    expect review().show("reason bibs") == "prize 3, unclaimed_press -, unused_decision -"
+    expect review().show("settled") == "Video agrees, -, -"
+    expect review().having("reason", "unused_decision").show("time detail")
+      == "- The decision on line 3 matches no item."
   })
 }
 
@@ -334,7 +334,7 @@ test "an item is settled by its cells as they're listed, with or without a '" wi
   on_empty_disk(() => {
     (reads, presses) = ("1,2:30:00 2,2:41:00 =9,2:45:00 3,0:00:05", "0:00:00 3:30:00,1 3:41:00,2")
     _ = run_race([""; 3], reads, presses, decisions: [])
-    rows = saved_rows("review.csv").map(row => "settle,{row[2]},{row[1]},{row[0]},Seen")
+    rows = review().map("bibs time reason", cells => "settle,{cells.join(",")},Seen")
     expect rows == [
       "settle,'=9,2:45:00.000,unknown_chip,Seen",
       "settle,3,,read_too_early,Seen",
@@ -348,7 +348,7 @@ test "an item is settled by its cells as they're listed, with or without a '" wi
       presses,
       decisions: rows.map(row => row.replace("'", mark)),
     ).exit_code == 0
-    expect settled_notes() == ["Seen", "Seen", "Seen"]
+    expect review().show("settled") == "Seen, Seen, Seen"
   })
 }
 
@@ -357,7 +357,7 @@ test "settling no_clock leaves the exit code at 1" with scenarios {
     expect run_race([""; 4], three_reads, "", decisions: [
       "settle,,,no_clock,The timer broke",
     ]).exit_code == 1
-    expect settled_notes() == ["The timer broke"]
+    expect review().show("settled") == "The timer broke"
   })
 }
 
@@ -381,10 +381,12 @@ test "the disqualified keep their rows, and those behind move up to their prizes
     )
     counts = summary(presses: 5, used: 5, finishers: 6, recovered: 1, untimed: 1, items: 2)
     expect run == decided(counts, disqualified: 2)
-    expect results_column(0) == "1 DQ 2 3 4 5 DQ" and results_column(1) == "1 2 3 4 5 6 7"
-    expect results_column(5) == "chip chip chip chip backup chip none"
-    expect saved_rows("results.csv")[1][4..] == ["2:41:00.000", "chip", "2", ""]
-    expect listed() == "prize 5, no_press 4"
+    expect results().show("place") == "1, DQ, 2, 3, 4, 5, DQ"
+    expect results().show("bib") == "1, 2, 3, 4, 5, 6, 7"
+    expect results().show("source") == "chip, chip, chip, chip, backup, chip, none"
+    expect results().having("bib", "2").show("place time source press review")
+      == "DQ 2:41:00.000 chip 2 -"
+    expect review().show("reason bibs") == "prize 5, no_press 4"
   })
 }
 
@@ -424,7 +426,7 @@ test "however two decisions are written and handed in, both are obeyed or the ru
     if run_race([""; 4], three_reads, four_presses, options.trim()).exit_code == 2 {
       expect saved_files() == (none, none)
     } else {
-      expect results_column(0) == "DQ DQ 1 2"
+      expect results().show("place") == "DQ, DQ, 1, 2"
     }
   })
 }
@@ -475,10 +477,11 @@ test "rejected reads count as never made" with scenarios {
     )
     expect run
       == decided(summary(presses: 5, used: 5, finishers: 5, recovered: 1, untimed: 1, items: 1))
-    expect results_column(1) == "1 2 3 4 5 6"
-    expect results_column(5) == "chip chip backup chip chip none"
-    expect saved_rows("results.csv")[4][4..] == ["3:20:00.000", "chip", "5", ""]
-    expect listed() == "prize 3"
+    expect results().show("bib") == "1, 2, 3, 4, 5, 6"
+    expect results().show("source") == "chip, chip, backup, chip, chip, none"
+    expect results().having("bib", "5").show("place time source press review")
+      == "5 3:20:00.000 chip 5 -"
+    expect review().show("reason bibs") == "prize 3"
   })
 }
 
@@ -495,9 +498,10 @@ test "a swap that's found isn't made for a runner who is kept" with scenarios {
     )
     counts = summary(presses: 6, used: 6, finishers: 6, recovered: 0, untimed: 0, items: 1)
     expect run == decided(counts, settled: 1)
-    expect placed() == "1 2 3 4 5 6" and results_column(5) == "chip chip chip chip chip chip"
-    expect listed() == "possible_exchange 5 3, possible_exchange 3 5"
-    expect settled_notes() == ["The bib was misread", ""]
+    expect results().filled("place").show("bib") == "1, 2, 3, 4, 5, 6"
+    expect results().show("source") == "chip, chip, chip, chip, chip, chip"
+    expect review().show("reason bibs") == "possible_exchange 5 3, possible_exchange 3 5"
+    expect review().show("settled") == "The bib was misread, -"
   })
 }
 
@@ -512,11 +516,12 @@ test "a swap holds with one chip unread, and isn't listed" with scenarios {
     )
     expect run
       == decided(summary(presses: 6, used: 6, finishers: 6, recovered: 1, untimed: 0, items: 0))
-    expect placed() == "1 2 3 4 5 6"
-    expect results_column(5) == "chip chip exchanged_chip chip backup chip"
-    expect saved_rows("results.csv")[2][4..] == ["2:55:00.000", "exchanged_chip", "3", ""]
-    expect saved_rows("results.csv")[4][4] == "3:20:00.000"
-    expect listed() == ""
+    expect results().filled("place").show("bib") == "1, 2, 3, 4, 5, 6"
+    expect results().show("source") == "chip, chip, exchanged_chip, chip, backup, chip"
+    expect results().having("bib", "3").show("place time source press review")
+      == "3 2:55:00.000 exchanged_chip 3 -"
+    expect results().having("bib", "5").show("place time") == "5 3:20:00.000"
+    expect review().show("reason bibs") == ""
   })
 }
 
@@ -524,8 +529,9 @@ test "a swap holds with no clock" with scenarios {
   on_empty_disk(() => {
     expect run_race([""; 4], three_reads, "", decisions: ["swap,4,,1,Both confirmed it"]).exit_code
       == 1
-    expect placed() == "4 2 1" and results_column(5) == "exchanged_chip chip exchanged_chip none"
-    expect listed() == "no_clock "
+    expect results().filled("place").show("bib") == "4, 2, 1"
+    expect results().show("source") == "exchanged_chip, chip, exchanged_chip, none"
+    expect review().show("reason bibs") == "no_clock -"
   })
 }
 
@@ -537,8 +543,8 @@ test "a swap isn't undone by bibs that were noted at the chips as they were issu
       "{four_presses} 1:20:00,5 1:40:00,6",
       decisions: ["swap,3,,5,Why"],
     )
-    expect placed() == "1 2 5 4 3 6"
-    expect listed() == "possible_exchange 3 5, possible_exchange 5 3"
+    expect results().filled("place").show("bib") == "1, 2, 5, 4, 3, 6"
+    expect review().show("reason bibs") == "possible_exchange 3 5, possible_exchange 5 3"
   })
 }
 
@@ -552,11 +558,13 @@ test "after a swap, a detail names a chip as it was issued" with scenarios {
     )
     expect run
       == decided(summary(presses: 6, used: 5, finishers: 6, recovered: 0, untimed: 0, items: 2))
-    expect listed() == "read_again 6, unclaimed_press " and flagged() == "6 read_again"
-    expect listed_times() == "read_again 3:15:00.000, unclaimed_press 3:40:00.000"
-    expect saved_rows("review.csv")[0][3]
+    expect review().show("reason bibs") == "read_again 6, unclaimed_press -"
+    expect results().filled("review").show("bib review") == "6 read_again"
+    expect review().show("reason time") == "read_again 3:15:00.000, unclaimed_press 3:40:00.000"
+    expect review().having("reason", "read_again").show("detail")
       == "Chip 5 was read again at 3:40:00.000. Its first read was used."
-    expect placed() == "1 2 3 4 5 6" and results_column(4).ends_with("3:12:00.000 3:15:00.000")
+    expect results().filled("place").show("bib") == "1, 2, 3, 4, 5, 6"
+    expect results().show("time").ends_with("3:12:00.000, 3:15:00.000")
   })
 }
 
@@ -565,7 +573,7 @@ test "a winner by a swap needs a press, as with their own chip" with scenarios {
     _ = run_race([""; 6], "{three_reads} 5,2:20:00", four_presses, decisions: [
       "swap,5,,6,Both confirmed it",
     ])
-    expect result_of("6") == "exchanged_chip,,no_press"
+    expect results().having("bib", "6").show("source press review") == "exchanged_chip - no_press"
   })
 }
 
@@ -577,11 +585,13 @@ test "times from the video are official, and take their presses" with scenarios 
     ])
     expect run
       == decided(summary(presses: 6, used: 6, finishers: 6, recovered: 0, untimed: 0, items: 0))
-    expect placed() == "1 2 3 4 5 6"
-    expect results_column(5) == "chip chip official chip official chip"
-    expect saved_rows("results.csv")[2][4..] == ["2:55:00.400", "official", "3", ""]
-    expect saved_rows("results.csv")[4][4..] == ["3:20:00.200", "official", "5", ""]
-    expect listed() == ""
+    expect results().filled("place").show("bib") == "1, 2, 3, 4, 5, 6"
+    expect results().show("source") == "chip, chip, official, chip, official, chip"
+    expect results().having("bib", "3").show("place time source press review")
+      == "3 2:55:00.400 official 3 -"
+    expect results().having("bib", "5").show("place time source press review")
+      == "5 3:20:00.200 official 5 -"
+    expect review().show("reason bibs") == ""
   })
 }
 
@@ -608,10 +618,13 @@ test "official times can lack a press or be contradicted, and don't confirm the 
     )
     expect run
       == decided(summary(presses: 7, used: 6, finishers: 7, recovered: 1, untimed: 0, items: 4))
-    expect placed() == "7 1 2 3 4 5 6"
-    expect results_column(5) == "official chip chip chip chip backup official"
-    expect result_of("7") == "official,,no_press bib_conflict" and result_of("6") == "official,7,"
-    expect listed() == "no_press 7, bib_conflict 7, unsure_clock 5, unclaimed_press "
+    expect results().filled("place").show("bib") == "7, 1, 2, 3, 4, 5, 6"
+    expect results().show("source") == "official, chip, chip, chip, chip, backup, official"
+    expect results().having("bib", "7").show("source press review")
+      == "official - no_press bib_conflict"
+    expect results().having("bib", "6").show("source press review") == "official 7 -"
+    expect review().show("reason bibs")
+      == "no_press 7, bib_conflict 7, unsure_clock 5, unclaimed_press -"
   })
 }
 
@@ -619,7 +632,8 @@ test "open items after --review-until are left out, and counted" with scenarios 
   on_empty_disk(() => {
     expect run_race([""; 5], five_reads, eight_presses, "--review-until 3:00:00")
       == cut_off(summary(presses: 8, used: 5, finishers: 5, recovered: 0, untimed: 0, items: 1), 3)
-    expect listed_times() == "unclaimed_press 2:45:00.000" and flagged() == ""
+    expect review().show("reason time") == "unclaimed_press 2:45:00.000"
+    expect results().filled("review").show("bib review") == ""
   })
 }
 
@@ -630,8 +644,9 @@ test "a cut-off after every item only adds a line to the summary" with scenarios
     expect whole == summary(presses: 8, used: 5, finishers: 5, recovered: 0, untimed: 0, items: 4)
     expect run_race([""; 5], five_reads, eight_presses, "--review-until 6:00:00")
       == cut_off(whole, 0)
-    expect saved_files() == files and flagged() == "5 bib_conflict"
-    expect listed_times()
+    expect saved_files() == files
+      and results().filled("review").show("bib review") == "5 bib_conflict"
+    expect review().show("reason time")
       == "bib_conflict 3:30:00.000, unclaimed_press 2:45:00.000, "
         + "unclaimed_press 3:20:00.000, unclaimed_press 3:30:00.000"
   })
@@ -645,8 +660,8 @@ test "an item at the cut-off stays, and so does one with no time" with scenarios
       "{four_presses} 1:40:00,5",
       "--review-until 3:10:00",
     ) == cut_off(summary(presses: 5, used: 5, finishers: 5, recovered: 0, untimed: 1, items: 2), 1)
-    expect listed() == "read_again 4, read_too_early 6"
-    expect flagged() == "4 read_again, 6 read_too_early"
+    expect review().show("reason bibs") == "read_again 4, read_too_early 6"
+    expect results().filled("review").show("bib review") == "4 read_again, 6 read_too_early"
   })
 }
 
@@ -658,7 +673,8 @@ test "a crowd that begins by the cut-off stays whole" with scenarios {
       "{four_presses} 1:10:00.5,5 1:10:01,6 1:40:00,7 1:40:00.5,8 1:40:01,9",
       "--review-until 3:10:00.25",
     ) == cut_off(summary(presses: 9, used: 9, finishers: 9, recovered: 0, untimed: 0, items: 1), 1)
-    expect listed() == "crowd 4 5 6" and flagged() == "4 crowd, 5 crowd, 6 crowd"
+    expect review().show("reason bibs") == "crowd 4 5 6"
+    expect results().filled("review").show("bib review") == "4 crowd, 5 crowd, 6 crowd"
   })
 }
 
@@ -670,8 +686,10 @@ test "a recovered time that's unsure stays after the cut-off" with scenarios {
       "{four_presses} 1:20:00,5 1:40:00,6 1:50:00,7",
       "--review-until 3:00:00",
     ) == cut_off(summary(presses: 7, used: 7, finishers: 7, recovered: 2, untimed: 0, items: 2), 0)
-    expect listed() == "prize 3, unsure_clock 7" and flagged() == "3 prize, 7 unsure_clock"
-    expect saved_rows("results.csv")[6][4..] == ["3:50:00.000", "backup", "7", "unsure_clock"]
+    expect review().show("reason bibs") == "prize 3, unsure_clock 7"
+    expect results().filled("review").show("bib review") == "3 prize, 7 unsure_clock"
+    expect results().having("bib", "7").show("place time source press review")
+      == "7 3:50:00.000 backup 7 unsure_clock"
   })
 }
 
@@ -684,10 +702,12 @@ test "a settled item stays after the cut-off, and so does an unused decision" wi
     counts = summary(presses: 8, used: 5, finishers: 5, recovered: 0, untimed: 0, items: 2)
     expect run_race([""; 5], five_reads, eight_presses, "--review-until 3:00:00", decisions: rows)
       == cut_off(decided(counts, settled: 1), 2)
-    expect listed_times()
-      == "unclaimed_press 2:45:00.000, unclaimed_press 3:20:00.000, unused_decision "
-    expect settled_notes() == ["", "A slip", ""] and flagged() == ""
-    expect saved_rows("review.csv")[2][3] == "The decision on line 3 matches no item."
+    expect review().show("reason time")
+      == "unclaimed_press 2:45:00.000, unclaimed_press 3:20:00.000, unused_decision -"
+    expect review().show("settled") == "-, A slip, -"
+    expect results().filled("review").show("bib review") == ""
+    expect review().having("reason", "unused_decision").show("detail")
+      == "The decision on line 3 matches no item."
   })
 }
 
@@ -707,7 +727,8 @@ test "with no clock, a cut-off leaves no_clock listed and the exit code at 1" wi
           """,
       }
 
-    expect listed() == "no_clock " and flagged() == ""
+    expect review().show("reason bibs") == "no_clock -"
+    expect results().filled("review").show("bib review") == ""
   })
 }
 
@@ -727,9 +748,10 @@ test "the cut-off counts from the gun, and leaves the example's prize and swap l
     run = run_command("{example_command} --review-until {until}")
     expect run.exit_code == 0
     expect run.stdout.ends_with("Items to review: {5 - left_out}\nItems left out: {left_out}\n")
-    expect listed() == "prize 22, exchanged_chips 24, exchanged_chips 16{crowd}"
-    expect result_of("22") == "backup,5,prize"
-    expect result_of("16") == "exchanged_chip,11,exchanged_chips"
+    expect review().show("reason bibs") == "prize 22, exchanged_chips 24, exchanged_chips 16{crowd}"
+    expect results().having("bib", "22").show("source press review") == "backup 5 prize"
+    expect results().having("bib", "16").show("source press review")
+      == "exchanged_chip 11 exchanged_chips"
   })
 }
 
@@ -742,8 +764,8 @@ test "a category's winners still go to review after the cut-off" with scenarios 
       "{four_presses} 1:20:00,5",
       "--review-until 3:00:00",
     ) == cut_off(summary(presses: 5, used: 5, finishers: 6, recovered: 1, untimed: 0, items: 3), 0)
-    expect listed() == "prize 5, no_press 6, unsure_clock 5"
-    expect flagged() == "5 prize unsure_clock, 6 no_press"
+    expect review().show("reason bibs") == "prize 5, no_press 6, unsure_clock 5"
+    expect results().filled("review").show("bib review") == "5 prize unsure_clock, 6 no_press"
   })
 }
 
@@ -756,8 +778,9 @@ test "so does an unsure time that may have cost its runner a prize" with scenari
       "{four_presses} 2:00:00, 2:00:30,6 2:01:00,",
       "--category-prizes 1 --review-until 3:30:00",
     ) == cut_off(summary(presses: 7, used: 6, finishers: 7, recovered: 1, untimed: 0, items: 1), 1)
-    expect listed() == "unsure_clock 6" and flagged() == "6 unsure_clock"
-    expect saved_rows("results.csv")[6][4] == "4:00:30.000"
+    expect review().show("reason bibs") == "unsure_clock 6"
+    expect results().filled("review").show("bib review") == "6 unsure_clock"
+    expect results().having("bib", "6").show("place time") == "7 4:00:30.000"
   })
 }
 
@@ -773,11 +796,12 @@ test "so does every item that lists a winner" with scenarios {
     )
     counts = summary(presses: 8, used: 7, finishers: 8, recovered: 0, untimed: 0, items: 2)
     expect run == cut_off(decided(counts, settled: 1), 1)
-    expect listed() == "no_press 7, possible_exchange 1 8, crowd_mismatch 5 6 7"
-    expect settled_notes() == ["", "", "Same order on video"]
-    expect flagged() == "1 possible_exchange, 7 no_press, 8 possible_exchange"
-    expect placed() == "1 2 3 4 5 6 7 8"
-    expect saved_rows("results.csv").all(row => row[5] == "chip")
+    expect review().show("reason bibs") == "no_press 7, possible_exchange 1 8, crowd_mismatch 5 6 7"
+    expect review().show("settled") == "-, -, Same order on video"
+    expect results().filled("review").show("bib review")
+      == "1 possible_exchange, 7 no_press, 8 possible_exchange"
+    expect results().filled("place").show("bib") == "1, 2, 3, 4, 5, 6, 7, 8"
+    expect results().having("source", "chip").show("bib") == "1, 2, 3, 4, 5, 6, 7, 8"
   })
 }
 
@@ -790,7 +814,7 @@ test "a disqualified runner's late item is left out, and that of the runner who 
     expect run_race([""; 5], five_reads, presses, "--review-until 3:00:00", decisions: [
       row,
     ]).exit_code == 0
-    expect listed() == expected
+    expect review().show("reason bibs") == expected
   })
 }
 
@@ -813,8 +837,10 @@ test "a timer that's paused while the mat is down puts the times in between in d
         """,
     }
 
-    expect listed() == List.filled_by(180, at => "unsure_clock {at + 11}").join(", ")
-    expect saved_rows("results.csv")[20][4..] == ["2:52:17.586", "backup", "21", "unsure_clock"]
+    expect review().show("reason bibs")
+      == List.filled_by(180, at => "unsure_clock {at + 11}").join(", ")
+    expect results().having("bib", "21").show("place time source press review")
+      == "21 2:52:17.586 backup 21 unsure_clock"
   })
 }
 
@@ -827,9 +853,9 @@ test "five recovered times in a row are unsure, and four aren't" with scenarios 
 
     expect run_race([""; 22], reads, presses)
       == summary(presses: 22, used: 22, finishers: 22, recovered: 9, untimed: 0, items: 5)
-    expect listed() == List.filled_by(5, at => "unsure_clock {at + 14}").join(", ")
-    expect saved_rows("results.csv").filter(row => row[5] == "backup").map(row => row[1]).join(" ")
-      == "6 7 8 9 14 15 16 17 18"
+    expect review().show("reason bibs")
+      == List.filled_by(5, at => "unsure_clock {at + 14}").join(", ")
+    expect results().having("source", "backup").show("bib") == "6, 7, 8, 9, 14, 15, 16, 17, 18"
   })
 }
 
@@ -869,9 +895,8 @@ test "two noted bibs give the clock of a timer that only covers the busy middle"
 
     expect run_race([""; 600], reads, presses)
       == summary(presses: 200, used: 200, finishers: 600, recovered: 4, untimed: 0, items: 3)
-    expect listed() == "no_press 1, no_press 2, no_press 3"
-    recovered = saved_rows("results.csv").filter(row => row[5] == "backup")
-    expect recovered.map(row => "{row[1]} {row[4]}")
-      == ["240 3:58:05.000", "280 4:02:08.000", "320 4:06:09.000", "360 4:10:01.000"]
+    expect review().show("reason bibs") == "no_press 1, no_press 2, no_press 3"
+    expect results().having("source", "backup").show("bib time")
+      == "240 3:58:05.000, 280 4:02:08.000, 320 4:06:09.000, 360 4:10:01.000"
   })
 }

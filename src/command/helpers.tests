@@ -124,40 +124,42 @@ pub fn saved_files() -> (Text?, Text?) {
   (read_file("out/results.csv"), read_file("out/review.csv"))
 }
 
-pub fn saved_rows(name: Str) -> List<List<Text>> {
-  sheet = read_file("out/{name}") else panic("the file wasn't written")
-  csv.rows(sheet, ',')[1..]
+// Some rows of a file that the command wrote. Columns go by the names in its header.
+pub type Sheet { header: List<Text>, rows: List<List<Text>> }
+
+pub fn results() -> Sheet { saved_sheet("out/results.csv") }
+pub fn review() -> Sheet { saved_sheet("out/review.csv") }
+
+fn saved_sheet(path: Str) -> Sheet {
+  rows = csv.rows(read_file(path) else panic("the file wasn't written"), ',')
+  expect rows.all(row => row.size == rows[0].size)
+  Sheet { header: rows[0], rows: rows[1..] }
 }
 
-// The row of results.csv for this bib, from its source on.
-pub fn result_of(bib: Str) -> Text {
-  sheet = read_file("out/results.csv") else panic("the results weren't written")
-  row = sheet.lines().first_where(line => line.split(',').get(1) == bib) else panic("no such row")
-  row.split(',').list()[5..].join(",")
+// The rows that have this value in the column.
+pub fn Sheet.having(self, column: Str, value: Str) -> Sheet {
+  Sheet { ..self, rows: @rows.filter(row => @cell(row, column) == value) }
 }
 
-// The bibs in order of place.
-pub fn placed() -> Text {
-  saved_rows("results.csv").filter(row => row[0] != "").map(row => row[1]).join(" ")
+// The rows that aren't blank in the column.
+pub fn Sheet.filled(self, column: Str) -> Sheet {
+  Sheet { ..self, rows: @rows.filter(row => @cell(row, column) != "") }
 }
 
-// One column of results.csv.
-pub fn results_column(at: Size) -> Text { saved_rows("results.csv").map(row => row[at]).join(" ") }
+pub fn Sheet.size(self) -> Size { @rows.size }
 
-// The cells of the review column that aren't blank, each after its bib.
-pub fn flagged() -> Text {
-  saved_rows("results.csv").filter(row => row[7] != "").map(row => "{row[1]} {row[7]}").join(", ")
+// Shows these columns of each row, with - for a blank cell. For "reason bibs", that could be
+// "prize 3, unclaimed_press -".
+pub fn Sheet.show(self, columns: Str) -> Text {
+  @map(columns, cells => cells.map(cell => if cell == "" { "-" } else { cell }).join(" "))
+    .join(", ")
 }
 
-// Each review item's reason and bibs.
-pub fn listed() -> Text {
-  saved_rows("review.csv").map(row => "{row[0]} {row[2]}").join(", ")
+// Makes a text from these columns of each row.
+pub fn Sheet.map(self, columns: Str, text_of: fn([Text]) -> Text) -> List<Text> {
+  @rows.map(row => text_of(columns.words().map(column => @cell(row, column))))
 }
 
-// Each review item's reason and time.
-pub fn listed_times() -> Text {
-  saved_rows("review.csv").map(row => "{row[0]} {row[1]}").join(", ")
+fn Sheet.cell(self, row: [Text], column: Str) -> Text {
+  row[@header.find_where(name => name == column) else panic("there's no such column")]
 }
-
-// The last cell of each review item.
-pub fn settled_notes() -> List<Text> { saved_rows("review.csv").map(row => row[4]) }
