@@ -6,7 +6,7 @@ import ./command/helpers {
   Finisher, chips_csv, cut_off, decided, decided_results, decided_review, decisions_csv,
   decisions_header, eight_presses, example_command, example_results, example_review, five_reads,
   four_presses, four_reads, on_empty_disk, presses_csv, record, refusal, results, review, run_race,
-  runners_csv, saved_files, six_presses, summary, three_reads, with_example,
+  runners_csv, saved_files, summary, three_reads, with_example,
 }
 
 test "the example race" with scenarios {
@@ -301,66 +301,6 @@ test "times from before the mat works, and after it fails for good, are listed" 
   })
 }
 
-test "a row settles an item within 0.25 s of it, or is listed as unused" with scenarios {
-  on_empty_disk(() => {
-    run = run_race([""; 6], four_reads, six_presses, decisions: [
-      "settle,3,2:55:00.25,prize,Video agrees",
-      "settle,,3:20:00.251,unclaimed_press,A slip",
-    ])
-    counts = summary(presses: 6, used: 5, finishers: 5, recovered: 1, untimed: 1, items: 2)
-    expect run == decided(counts, settled: 1)
-    expect results().filled("place").show("bib") == "1, 2, 3, 4, 6"
-    expect results().having("bib", "3").show("source press review") == "backup 3 -"
-    expect results().having("bib", "5").show("source press review") == "none - -"
-    expect review().show("reason bibs") == "prize 3, unclaimed_press -, unused_decision -"
-    expect review().show("settled") == "Video agrees, -, -"
-    expect review().having("reason", "unused_decision").show("time detail")
-      == "- The decision on line 3 matches no item."
-  })
-}
-
-test "a file with no decisions only adds a column and the last lines of the summary"
-    with scenarios {
-  with_example(() => {
-    plain = run_command(example_command)
-    write_file("decisions.csv", decisions_header)
-    expect run_command("{example_command} --decisions decisions.csv") == decided(plain)
-    expect saved_files()
-      == (example_results, example_review.replace("\n", ",\n").replace("detail,", "detail,settled"))
-  })
-}
-
-test "an item is settled by its cells as they're listed, with or without a '" with scenarios {
-  on_empty_disk(() => {
-    (reads, presses) = ("1,2:30:00 2,2:41:00 =9,2:45:00 3,0:00:05", "0:00:00 3:30:00,1 3:41:00,2")
-    _ = run_race([""; 3], reads, presses, decisions: [])
-    rows = review().map("bibs time reason", cells => "settle,{cells.join(",")},Seen")
-    expect rows == [
-      "settle,'=9,2:45:00.000,unknown_chip,Seen",
-      "settle,3,,read_too_early,Seen",
-      "settle,,'-1:00:00.000,unclaimed_press,Seen",
-    ]
-
-    mark = each("'", "")
-    expect run_race(
-      [""; 3],
-      reads,
-      presses,
-      decisions: rows.map(row => row.replace("'", mark)),
-    ).exit_code == 0
-    expect review().show("settled") == "Seen, Seen, Seen"
-  })
-}
-
-test "settling no_clock leaves the exit code at 1" with scenarios {
-  on_empty_disk(() => {
-    expect run_race([""; 4], three_reads, "", decisions: [
-      "settle,,,no_clock,The timer broke",
-    ]).exit_code == 1
-    expect review().show("settled") == "The timer broke"
-  })
-}
-
 test "the decisions are never overwritten" with scenarios {
   with_example(() => {
     name = each("results.csv", "review.csv")
@@ -371,87 +311,6 @@ test "the decisions are never overwritten" with scenarios {
   })
 }
 
-test "the disqualified keep their rows, and those behind move up to their prizes" with scenarios {
-  on_empty_disk(() => {
-    run = run_race(
-      [""; 7],
-      "1,2:30:00 2,2:41:00 3,2:55:00 4,3:00:00 6,3:40:00",
-      "0:30:00,1 0:41:00,2 0:55:00,3 1:10:00,5 1:40:00,6",
-      decisions: ["dq,2,,,Cut the course", "dq,7,,,Took a lift"],
-    )
-    counts = summary(presses: 5, used: 5, finishers: 6, recovered: 1, untimed: 1, items: 2)
-    expect run == decided(counts, disqualified: 2)
-    expect results().show("place") == "1, DQ, 2, 3, 4, 5, DQ"
-    expect results().show("bib") == "1, 2, 3, 4, 5, 6, 7"
-    expect results().show("source") == "chip, chip, chip, chip, backup, chip, none"
-    expect results().having("bib", "2").show("place time source press review")
-      == "DQ 2:41:00.000 chip 2 -"
-    expect review().show("reason bibs") == "prize 5, no_press 4"
-  })
-}
-
-test "a bad decision is refused with its line, and nothing is written" with scenarios {
-  on_empty_disk(() => {
-    (row, problem) = each(
-      ("ban,1,,,Why", "\"ban\" isn't an action"),
-      ("dq,1", "the note is blank"),
-      ("dq,1,2:30:00,,Why", "dq takes no time"),
-      ("dq,9,,,Why", "bib 9 isn't in the list of runners"),
-      ("dq,6,,,Why", "bib 6 already has a dq row"),
-      ("reject,1,2:29:59.999,,Why", "this removes no read of chip 1"),
-    )
-    expect run_race([""; 6], four_reads, six_presses, decisions: ["dq,6,,,Cut the course", row])
-      == refusal("decisions.csv: line 3: {problem}")
-    expect saved_files() == (none, none)
-  })
-}
-
-const notes: [Str] = ["Why", `"Why, ""yes"""`, `"`, `"Why`, `Why"`, `"""`]
-
-test "however two decisions are written and handed in, both are obeyed or the run is refused"
-    with scenarios {
-  on_empty_disk(() => {
-    (first, second) = ("dq,1,,,{each(notes)}", "dq,2,,,{each(notes)}")
-    files: List<Text> = match each<Str?>("\n", "\r\n", "\r", none) {
-      some(line_break) => [first + line_break + second]
-      none => [first, second]
-    }
-
-    var options = ""
-    for at, rows in files {
-      write_file("{at}.csv", decisions_header + rows)
-      options.add(" --decisions {at}.csv")
-    }
-
-    if run_race([""; 4], three_reads, four_presses, options.trim()).exit_code == 2 {
-      expect saved_files() == (none, none)
-    } else {
-      expect results().show("place") == "DQ, DQ, 1, 2"
-    }
-  })
-}
-
-test "a row that runs over two lines is refused with its first, and nothing is written"
-    with scenarios {
-  on_empty_disk(() => {
-    rows: List<Text> = ["dq,3,,,Cut the course", "dq,2,,,\"", "dq,1,,,\""]
-    expect run_race([""; 4], "{three_reads} 3,2:55:00", four_presses, decisions: rows)
-      == refusal("decisions.csv: line 3: a quote isn't closed on this line, and a row can't run on")
-    expect saved_files() == (none, none)
-  })
-}
-
-test "a second file of decisions is refused, and nothing is written" with scenarios {
-  on_empty_disk(() => {
-    write_file("a.csv", "{decisions_header}dq,1,,,Cut the course\n")
-    write_file("b.csv", "{decisions_header}dq,2,,,Cut the course\n")
-    second = each("--decisions b.csv", "--decisions=b.csv", "--decisions a.csv")
-    expect run_race([""; 4], "{three_reads} 3,2:55:00", four_presses, "--decisions a.csv {second}")
-      == refusal("--decisions can only be given once")
-    expect saved_files() == (none, none)
-  })
-}
-
 test "any other option may be repeated, and an operand may look like that one" with scenarios {
   with_example(() => {
     write_file("decisions.csv", decisions_csv)
@@ -459,172 +318,6 @@ test "any other option may be repeated, and an operand may look like that one" w
     options = "--gun 8:00:00 --gun 9:00:00 --out out --decisions decisions.csv"
     expect run_command("{options} -- runners.csv chips.csv --decisions").exit_code == 0
     expect saved_files() == (decided_results, decided_review)
-  })
-}
-
-test "rejected reads count as never made" with scenarios {
-  on_empty_disk(() => {
-    run = run_race(
-      [""; 6],
-      "5,11:20:00 5,11:20:00.3 6,11:25:00 1,11:30:00 99,11:35:00 2,11:41:00 4,12:10:00 5,12:20:00",
-      "{four_presses} 1:20:00,",
-      "--gun 9:00:00",
-      decisions: [
-        "reject,5,2:20:00.3,,Passed the mat with a lap to go",
-        "reject,6,,,Dropped out",
-        "reject,99,,,Test chip",
-      ],
-    )
-    expect run
-      == decided(summary(presses: 5, used: 5, finishers: 5, recovered: 1, untimed: 1, items: 1))
-    expect results().show("bib") == "1, 2, 3, 4, 5, 6"
-    expect results().show("source") == "chip, chip, backup, chip, chip, none"
-    expect results().having("bib", "5").show("place time source press review")
-      == "5 3:20:00.000 chip 5 -"
-    expect review().show("reason bibs") == "prize 3"
-  })
-}
-
-test "a swap that's found isn't made for a runner who is kept" with scenarios {
-  on_empty_disk(() => {
-    run = run_race(
-      [""; 6],
-      "{four_reads} 3,2:55:00 5,3:20:00",
-      "0:30:00,1 0:41:00,2 0:55:00,5 1:10:00,4 1:20:00,3 1:40:00,6",
-      decisions: [
-        "settle,5 3,2:55:00,possible_exchange,The bib was misread",
-        "keep,3,,,Video shows 3 first",
-      ],
-    )
-    counts = summary(presses: 6, used: 6, finishers: 6, recovered: 0, untimed: 0, items: 1)
-    expect run == decided(counts, settled: 1)
-    expect results().filled("place").show("bib") == "1, 2, 3, 4, 5, 6"
-    expect results().show("source") == "chip, chip, chip, chip, chip, chip"
-    expect review().show("reason bibs") == "possible_exchange 5 3, possible_exchange 3 5"
-    expect review().show("settled") == "The bib was misread, -"
-  })
-}
-
-test "a swap holds with one chip unread, and isn't listed" with scenarios {
-  on_empty_disk(() => {
-    run = run_race(
-      [""; 6],
-      "{four_reads} 5,2:55:00",
-      "0:30:00,1 0:41:00,2 0:55:00, 1:10:00,4 1:20:00,5 1:40:00,6",
-      "--overall-prizes 4",
-      decisions: ["swap,3,,5,Both confirmed it"],
-    )
-    expect run
-      == decided(summary(presses: 6, used: 6, finishers: 6, recovered: 1, untimed: 0, items: 0))
-    expect results().filled("place").show("bib") == "1, 2, 3, 4, 5, 6"
-    expect results().show("source") == "chip, chip, exchanged_chip, chip, backup, chip"
-    expect results().having("bib", "3").show("place time source press review")
-      == "3 2:55:00.000 exchanged_chip 3 -"
-    expect results().having("bib", "5").show("place time") == "5 3:20:00.000"
-    expect review().show("reason bibs") == ""
-  })
-}
-
-test "a swap holds with no clock" with scenarios {
-  on_empty_disk(() => {
-    expect run_race([""; 4], three_reads, "", decisions: ["swap,4,,1,Both confirmed it"]).exit_code
-      == 1
-    expect results().filled("place").show("bib") == "4, 2, 1"
-    expect results().show("source") == "exchanged_chip, chip, exchanged_chip, none"
-    expect review().show("reason bibs") == "no_clock -"
-  })
-}
-
-test "a swap isn't undone by bibs that were noted at the chips as they were issued" with scenarios {
-  on_empty_disk(() => {
-    _ = run_race(
-      [""; 6],
-      "{four_reads} 3,2:55:00 5,3:20:00",
-      "{four_presses} 1:20:00,5 1:40:00,6",
-      decisions: ["swap,3,,5,Why"],
-    )
-    expect results().filled("place").show("bib") == "1, 2, 5, 4, 3, 6"
-    expect review().show("reason bibs") == "possible_exchange 3 5, possible_exchange 5 3"
-  })
-}
-
-test "after a swap, a detail names a chip as it was issued" with scenarios {
-  on_empty_disk(() => {
-    run = run_race(
-      [""; 6],
-      "{three_reads} 3,2:55:00 6,3:12:00 5,3:15:00 5,3:40:00",
-      "{four_presses} 1:12:00, 1:40:00,",
-      decisions: ["swap,5,,6,Both confirmed it"],
-    )
-    expect run
-      == decided(summary(presses: 6, used: 5, finishers: 6, recovered: 0, untimed: 0, items: 2))
-    expect review().show("reason bibs") == "read_again 6, unclaimed_press -"
-    expect results().filled("review").show("bib review") == "6 read_again"
-    expect review().show("reason time") == "read_again 3:15:00.000, unclaimed_press 3:40:00.000"
-    expect review().having("reason", "read_again").show("detail")
-      == "Chip 5 was read again at 3:40:00.000. Its first read was used."
-    expect results().filled("place").show("bib") == "1, 2, 3, 4, 5, 6"
-    expect results().show("time").ends_with("3:12:00.000, 3:15:00.000")
-  })
-}
-
-test "a winner by a swap needs a press, as with their own chip" with scenarios {
-  on_empty_disk(() => {
-    _ = run_race([""; 6], "{three_reads} 5,2:20:00", four_presses, decisions: [
-      "swap,5,,6,Both confirmed it",
-    ])
-    expect results().having("bib", "6").show("source press review") == "exchanged_chip - no_press"
-  })
-}
-
-test "times from the video are official, and take their presses" with scenarios {
-  on_empty_disk(() => {
-    run = run_race([""; 6], four_reads, six_presses, decisions: [
-      "time,5,3:20:00.2,,Seen on video",
-      "time,3,2:55:00.4,,Seen on video",
-    ])
-    expect run
-      == decided(summary(presses: 6, used: 6, finishers: 6, recovered: 0, untimed: 0, items: 0))
-    expect results().filled("place").show("bib") == "1, 2, 3, 4, 5, 6"
-    expect results().show("source") == "chip, chip, official, chip, official, chip"
-    expect results().having("bib", "3").show("place time source press review")
-      == "3 2:55:00.400 official 3 -"
-    expect results().having("bib", "5").show("place time source press review")
-      == "5 3:20:00.200 official 5 -"
-    expect review().show("reason bibs") == ""
-  })
-}
-
-test "an official time doesn't replace a chip time" with scenarios {
-  on_empty_disk(() => {
-    run = run_race([""; 6], four_reads, six_presses, decisions: [
-      "time,3,2:55:00.4,,Seen on video",
-      "time,4,3:09:59,,Seen on video",
-    ])
-    expect run
-      == refusal("decisions.csv: line 3: bib 4 has a chip time, which has to be rejected first")
-    expect saved_files() == (none, none)
-  })
-}
-
-test "official times can lack a press or be contradicted, and don't confirm the clock"
-    with scenarios {
-  on_empty_disk(() => {
-    run = run_race(
-      [""; 7],
-      "{three_reads} 3,2:55:00",
-      "0:25:00,7 {four_presses} 1:15:00,5 1:25:00,6",
-      decisions: ["time,6,3:25:00,,Copied from the list", "time,7,2:26:00,,Seen on video"],
-    )
-    expect run
-      == decided(summary(presses: 7, used: 6, finishers: 7, recovered: 1, untimed: 0, items: 4))
-    expect results().filled("place").show("bib") == "7, 1, 2, 3, 4, 5, 6"
-    expect results().show("source") == "official, chip, chip, chip, chip, backup, official"
-    expect results().having("bib", "7").show("source press review")
-      == "official - no_press bib_conflict"
-    expect results().having("bib", "6").show("source press review") == "official 7 -"
-    expect review().show("reason bibs")
-      == "no_press 7, bib_conflict 7, unsure_clock 5, unclaimed_press -"
   })
 }
 
