@@ -113,3 +113,46 @@ test "two noted bibs give the clock of a timer that only covers the busy middle"
       == "240 3:58:05.000, 280 4:02:08.000, 320 4:06:09.000, 360 4:10:01.000"
   })
 }
+
+test "a timer that gains time is corrected, though no noted bib has a chip time" {
+  on_empty_disk(() => {
+    expect run_race(
+      [""; 8],
+      "1,2:30:00 2,2:44:20 3,3:08:20 4,3:30:20 6,4:39:00 7,5:01:40 8,5:50:00",
+      "0:30:04.5, 0:44:24.93, 1:08:25.65, 1:30:26.31, 1:53:27,5 2:39:08.37, 3:01:49.05, 3:50:10.5,",
+    )
+      == CommandResult {
+        stdout: """
+          Backup clock: offset -2:00:00.000 at the gun, gains 1.80 s an hour
+          Presses: 8, of which 8 support a finisher
+          Finishers: 8, of whom 1 had their time recovered
+          Runners with no time: 0
+          Items to review: 0
+
+          """,
+      }
+
+    expect review().size() == 0
+    expect results().having("bib", "5").show("time source") == "3:53:20.000 backup"
+  })
+}
+
+test "one press with a chip gives no clock, so a missed runner who was noted gets no time" {
+  on_empty_disk(() => {
+    expect run_race([""; 4], three_reads, "0:30:00,1 0:55:00,3") == CommandResult {
+      exit_code: 1,
+      stdout: """
+        Backup clock: not found, so no press was used
+        Presses: 2, of which 0 support a finisher
+        Finishers: 3, of whom 0 had their time recovered
+        Runners with no time: 1
+        Items to review: 2
+
+        """,
+    }
+
+    expect review().show("reason bibs") == "no_clock -, unused_note 3"
+    expect results().filled("press").size() == 0
+    expect results().having("bib", "3").show("time source") == "- none"
+  })
+}

@@ -195,3 +195,20 @@ test "a disqualified runner's late item is left out, and that of the runner who 
     expect review().show("reason bibs") == expected
   })
 }
+
+test "the late items of a disqualified winner are counted, and leave their review cell blank" {
+  on_empty_disk(() => {
+    run = run_race(
+      [""; 5],
+      five_reads,
+      "{four_presses} 1:20:00,1 1:30:00,4 1:40:00,5",
+      "--review-until 3:00:00",
+      decisions: ["dq,1,,,Cut the course"],
+    )
+    counts = summary(presses: 7, used: 5, finishers: 5, recovered: 0, untimed: 0, items: 1)
+    expect run == cut_off(decided(counts, disqualified: 1), 3)
+    expect review().show("reason bibs") == "bib_conflict 4"
+    expect results().having("bib", "1").show("place review") == "DQ -"
+    expect results().having("bib", "4").show("place") == "3"
+  })
+}

@@ -97,3 +97,32 @@ test "a winner by a swap needs a press, as with their own chip" {
     expect results().having("bib", "6").show("source press review") == "exchanged_chip - no_press"
   })
 }
+
+test "an exchange is found in a crowd, which then names the runner who was in it" {
+  on_empty_disk(() => {
+    expect run_race(
+      [""; 8],
+      "{three_reads} 3,2:55:00 5,3:20:00 6,3:20:00.5 7,3:20:01 8,3:40:00",
+      "{four_presses} 1:20:00,5 1:20:00.5,8 1:20:01,7 1:40:00,6",
+    ) == summary(presses: 8, used: 8, finishers: 8, recovered: 0, untimed: 0, items: 3)
+    expect review().show("reason bibs") == "exchanged_chips 8, exchanged_chips 6, crowd 5 8 7"
+    expect results().having("source", "exchanged_chip").show("bib time")
+      == "8 3:20:00.500, 6 3:40:00.000"
+  })
+}
+
+test "bibs that are noted at others' chips, twice or by mistake are listed, and swap nothing" {
+  on_empty_disk(() => {
+    expect run_race(
+      [""; 9],
+      "{three_reads} 3,2:55:00 5,3:20:00 6,3:30:00 8,3:40:00 9,3:50:00",
+      "{four_presses} 1:20:00,6 1:30:00, 1:40:00,7 1:45:00,99 1:50:00,9 1:55:00,7",
+    ) == summary(presses: 10, used: 8, finishers: 9, recovered: 1, untimed: 0, items: 5)
+    expect review().show("reason bibs")
+      == "possible_exchange 6 5, possible_exchange 7 8, unused_note 7, unknown_bib 99, "
+        + "unclaimed_press -"
+    expect review().having("reason", "unclaimed_press").show("time") == "3:45:00.000"
+    expect results().having("bib", "7").show("time source") == "3:40:00.000 backup"
+    expect results().having("bib", "8").show("time source press") == "3:40:00.000 chip -"
+  })
+}

@@ -1,6 +1,9 @@
 // What --tolerance decides.
 import server/scenarios { run_command, write_file }
-import ./helpers { chips_csv, example_command, presses_csv, results, review, with_example }
+import ./helpers {
+  Finisher, chips_csv, example_command, on_empty_disk, presses_csv, record, results, review,
+  run_race, summary, with_example,
+}
 
 with scenarios
 
@@ -40,5 +43,23 @@ test "the tolerance says what's a crowd" {
     (tolerance, expected) = each(("1200ms", "chip - crowd_mismatch"), ("1199ms", "chip - -"))
     expect run_command("{example_command} --tolerance {tolerance}").exit_code == 0
     expect results().having("bib", "25").show("source press review") == expected
+  })
+}
+
+test "a wide tolerance makes one long crowd, which is listed in even pieces" {
+  on_empty_disk(() => {
+    // After the first four, 21 runners finish 2 s apart from 3:20:00.
+    first_four: List<Int> = [9000, 9660, 10_500, 11_400]
+    times = first_four + List.filled_by(21, at => 12_000 + 2 * at)
+    (reads, presses) = record(25, bib => {
+      Finisher { time: times[bib - 1], is_read: true, pressed: times[bib - 1] }
+    })
+
+    expect run_race([""; 25], reads, presses, "--tolerance 4s")
+      == summary(presses: 25, used: 25, finishers: 25, recovered: 0, untimed: 0, items: 2)
+    expect review().show("reason bibs")
+      == "crowd 5 6 7 8 9 10 11 12 13 14 15, crowd 16 17 18 19 20 21 22 23 24 25"
+    supported = results().having("source", "chip").filled("press")
+    expect supported.map("bib time", cells => cells.join(",")).join(" ") == reads
   })
 }
