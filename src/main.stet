@@ -5,7 +5,7 @@ import io
 import system
 import ./cutoff
 import ./decisions { Settlement }
-import ./prizes { Prizes }
+import ./prizes { Prizes, Standings }
 import ./race { BadInput, Race }
 import ./race_time
 import ./report
@@ -125,14 +125,9 @@ fn run(options: Options) -> u8 {
   tolerance = options.tolerance.ms()
   outcome = results.work_out(decided, tolerance)
   places = Prizes { overall: options.overall_prizes, per_category: options.category_prizes }
-  whole_list = settling.settle(review.list(decided, outcome, places, tolerance), settlements)
-  winners: Set<Text> = if until is none {
-    Set()
-  } else {
-    prizes.winners(decided, outcome.finishes, places)
-  }
-
-  (items, left_out) = cutoff.apply(whole_list, until, winners)
+  standings = Standings(decided, outcome.finishes, places)
+  whole_list = settling.settle(review.list(decided, outcome, standings, tolerance), settlements)
+  (items, left_out) = cutoff.apply(whole_list, until, standings.winners)
   results_csv = report.results_csv(decided, outcome.finishes, items)
   save(options, results_csv, report.review_csv(items, has_decisions)) catch io.Error(e) {
     fail Failure.write_failed(e.unquoted())

@@ -1,4 +1,4 @@
-// Decides which prizes a recovered time could affect.
+// Decides who wins which prizes as the results stand, and which a recovered time could affect.
 import ./race { Race }
 import ./results { Finish }
 
@@ -57,12 +57,52 @@ pub spec fn wins_prize(race: Race, ahead: [Finish], finish: Finish, prizes: Priz
   }
 }
 
-// Returns, for each finisher, the groups in which they're in a winning place as the results stand.
-pub fn won(race: Race, finishes: [Finish], prizes: Prizes) -> List<List<Group>> {
-  claim result.size == finishes.size
-  claim every at, finish in finishes {
-    (result[at].size > 0) == wins_prize(race, finishes[..at], finish, prizes)
+// Who can win, and who does as the results stand.
+pub data Standings {
+  prizes: Prizes,
+  contenders: List<Finish>,  // the finishers who aren't disqualified, in order
+  wins: List<List<Group>>,   // where each contender is in a winning place
+  winners: Set<Text>,        // the bibs of those who win anything
+}
+
+pub spec fn are_standings_of(standings: Standings, race: Race, finishes: [Finish]) -> Bool {
+  standings.contenders == finishes.filter(finish => not race.disqualified.has(finish.bib))
+    and are_wins_of(standings.wins, race, standings.contenders, standings.prizes)
+}
+
+pub spec fn are_wins_of(
+  wins: [List<Group>],
+  race: Race,
+  finishes: [Finish],
+  prizes: Prizes,
+) -> Bool {
+  wins.size == finishes.size and every at, finish in finishes {
+    (wins[at].size > 0) == wins_prize(race, finishes[..at], finish, prizes)
   }
+}
+
+pub fn Standings.new(race: Race, finishes: [Finish], prizes: Prizes) -> Standings {
+  spec eligible = finishes.filter(finish => not race.disqualified.has(finish.bib))
+  claim result.prizes == prizes and are_standings_of(result, race, finishes)
+  claim every bib: Text {
+    result.winners.has(bib) == any at, finish in eligible {
+      finish.bib == bib and wins_prize(race, eligible[..at], finish, prizes)
+    }
+  }
+
+  contenders = finishes.filter(finish => not race.disqualified.has(finish.bib))
+  wins = won(race, contenders, prizes)
+  var winners = Set<Text>()
+  for at, groups in wins {
+    if not groups.is_empty() { winners.add(contenders[at].bib) }
+  }
+
+  Standings { prizes, contenders, wins, winners }
+}
+
+// Returns, for each finisher, the groups in which they're in a winning place as the results stand.
+fn won(race: Race, finishes: [Finish], prizes: Prizes) -> List<List<Group>> {
+  claim are_wins_of(result, race, finishes, prizes)
 
   var wins = List<List<Group>>(), placed = Map<Group, Int>()
   for done, finish in finishes {
@@ -89,24 +129,6 @@ pub fn won(race: Race, finishes: [Finish], prizes: Prizes) -> List<List<Group>> 
   }
 
   wins
-}
-
-// The bibs of those who are in a winning place, once the disqualified are left out.
-pub fn winners(race: Race, finishes: [Finish], prizes: Prizes) -> Set<Text> {
-  spec eligible = finishes.filter(finish => not race.disqualified.has(finish.bib))
-  claim every bib: Text {
-    result.has(bib) == any at, finish in eligible {
-      finish.bib == bib and wins_prize(race, eligible[..at], finish, prizes)
-    }
-  }
-
-  contenders = finishes.filter(finish => not race.disqualified.has(finish.bib))
-  var bibs = Set<Text>()
-  for at, groups in won(race, contenders, prizes) {
-    if not groups.is_empty() { bibs.add(contenders[at].bib) }
-  }
-
-  bibs
 }
 
 spec fn count_in(race: Race, finishes: [Finish], group: Group) -> Int {

@@ -3,7 +3,7 @@ import ./clock_doubts { is_between_close_pairs }
 import ./crowds
 import ./doubts
 import ./loose_ends
-import ./prizes { Prizes, could_affect_prize, wins_prize }
+import ./prizes { Prizes, Standings, are_standings_of, are_wins_of, could_affect_prize, wins_prize }
 import ./race { Race }
 import ./race_time { show }
 import ./results { Finish, Results }
@@ -49,7 +49,9 @@ spec fn lists_unseen_winners(
   }
 }
 
-pub fn list(race: Race, outcome: Results, places: Prizes, tolerance: Int) -> List<Item> {
+pub fn list(race: Race, outcome: Results, standings: Standings, tolerance: Int) -> List<Item> {
+  proved require are_standings_of(standings, race, outcome.finishes)
+  spec places = standings.prizes
   spec eligible = outcome.finishes.filter(finish => not race.disqualified.has(finish.bib))
 
   // This holds whichever of the chip times that the list doubts are later thrown out.
@@ -90,10 +92,10 @@ pub fn list(race: Race, outcome: Results, places: Prizes, tolerance: Int) -> Lis
   items += doubts.about_chips(race, outcome, tolerance) + clock_doubts.list(outcome, tolerance)
   items += crowds.list(race, outcome, tolerance)
   items += exchange_items(outcome)
-  contenders = outcome.finishes.filter(finish => not race.disqualified.has(finish.bib))
-  if outcome.clock is not none { items += no_press_items(race, contenders, places) }
+  if outcome.clock is not none { items += no_press_items(race, standings) }
   doubted = Set.of(items.filter(item => item.reason.doubts_chip).flat_map(item => item.bibs))
-  items += prize_items(race, contenders, places, doubted, tolerance)
+  items += prize_items(race, standings.contenders, standings.prizes, doubted, tolerance)
+  spec contenders = standings.contenders
   prove every thrown_out: Set<Text> {
     if every bib in thrown_out { is_doubted(items, bib) } {
       lists_prizes(items, race, contenders, places, thrown_out, tolerance)
@@ -158,12 +160,13 @@ fn prize_items(
   items
 }
 
-fn no_press_items(race: Race, finishes: [Finish], places: Prizes) -> List<Item> {
-  claim lists_unseen_winners(result, race, finishes, places)
+fn no_press_items(race: Race, standings: Standings) -> List<Item> {
+  proved require are_wins_of(standings.wins, race, standings.contenders, standings.prizes)
+  claim lists_unseen_winners(result, race, standings.contenders, standings.prizes)
 
-  wins = prizes.won(race, finishes, places)
+  Standings { contenders, wins, .. } = standings
   var items = List<Item>()
-  for at, finish in finishes {
+  for at, finish in contenders {
     if not finish.source.is_own_time() or finish.press is not none or wins[at].is_empty() {
       continue
     }

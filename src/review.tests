@@ -3,16 +3,21 @@ import ./results
 import ./review_item { Reason }
 import ./sample { race_with, tolerance, with_official }
 
+// The review list of a race, as the command works it out.
+pub fn list_of(race: Race, outcome: Results, places: Prizes) -> List<Item> {
+  list(race, outcome, Standings(race, outcome.finishes, places), tolerance)
+}
+
 // Shows each item's reason and bibs.
 fn reviewed(race: Race, overall: Size = 0, per_category: Size = 0) -> Text {
-  list(race, results.work_out(race, tolerance), Prizes { overall, per_category }, tolerance)
+  list_of(race, results.work_out(race, tolerance), Prizes { overall, per_category })
     .map(item => item.reason.name + item.bibs.map(bib => " {bib}").join(""))
     .join(", ")
 }
 
 // Shows the time and the detail of each item that has this reason.
 fn details(race: Race, reason: Reason) -> List<Text> {
-  list(race, results.work_out(race, tolerance), Prizes { overall: 3, per_category: 3 }, tolerance)
+  list_of(race, results.work_out(race, tolerance), Prizes { overall: 3, per_category: 3 })
     .filter(item => item.reason == reason)
     .map(item => "{item.time.map(show) else "-"} {item.detail}")
 }

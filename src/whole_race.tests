@@ -70,7 +70,7 @@ fn number(bib: Str) -> Int { bib.to_int() else panic("a simulated bib is a numbe
 test "a simulated race is timed as it was run" {
   Simulation { race, times, chips_worn, .. } = simulate_race(each(1..=4), each(60, 600, 4000))
   outcome = results.work_out(race, tolerance)
-  items = review.list(race, outcome, places, tolerance)
+  items = review.list_of(race, outcome, places)
   read = Set.of(race.reads.map(it => it.bib))
   noted = Set.of(race.presses.filter_map(press => press.bib))
   finishes = Map.of(outcome.finishes, finish => (finish.bib, finish))
@@ -105,7 +105,7 @@ type Recovery {
 fn Simulation.recoveries(self) -> List<Recovery>? {
   outcome = results.work_out(@race, tolerance)
   if outcome.clock is none { return none }
-  items = review.list(@race, outcome, places, tolerance)
+  items = review.list_of(@race, outcome, places)
   unsure = Set.of(items.filter(item => item.reason == :unsure_clock).flat_map(item => item.bibs))
   outcome.finishes.filter(finish => finish.source == :backup).map(finish => Recovery {
     error: finish.time - @times[number(finish.bib)],
@@ -186,10 +186,10 @@ test "official times that are copied from a timer that jumped don't vouch for it
   after = results.work_out(decided, tolerance)
   expect after.clock == before.clock
 
-  doubted = review.list(race, before, places, tolerance)
+  doubted = review.list_of(race, before, places)
     .filter(item => item.reason == :unsure_clock and not decided.official_times.has(item.bibs[0]))
   expect doubted.size > 0
-  expect review.list(decided, after, places, tolerance).filter(item => item.reason == :unsure_clock)
+  expect review.list_of(decided, after, places).filter(item => item.reason == :unsure_clock)
     == doubted
 }
 
@@ -235,7 +235,7 @@ test "the rules hold in a muddle" (
 ) {
   race = with_times(muddle(reads, presses), each([], times))
   outcome = results.work_out(race, tolerance)
-  items = review.list(race, outcome, Prizes { overall: 0, per_category: 1 }, tolerance)
+  items = review.list_of(race, outcome, Prizes { overall: 0, per_category: 1 })
   finishes = outcome.finishes
   used = finishes.filter_map(finish => finish.press)
   expect used.is_sorted() and Set.of(used).size == used.size
@@ -276,10 +276,10 @@ test "reads before the earliest finish change nothing, except to list a chip tha
   (outcome, expected) = (results.work_out(race, tolerance), results.work_out(clean, tolerance))
   expect outcome.clock == expected.clock and outcome.finishes == expected.finishes
 
-  items = review.list(race, outcome, places, tolerance)
+  items = review.list_of(race, outcome, places)
   early_reasons = [Reason.read_before_gun, :read_too_early]
   expect items.filter(item => not early_reasons.has(item.reason))
-    == review.list(clean, expected, places, tolerance)
+    == review.list_of(clean, expected, places)
 
   for bib, own in race.reads.group_by(read => read.bib) {
     last = own.map(read => read.time).max() else panic("it was read")
@@ -322,7 +322,7 @@ test "whoever wore it, a chip that a detail names was read as the detail says" {
     }
 
     race = decisions.parse("action,bib,time,value,note\n{swaps}", recorded).apply(recorded)
-    for item in review.list(race, results.work_out(race, tolerance), places, tolerance) {
+    for item in review.list_of(race, results.work_out(race, tolerance), places) {
       for chip in chips_named(item.detail) {
         reasons.add(item.reason)
         reads = recorded.reads.filter(read => read.bib == chip).map(read => Int(read.time))
@@ -367,7 +367,7 @@ test "every chip that a noted runner may have worn in place of their own is doub
   for _ in 0..200 {
     race = close_finish(edit rng)
     outcome = results.work_out(race, tolerance)
-    items = review.list(race, outcome, places, tolerance)
+    items = review.list_of(race, outcome, places)
     noted = noted_times(race, outcome)
     (recovered, read) = (
       outcome.finishes.filter(finish => finish.source == :backup),
@@ -402,7 +402,7 @@ test "the results never go against the order in which bibs were noted without sa
   for _ in 0..200 {
     race = close_finish(edit rng, runners, noting: 0.9)
     outcome = results.work_out(race, tolerance)
-    listed = Set.of(review.list(race, outcome, no_prizes, tolerance).flat_map(item => item.bibs))
+    listed = Set.of(review.list_of(race, outcome, no_prizes).flat_map(item => item.bibs))
     noted = race.presses.filter_map(press => press.bib)
     placed = outcome.finishes.map(finish => finish.bib)
     for at, ahead in noted {
