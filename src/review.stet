@@ -93,41 +93,55 @@ pub fn list(race: Race, outcome: Results, standings: Standings, tolerance: Int) 
   items += crowds.list(race, outcome, tolerance)
   items += exchange_items(outcome)
   if outcome.clock is not none { items += no_press_items(race, standings) }
+
+  // Prizes come last, since a chip time that any other item doubts can't safely fill a place.
   doubted = Set.of(items.filter(item => item.reason.doubts_chip).flat_map(item => item.bibs))
   items += prize_items(race, standings.contenders, standings.prizes, doubted, tolerance)
-  spec contenders = standings.contenders
-  prove every thrown_out: Set<Text> {
+  proof lists_prizes_with_fewer_doubts(
+    items, race, standings.contenders, places, doubted, tolerance,
+  )
+  items.sorted_by(item => (Int(item.reason), item.time else 0))
+}
+
+// The prizes were listed as if every doubted chip time will be thrown out, so they're also listed
+// if only some are.
+proof fn lists_prizes_with_fewer_doubts(
+  items: [Item],
+  race: Race,
+  finishes: [Finish],
+  places: Prizes,
+  doubted: Set<Text>,
+  tolerance: Int,
+) {
+  require lists_prizes(items, race, finishes, places, doubted, tolerance)
+  require every bib: Text {
+    if is_doubted(items, bib) { doubted.has(bib) }
+  }
+
+  claim every thrown_out: Set<Text> {
     if every bib in thrown_out { is_doubted(items, bib) } {
-      lists_prizes(items, race, contenders, places, thrown_out, tolerance)
+      lists_prizes(items, race, finishes, places, thrown_out, tolerance)
     }
   } by {
+    spec margin = 2 * tolerance
     prove every bib in thrown_out { doubted.has(bib) }
-    prove every at, finish in contenders {
+    prove every at, finish in finishes {
       if finish.source == :backup
-          and could_affect_prize(
-            race,
-            contenders[..at],
-            finish,
-            places,
-            thrown_out,
-            2 * tolerance,
-          ) {
+          and could_affect_prize(race, finishes[..at], finish, places, thrown_out, margin) {
         has_item(items, :prize, finish.bib)
       }
     } by {
       prizes.more_doubt_frees_more_places(
         race,
-        contenders[..at],
+        finishes[..at],
         finish,
         places,
         thrown_out,
         doubted,
-        2 * tolerance,
+        margin,
       )
     }
   }
-
-  items.sorted_by(item => (Int(item.reason), item.time else 0))
 }
 
 fn prize_items(
