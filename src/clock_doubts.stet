@@ -11,8 +11,8 @@ type Check { press: Size, fits: Bool }
 // How many checks on each side of a recovered time are looked at.
 const nearby_checks = 4
 
-// This many presses in a row with no chip leave the clock unconfirmed.
-const long_gap = 5
+// A run of this many presses with no chip leaves the clock unconfirmed.
+const long_run = 5
 
 spec fn pairs_with_mat(outcome: Results, press: Int) -> Bool {
   any pair in outcome.crossings {
@@ -25,7 +25,8 @@ spec fn is_from_mat(chips: Chips, crossing: Crossing) -> Bool {
 }
 
 // An earlier press pairs with a chip that the mat read, and so does a later one, with fewer than
-// five presses between them.
+// five presses between them. The 5 is `long_run`, which is given here as well so that a slip in
+// either one is caught.
 pub spec fn is_between_close_pairs(outcome: Results, press: Size?) -> Bool {
   at = press else return false
   any before in 0..at {
@@ -45,23 +46,7 @@ pub fn list(outcome: Results, tolerance: Int) -> List<Item> {
   recovered = outcome.finishes.filter(finish => finish.source == :backup)
   if recovered.is_empty() { return [] }
 
-  mat = MatAlone(outcome, tolerance)
-  var pairings = List<Check>(), sightings = List<Check>(), paired = List<Size>()
-  for crossing in mat.crossings {
-    press = crossing.press else continue
-    note = mat.notes[press]
-    if note == :missed { continue }
-    pairings.push(Check { press, fits: crossing.chip is not none })
-    if crossing.chip is not none { paired.push(press) }
-
-    // In a busy race even a wrong clock pairs most presses, so the noted bibs are checked as well.
-    if note is :agrees(_) | :conflicts(_) {
-      sightings.push(Check { press, fits: note is :agrees(_) })
-    }
-  }
-
-  still_paired = presses_with_reads(outcome)
-  contest = Contest(mat.estimates, outcome.chips, tolerance)
+  evidence = Evidence(outcome, tolerance)
   var items = List<Item>()
   for done, finish in recovered {
     invariant every i in 0..done {
@@ -70,19 +55,67 @@ pub fn list(outcome: Results, tolerance: Int) -> List<Item> {
     }
 
     press = finish.press else panic("a recovered time has a press")
-    is_sure =
-      mostly_fit(pairings, press) and mostly_fit(sightings, press) and contest.is_won_at(press)
-
-    // A neighbor's chip time that moves a time this far contradicts the clock.
-    is_dragged = 3 * (finish.time - outcome.estimates[press].time).abs() > tolerance
-    is_flanked = is_in_short_gap(paired, press) and is_in_short_gap(still_paired, press)
-    if is_sure and not is_dragged and is_flanked { continue }
+    moved = (finish.time - outcome.estimates[press].time).abs()
+    if not is_unsure(evidence, press, moved, tolerance) { continue }
     detail =
       "Too little confirms the backup clock around press {press + 1}, so this time may be off."
     items.push(Item { reason: :unsure_clock, time: finish.time, bibs: [finish.bib], detail })
   }
 
   items
+}
+
+// The five grounds for doubt, in the order of NOTES.md. `moved` is how far a neighbor's chip time
+// moved the recovered one from its press.
+fn is_unsure(evidence: Evidence, press: Size, moved: Int, tolerance: Int) -> Bool {
+  3 * moved > tolerance
+    or not evidence.is_run_short_at(press)
+    or not mostly_fit(evidence.press_checks, press)
+    or not mostly_fit(evidence.bib_checks, press)
+    or not evidence.contest.is_won_at(press)
+}
+
+// All that speaks for the clock or against it. Only the first field goes by the results, and the
+// rest go by the mat alone. The lists are in the order of the presses.
+type Evidence {
+  paired_in_results: List<Size>,    // the presses that pair with a chip that the mat read
+  paired_by_mat_alone: List<Size>,  // those that would, with no official times
+  press_checks: List<Check>,        // whether each press that should have a chip has one
+  bib_checks: List<Check>,          // whether each noted bib's chip crossed at its press
+  contest: Contest,
+}
+
+fn Evidence.new(outcome: Results, tolerance: Int) -> Evidence {
+  claim every press in result.paired_in_results { pairs_with_mat(outcome, press) }
+
+  mat = MatAlone(outcome, tolerance)
+  var press_checks = List<Check>(), bib_checks = List<Check>()
+  for crossing in mat.crossings {
+    press = crossing.press else continue
+    note = mat.notes[press]
+    if note == :missed { continue }
+    press_checks.push(Check { press, fits: crossing.chip is not none })
+
+    // In a busy race even a wrong clock pairs most presses, so the noted bibs are checked as well.
+    if note is :agrees(_) | :conflicts(_) {
+      bib_checks.push(Check { press, fits: note is :agrees(_) })
+    }
+  }
+
+  Evidence {
+    paired_in_results: presses_with_reads(outcome),
+    paired_by_mat_alone: press_checks.filter(check => check.fits).map(check => check.press),
+    press_checks,
+    bib_checks,
+    contest: Contest(mat.estimates, outcome.chips, tolerance),
+  }
+}
+
+// An official time can lengthen a run, by taking a chip's only press. It can also shorten one, by
+// leaving a chip to a later press, which mustn't confirm the clock. So a run has to be short both
+// with the official times and without them.
+fn Evidence.is_run_short_at(self, press: Size) -> Bool {
+  is_in_short_run(@paired_in_results, press) and is_in_short_run(@paired_by_mat_alone, press)
 }
 
 // How the presses would line up if no official time had been given. Such a time may have been taken
@@ -133,17 +166,17 @@ fn mostly_fit(checks: [Check], press: Size) -> Bool {
 }
 
 // Outside the presses that pair with chips, nothing would show that the timer had jumped. In a long
-// gap between them, a jump would pass for drift.
-fn is_in_short_gap(paired: [Size], press: Size) -> Bool {
+// run between them, a jump would pass for drift.
+fn is_in_short_run(paired: [Size], press: Size) -> Bool {
   claim if result {
     any before in paired {
-      any after in paired { before < press < after <= before + long_gap }
+      any after in paired { before < press < after <= before + long_run }
     }
   }
 
   next = paired.partition_point(other => other < press)
   (some(before), some(after)) = (paired.get(next - 1), paired.get(next)) else return false
-  before < press < after and after - before - 1 < long_gap
+  before < press < after and after - before - 1 < long_run
 }
 
 // Compares the clock with two rivals, one tolerance ahead of it and one behind. In a busy race,
