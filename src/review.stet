@@ -1,7 +1,7 @@
 // Gathers all that an official should look at before the results are final.
+import ./chip_doubts
 import ./clock_doubts { is_between_close_pairs }
 import ./crowds
-import ./doubts
 import ./loose_ends
 import ./prizes { Prizes, Standings, are_standings_of, are_wins_of, could_affect_prize, wins_prize }
 import ./race { Race }
@@ -89,7 +89,7 @@ pub fn list(race: Race, outcome: Results, standings: Standings, tolerance: Int) 
 
   crowded = crowds.presses_in(outcome.crossings, tolerance)
   var items = loose_ends.of_reads(race, outcome) + loose_ends.of_presses(race, outcome, crowded)
-  items += doubts.about_chips(race, outcome, tolerance) + clock_doubts.list(outcome, tolerance)
+  items += chip_doubts.list(race, outcome, tolerance) + clock_doubts.list(outcome, tolerance)
   items += crowds.list(race, outcome, tolerance)
   items += exchange_items(outcome)
   if outcome.clock is not none { items += no_press_items(race, standings) }

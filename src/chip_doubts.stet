@@ -1,13 +1,14 @@
 // Finds the chip times that the noted bibs cast doubt on.
 import ./alignment { Crossing }
 import ./chips { Chip }
+import ./notes { Note }
 import ./race { Race }
 import ./race_time { show }
 import ./results { Results }
 import ./review_item { Item }
 
 // Lists the runners who may have worn another's chip, and the other bibs that contradict a chip.
-pub fn about_chips(race: Race, outcome: Results, tolerance: Int) -> List<Item> {
+pub fn list(race: Race, outcome: Results, tolerance: Int) -> List<Item> {
   confirmed = Set.of(outcome.notes.filter_map(note => {
     if note is :agrees(chip) { chip } else { none }
   }))
@@ -17,46 +18,59 @@ pub fn about_chips(race: Race, outcome: Results, tolerance: Int) -> List<Item> {
     press = crossing.press else continue
     bib = race.presses[press].bib else continue
     (time, note) = (crossing.time, outcome.notes[press])
-    noted = "Bib {bib} was noted at press {press + 1}"
+    mismatch = mismatch_of(outcome, note, time, tolerance) else continue
 
     // The crossing may be a tolerance away from its press, so its own time won't do here.
     beside = near(outcome.crossings, outcome.estimates[press].time, tolerance)
-    if note is :conflicts(own) {
-      chip = outcome.chips.list[own]
-      conflict = "{noted}, but its {kind_of(chip)} time is {show(chip.time)}"
-      suspects = worn_chips(outcome, beside).filter(other => not confirmed.has(other))
-      items.push(
-        if chip.is_official or confirmed.has(own) or suspects.is_empty() {
-          Item { reason: :bib_conflict, time, bibs: [bib], detail: "{conflict}." }
-        } else {
-          possible_exchange(race, outcome, bib, time, conflict, suspects)
-        }
-      )
-    } else if note is :agrees(own) {
-      // If bibs were noted in the opposite order to their chips, one press is held back from its
-      // chip. Within the tolerance, that makes a crowd, which is listed already.
-      chip = outcome.chips.list[own]
-      if (time - chip.time).abs() <= tolerance { continue }
-      fact = "{noted}, out of turn for its {kind_of(chip)} time of {show(chip.time)}"
-      suspects = worn_chips(outcome, beside).filter(other => other != own)
-      items.push(
-        if chip.is_official or suspects.is_empty() {
-          Item { reason: :bib_conflict, time, bibs: [bib], detail: "{fact}." }
-        } else {
-          possible_exchange(race, outcome, bib, time, fact, suspects)
-        }
-      )
-    } else if note == :missed {
-      // A chip with no press, beside a press with no chip, may well be one runner.
-      suspects = worn_chips(outcome, beside.filter(other => other.press is none))
-      if suspects.is_empty() { continue }
-      items.push(
-        possible_exchange(race, outcome, bib, time, "{noted}, and has no chip time", suspects)
-      )
+    suspects = suspects_of(outcome, note, beside, confirmed)
+    fact = "Bib {bib} was noted at press {press + 1}, {mismatch}"
+    if not suspects.is_empty() {
+      items.push(possible_exchange(race, outcome, bib, time, fact, suspects))
+    } else if note != :missed {
+      items.push(Item { reason: :bib_conflict, time, bibs: [bib], detail: "{fact}." })
     }
   }
 
   items
+}
+
+// Says why the runner's own chip doesn't account for their crossing at `time`, unless it does.
+fn mismatch_of(outcome: Results, note: Note, time: Int, tolerance: Int) -> Text? {
+  match note {
+    :blank | :unknown => none
+    :missed => "and has no chip time"
+    :conflicts(own) => {
+      chip = outcome.chips.list[own]
+      "but its {kind_of(chip)} time is {show(chip.time)}"
+    }
+    :agrees(own) => {
+      // If bibs were noted in the opposite order to their chips, one press is held back from its
+      // chip. Within the tolerance, that makes a crowd, which is listed already.
+      chip = outcome.chips.list[own]
+      if (time - chip.time).abs() <= tolerance { return none }
+      "out of turn for its {kind_of(chip)} time of {show(chip.time)}"
+    }
+  }
+}
+
+// The chips that the runner may have worn, of those `beside` their press. A `confirmed` chip
+// crossed where its own runner was noted.
+fn suspects_of(
+  outcome: Results,
+  note: Note,
+  beside: [Crossing],
+  confirmed: Set<Size>,
+) -> List<Size> {
+  match note {
+    :blank | :unknown => []
+
+    // A chip with no press, beside a press with no chip, may well be one runner.
+    :missed => worn_chips(outcome, beside.filter(other => other.press is none))
+    :conflicts(own) | :agrees(own) if outcome.chips.list[own].is_official => []
+    :conflicts(own) if confirmed.has(own) => []
+    :conflicts(_) => worn_chips(outcome, beside).filter(other => not confirmed.has(other))
+    :agrees(own) => worn_chips(outcome, beside).filter(other => other != own)
+  }
 }
 
 fn near(crossings: [Crossing], time: Int, tolerance: Int) -> [Crossing] {
