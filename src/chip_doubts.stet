@@ -25,7 +25,7 @@ pub fn list(race: Race, outcome: Results, tolerance: Int) -> List<Item> {
     suspects = suspects_of(outcome, note, beside, confirmed)
     fact = "Bib {bib} was noted at press {press + 1}, {mismatch}"
     if not suspects.is_empty() {
-      items.push(possible_exchange(race, outcome, bib, time, fact, suspects))
+      items.push(possible_exchange(outcome, bib, time, fact, suspects))
     } else if note != :missed {
       items.push(Item { reason: :bib_conflict, time, bibs: [bib], detail: "{fact}." })
     }
@@ -87,18 +87,10 @@ fn kind_of(chip: Chip) -> Str {
   if chip.is_official { "official" } else { "chip" }
 }
 
-fn possible_exchange(
-  race: Race,
-  outcome: Results,
-  bib: Str,
-  time: Int,
-  fact: Str,
-  suspects: [Size],
-) -> Item {
-  others = suspects.map(chip => outcome.chips.list[chip].bib)
+fn possible_exchange(outcome: Results, bib: Str, time: Int, fact: Str, suspects: [Size]) -> Item {
   var bibs: List<Text> = [bib]
-  bibs.extend(others)
-  names = others.map(other => race.chip_name(other)).join(" or ")
+  bibs += suspects.map(chip => outcome.chips.list[chip].bib)
+  names = suspects.map(chip => outcome.chips.list[chip].name).join(" or ")
   detail = "{fact}. The runner may have worn chip {names}, which crossed here."
   Item { reason: :possible_exchange, time, bibs, detail }
 }

@@ -4,6 +4,7 @@ import ./chips
 import ./race { BadInput, Race, Read, Row, parse_rows }
 import ./race_time { Reading }
 import ./review_item { Reason }
+import ./swaps { Swaps }
 
 // A chip's reads count as never made, up to and including a time from the gun if there is one.
 pub data Rejection { until: Reading?, line: Int }
@@ -15,9 +16,9 @@ pub data Settlement { reason: Reason, bibs: Text, time: Int?, note: Text, line: 
 
 // Each action's rows, in the order of the file.
 pub data Decisions {
-  rejections: Map<Text, Rejection> = Map(),  // by the bib that the chip was issued with
-  wearers: Map<Text, Text> = Map(),          // who wore each chip that was swapped
-  kept: Set<Text> = Set(),                   // everybody in a swap row or a keep row
+  rejections: Map<Text, Rejection> = Map(),  // by chip
+  swaps: Swaps = Swaps(),
+  kept: Set<Text> = Set(),
   times: Map<Text, OfficialTime> = Map(),
   disqualified: Set<Text> = Set(),
   settlements: List<Settlement> = [],
@@ -57,10 +58,8 @@ spec fn has_row(decisions: Decisions, row: Row) -> Bool {
   [action, bib, _, value, note, ..] = row.cells else return false
   match action {
     "reject" => decisions.rejections.get(bib)?.line == row.line
-    "swap" => decisions.wearers.get(bib) == value
-      and decisions.wearers.get(value) == bib
-      and decisions.kept.has(bib)
-      and decisions.kept.has(value)
+    "swap" =>
+      decisions.swaps.wearers.get(bib) == value and decisions.swaps.wearers.get(value) == bib
     "keep" => decisions.kept.has(bib)
     "time" => decisions.times.get(bib)?.line == row.line
     "dq" => decisions.disqualified.has(bib)
@@ -86,27 +85,28 @@ fn from_rows(rows: [Row], race: Race) -> Decisions {
     match row.cells[action_column] {
       "reject" => {
         require_blank(row, [value_column])
-        bib = row.bib(bib_column)
-        if decisions.rejections.has(bib) { fail repeated(row) }
+        chip = row.bib(bib_column)
+        if decisions.rejections.has(chip) { fail repeated(row) }
         until: Reading? = if row.cells[time_column].is_empty() {
           none
         } else {
           row.time(time_column)
         }
 
-        decisions.rejections[bib] = Rejection { until, line: row.line }
+        decisions.rejections[chip] = Rejection { until, line: row.line }
       }
       "swap" => {
         require_blank(row, [time_column])
         (bib, other) = (runner_in(row, bib_column, race), runner_in(row, value_column, race))
-        decisions.keep(row, bib)
-        decisions.keep(row, other)
-        decisions.wearers[bib] = other
-        decisions.wearers[other] = bib
+        if decisions.is_swapped_or_kept(bib) { fail named_twice(row, bib) }
+        if decisions.is_swapped_or_kept(other) or other == bib { fail named_twice(row, other) }
+        decisions.swaps.add(bib, other)
       }
       "keep" => {
         require_blank(row, [time_column, value_column])
-        decisions.keep(row, runner_in(row, bib_column, race))
+        bib = runner_in(row, bib_column, race)
+        if decisions.is_swapped_or_kept(bib) { fail named_twice(row, bib) }
+        decisions.kept.add(bib)
       }
       "time" => {
         require_blank(row, [value_column])
@@ -130,12 +130,10 @@ fn from_rows(rows: [Row], race: Race) -> Decisions {
   decisions
 }
 
-fn Decisions.keep(edit self, row: Row, bib: Str) {
-  if @kept.has(bib) {
-    fail row.error("bib {bib} is named twice among the swap and keep rows")
-  }
+fn Decisions.is_swapped_or_kept(self, bib: Text) -> Bool { @swaps.has(bib) or @kept.has(bib) }
 
-  @kept.add(bib)
+fn named_twice(row: Row, bib: Str) -> BadInput {
+  row.error("bib {bib} is named twice among the swap and keep rows")
 }
 
 fn require_blank(row: Row, unused: [Size]) {
@@ -172,36 +170,26 @@ fn parse_settlement(row: Row) -> Settlement {
 }
 
 spec fn are_rejections_used(decisions: Decisions, race: Race) -> Bool {
-  every bib, _ in decisions.rejections {
-    any read in race.reads { read.bib == bib and is_rejected(decisions, read, race.gun) }
+  every chip, _ in decisions.rejections {
+    any read in race.reads { read.chip == chip and is_rejected(decisions, read, race.gun) }
   }
 }
 
-// `after` is what the decisions leave of the read `before`.
-spec fn becomes(decisions: Decisions, gun: Int, before: Read, after: Read) -> Bool {
-  not is_rejected(decisions, before, gun)
-    and after.time == before.time
-    and after.bib == (decisions.wearers.get(before.bib) else before.bib)
-}
-
 spec fn is_rejected(decisions: Decisions, read: Read, gun: Int) -> Bool {
-  decisions.rejections.get(read.bib) is some(rejection)
+  decisions.rejections.get(read.chip) is some(rejection)
     and if rejection.until is some(until) { read.time - gun <= until }
 }
 
 // Returns the race as the officials say that it was. Items are settled later, once they're listed.
 pub fn Decisions.apply(self, race: Race) -> Race {
-  // A read only goes if it's rejected, and only changes hands to its wearer. No read is made up.
+  // A read only goes if it's rejected, and none is changed or made up.
   claim if succeeds {
-    every before in race.reads {
-      is_rejected(self, before, race.gun)
-        or any after in result.reads { becomes(self, race.gun, before, after) }
-    }
+    every read in race.reads { is_rejected(self, read, race.gun) or result.reads.has(read) }
   }
 
   claim if succeeds {
-    every after in result.reads {
-      any before in race.reads { becomes(self, race.gun, before, after) }
+    every read in result.reads {
+      race.reads.has(read) and not is_rejected(self, read, race.gun)
     }
   }
 
@@ -216,7 +204,9 @@ pub fn Decisions.apply(self, race: Race) -> Race {
   }
 
   claim if succeeds {
-    result.kept == @kept and result.disqualified == @disqualified
+    identical(result.swaps, @swaps)
+      and result.kept == @kept
+      and result.disqualified == @disqualified
   }
 
   claim if succeeds { chips.are_official_times_valid(result) }
@@ -230,18 +220,16 @@ pub fn Decisions.apply(self, race: Race) -> Race {
     result.gun == race.gun and result.earliest_finish == race.earliest_finish
   }
 
-  reads = @unrejected_reads(race).map(read => Read { ..read, bib: @wearer_of(read.bib) })
+  reads = @unrejected_reads(race)
   Race {
     ..race,
     reads,
-    swapped: @wearers,  // A swap is mutual, so each wore the chip of their own chip's wearer.
+    swaps: @swaps,
     kept: @kept,
     official_times: @checked_times(race, reads),
     disqualified: @disqualified,
   }
 }
-
-fn Decisions.wearer_of(self, chip: Text) -> Text { @wearers.get(chip) else chip }
 
 fn Decisions.unrejected_reads(self, race: Race) -> List<Read> {
   claim if succeeds { are_rejections_used(self, race) }
@@ -255,16 +243,16 @@ fn Decisions.unrejected_reads(self, race: Race) -> List<Read> {
     }
   }
 
-  removed = Set.of(race.reads.filter(read => @rejects(read, race.gun)).map(read => read.bib))
-  prove every bib in removed {
-    any read in race.reads { read.bib == bib and is_rejected(self, read, race.gun) }
+  removed = Set.of(race.reads.filter(read => @rejects(read, race.gun)).map(read => read.chip))
+  prove every chip in removed {
+    any read in race.reads { read.chip == chip and is_rejected(self, read, race.gun) }
   }
 
-  for bib, rejection in @rejections {
+  for chip, rejection in @rejections {
     invariant every done, _ in @rejections { _rest.has(done) or removed.has(done) }
 
-    if not removed.has(bib) {
-      fail BadInput { line: rejection.line, problem: "this removes no read of chip {bib}" }
+    if not removed.has(chip) {
+      fail BadInput { line: rejection.line, problem: "this removes no read of chip {chip}" }
     }
   }
 
@@ -272,17 +260,19 @@ fn Decisions.unrejected_reads(self, race: Race) -> List<Read> {
 }
 
 fn Decisions.rejects(self, read: Read, gun: Reading) -> Bool {
-  rejection = @rejections.get(read.bib) else return false
+  rejection = @rejections.get(read.chip) else return false
   until = rejection.until else return true
   read.time <= gun + until
 }
 
-// `reads` are those that are left after the rejects and the swaps.
+// `reads` are those that are left after the rejects.
 fn Decisions.checked_times(self, race: Race, reads: [Read]) -> Map<Text, Reading> {
   opening = race.gun + race.earliest_finish
-  timed = Set.of(
-    reads.filter(read => read.time >= opening and @times.has(read.bib)).map(read => read.bib)
-  )
+  timed = Set.of(reads.filter_map(read => {
+    bib = @swaps.wearer_of(read.chip)
+    if read.time >= opening and @times.has(bib) { bib } else { none }
+  }))
+
   var times = Map<Text, Reading>()
   for bib, official in @times {
     invariant every done, given in @times { _rest.has(done) or times.get(done) == given.time }

@@ -81,12 +81,13 @@ test "an action is refused the second time for a bib" {
   expect parse_lines([first, second]) fails BadInput { line: 3, .. }
 }
 
-// The reads that are left of these, apart from the steady finishers'. The gun is at 10 s.
+// The reads that are left of these, apart from the steady finishers', each under the runner whom it
+// counts for. The gun is at 10 s.
 fn reads_after(reads: Str, rows: [Str]) -> Text {
-  parse_lines(rows)
-    .apply(Race { ..race_with(reads, ""), gun: 10_000 }).reads
-    .filter(read => not read.bib[0].is_digit())
-    .map(read => "{read.bib}@{read.time / 1000}")
+  race = parse_lines(rows).apply(Race { ..race_with(reads, ""), gun: 10_000 })
+  race.reads
+    .filter(read => not read.chip[0].is_digit())
+    .map(read => "{race.swaps.wearer_of(read.chip)}@{read.time / 1000}")
     .join(" ")
 }
 

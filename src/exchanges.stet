@@ -75,7 +75,7 @@ pub spec fn wore(
 }
 
 // Two runners exchanged chips if each was noted at the other's chip time, and nobody else fits.
-// A runner who is to keep their chip is never swapped, but still counts as somebody who fits.
+// A runner in a keep row or a swap row is never swapped, but still counts as somebody who fits.
 pub fn find(race: Race, chips: Chips, clock: BackupClock, tolerance: Int) -> Exchanges {
   claim every chip in 0..chips.list.size { result.partner(chip) < chips.list.size }
   claim every chip in 0..chips.list.size {
@@ -83,20 +83,23 @@ pub fn find(race: Race, chips: Chips, clock: BackupClock, tolerance: Int) -> Exc
   }
 
   claim every chip, issued in chips.list {
-    if issued.is_official or race.kept.has(issued.bib) { result.partner(chip) == chip }
+    if issued.is_official or race.kept.has(issued.bib) or race.swaps.wearers.has(issued.bib) {
+      result.partner(chip) == chip
+    }
   }
 
   strays = stray_sightings(race, chips, clock, tolerance)
   var found = Exchanges()
   for stray in strays {
     invariant every chip, other in found.partners {
-      wore(race, chips, clock, chip, other, tolerance) and not race.kept.has(chips.list[chip].bib)
+      wore(race, chips, clock, chip, other, tolerance)
+        and not race.is_chip_decided(chips.list[chip].bib)
     }
 
     [other] = mirrors(stray, strays, chips, tolerance) else continue
     prove wore(race, chips, clock, stray.chip, other.chip, tolerance)
     prove wore(race, chips, clock, other.chip, stray.chip, tolerance)
-    if [stray, other].any(seen => race.kept.has(chips.list[seen.chip].bib)) { continue }
+    if [stray, other].any(seen => race.is_chip_decided(chips.list[seen.chip].bib)) { continue }
     if mirrors(other, strays, chips, tolerance).size == 1 { found.add(stray.chip, other.chip) }
   }
 

@@ -12,15 +12,15 @@ pub fn of_reads(race: Race, outcome: Results) -> List<Item> {
   var items = List<Item>(), listed = Set<Text>()
   for chip in outcome.chips.list {
     if race.runners.has(chip.bib) { continue }
-    detail = "Chip {race.chip_name(chip.bib)} isn't in the list of runners, so it has no result."
+    detail = "Chip {chip.name} isn't in the list of runners, so it has no result."
     items.push(Item { reason: :unknown_chip, time: chip.time, bibs: [chip.bib], detail })
   }
 
   finished = Set.of(outcome.finishes.map(finish => finish.bib))
-  started = Set.of(race.reads.filter(read => read.time >= race.gun).map(read => read.bib))
+  started = Set.of(race.reads.filter(read => read.time >= race.gun).map(read => read.chip))
   for read in race.reads {
-    if listed.has(read.bib) { continue }
-    (bib, name, time) = (read.bib, race.chip_name(read.bib), read.time - race.gun)
+    if listed.has(read.chip) { continue }
+    (name, bib, time) = (read.chip, race.swaps.wearer_of(read.chip), read.time - race.gun)
     if outcome.chips.positions.get(bib) is some(chip) {
       first = outcome.chips.list[chip].time
       if time - first <= lingering { continue }
@@ -28,7 +28,7 @@ pub fn of_reads(race: Race, outcome: Results) -> List<Item> {
       items.push(Item { reason: :read_again, time: first, bibs: [bib], detail })
     } else if finished.has(bib) {
       continue
-    } else if started.has(bib) {
+    } else if started.has(name) {
       detail =
         "Chip {name} was only read before the --earliest-finish of {show(race.earliest_finish)}."
       items.push(Item { reason: :read_too_early, bibs: [bib], detail })
@@ -37,7 +37,7 @@ pub fn of_reads(race: Race, outcome: Results) -> List<Item> {
       items.push(Item { reason: :read_before_gun, bibs: [bib], detail })
     }
 
-    listed.add(bib)
+    listed.add(name)
   }
 
   items

@@ -1,11 +1,12 @@
 // What the crew recorded, and how it's read from their three CSV files.
 import csv
 import ./race_time { Reading }
+import ./swaps { Swaps }
 
 pub data Runner { name: Text, categories: List<Text> }
 
-// The mat saw the chip that was issued with this bib. A swap then gives the read to its wearer.
-pub data Read { bib: Text, time: Reading }
+// The mat saw this chip, which goes by the bib that it was issued with, whoever wore it.
+pub data Read { chip: Text, time: Reading }
 
 // The time is on the backup clock. The bib is there if the crew noted one.
 pub data Press { time: Reading, bib: Text? }
@@ -17,15 +18,15 @@ pub data Race {
   gun: Reading = 0,              // on the mat's clock
   earliest_finish: Reading = 0,  // from the gun
 
-  // The rest is what the officials decided, by bib.
-  swapped: Map<Text, Text> = Map(),  // the chip that each wore, whose reads are now under their bib
-  kept: Set<Text> = Set(),  // No swap that the program finds for them is made.
+  // The rest is what the officials decided, by the runners' bibs.
+  swaps: Swaps = Swaps(),
+  kept: Set<Text> = Set(),                     // those in a keep row
   official_times: Map<Text, Reading> = Map(),  // from the gun, in the order of their rows
   disqualified: Set<Text> = Set(),
 }
 
-// The bib that was issued with the chip whose reads are under this one. A `reject` goes by it too.
-pub fn Race.chip_name(self, bib: Text) -> Text { @swapped.get(bib) else bib }
+// True if the officials have said which chip this runner wore, so the program mustn't swap it.
+pub fn Race.is_chip_decided(self, bib: Text) -> Bool { @kept.has(bib) or @swaps.has(bib) }
 
 pub data BadInput { line: Int, problem: Text }
 
@@ -45,7 +46,7 @@ pub fn parse_runners(text: Str) -> Map<Text, Runner> {
 }
 
 pub fn parse_reads(text: Str) -> List<Read> {
-  parse_rows(text, ["bib", "time"]).map(row => Read { bib: row.bib(0), time: row.time(1) })
+  parse_rows(text, ["bib", "time"]).map(row => Read { chip: row.bib(0), time: row.time(1) })
 }
 
 pub spec fn are_in_order(presses: [Press]) -> Bool {

@@ -41,7 +41,7 @@ pub fn results_csv(race: Race, finishes: [Finish], items: [Item]) -> Text {
 
 // A chip that the officials gave to its wearer counts as that runner's own everywhere but here.
 fn shown_source(race: Race, finish: Finish) -> Source {
-  if finish.source == :chip and race.swapped.has(finish.bib) {
+  if finish.source == :chip and race.swaps.has(finish.bib) {
     :exchanged_chip
   } else {
     finish.source

@@ -1,7 +1,7 @@
 // Works out who finished when, and where each time came from.
 import ./alignment { Crossing, Estimate }
 import ./backup_clock { BackupClock, Guess }
-import ./chips { Chips, has_valid_read, is_official_time, is_valid_read, is_valid_time }
+import ./chips { Chips, has_valid_read, is_official_time, is_valid_read, is_valid_time, wearer }
 import ./exchanges { Exchanges }
 import ./notes { Note, is_missed }
 import ./race { Race, are_in_order }
@@ -52,7 +52,7 @@ spec fn has_true_source(race: Race, finish: Finish) -> Bool {
   match finish.source {
     :chip => is_valid_time(race, finish.bib, finish.time)
     :exchanged_chip => any read in race.reads {
-      read.bib != finish.bib and is_valid_time(race, read.bib, finish.time)
+      wearer(race, read) != finish.bib and is_valid_time(race, wearer(race, read), finish.time)
     }
     :backup => was_noted(race, finish) and not has_valid_read(race, finish.bib)
     :official =>
@@ -140,14 +140,14 @@ pub fn work_out(race: Race, tolerance: Int) -> Results {
 
   // Every runner whose chip was read from the earliest finish on has a time from the mat.
   claim every read in race.reads {
-    if is_valid_read(race, read) and race.runners.has(read.bib) {
+    if is_valid_read(race, read) and race.runners.has(wearer(race, read)) {
       any finish in result.finishes {
-        finish.bib == read.bib and finish.source is :chip | :exchanged_chip
+        finish.bib == wearer(race, read) and finish.source is :chip | :exchanged_chip
       }
     }
   }
 
-  // Every official time is in the results, and nobody who was to keep their chip has another's.
+  // Every official time is in the results, and the program swaps nobody in a keep or swap row.
   claim every bib, time in race.official_times {
     if race.runners.has(bib) {
       any finish in result.finishes {
@@ -157,7 +157,9 @@ pub fn work_out(race: Race, tolerance: Int) -> Results {
   }
 
   claim every finish in result.finishes {
-    if race.kept.has(finish.bib) { finish.source != :exchanged_chip }
+    if race.kept.has(finish.bib) or race.swaps.wearers.has(finish.bib) {
+      finish.source != :exchanged_chip
+    }
   }
 
   // If there's a clock, so has every runner who was noted from the earliest finish on.

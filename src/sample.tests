@@ -22,7 +22,7 @@ pub fn race_with(reads: Str, presses: Str) -> Race {
   for bib in "x y z".words() { runners[bib] = Runner { name: bib, categories: ["F"] } }
   Race {
     runners,
-    reads: parse(common + reads, 0).map(((bib, time)) => Read { bib, time }),
+    reads: parse(common + reads, 0).map(((chip, time)) => Read { chip, time }),
     presses: parse(common + presses, offset)
       .map(((bib, time)) => Press { time, bib: if bib.is_empty() { none } else { bib } })
       .sorted_by(press => press.time),

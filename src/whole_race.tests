@@ -47,7 +47,7 @@ fn simulate_race(
     race.runners["{n}"] = Runner { name: "", categories: ["C{n % 10}"] }
     is_read = rng.chance(0.96)
     if is_read {
-      race.reads.push(Read { bib: "{chips_worn[n]}", time: reading(F64(time)) })
+      race.reads.push(Read { chip: "{chips_worn[n]}", time: reading(F64(time)) })
     }
 
     offset = 500_000.0 + if time < jump.at { 0.0 } else { jump.ahead }
@@ -71,7 +71,7 @@ test "a simulated race is timed as it was run" {
   Simulation { race, times, chips_worn, .. } = simulate_race(each(1..=4), each(60, 600, 4000))
   outcome = results.work_out(race, tolerance)
   items = review.list_of(race, outcome, places)
-  read = Set.of(race.reads.map(it => it.bib))
+  read = Set.of(race.reads.map(it => it.chip))
   noted = Set.of(race.presses.filter_map(press => press.bib))
   finishes = Map.of(outcome.finishes, finish => (finish.bib, finish))
   doubted = Set.of(items.filter(item => item.reason.doubts_chip).flat_map(item => item.bibs))
@@ -224,7 +224,7 @@ fn muddle(reads: [(Bib, Tick)], presses: [(Bib?, Tick)]) -> Race {
 // Leaves out the times that the decisions file would be refused for.
 fn with_times(race: Race, times: [(Bib, Tick)]) -> Race {
   allowed =
-    times.filter(((bib, _)) => bib != :q and not race.reads.any(read => read.bib == bib.name))
+    times.filter(((bib, _)) => bib != :q and not race.reads.any(read => read.chip == bib.name))
   with_official(race, allowed.map(((bib, tick)) => event(bib, tick)).join(" "))
 }
 
@@ -243,7 +243,7 @@ test "the rules hold in a muddle" (
 
   for bib, runner in race.runners {
     own = finishes.filter(finish => finish.bib == bib)
-    first_read = race.reads.filter(it => it.bib == bib).map(it => it.time).min()
+    first_read = race.reads.filter(it => it.chip == bib).map(it => it.time).min()
     is_noted = race.presses.any(press => press.bib == bib)
     official = race.official_times.get(bib)
     expect own.size
@@ -281,7 +281,7 @@ test "reads before the earliest finish change nothing, except to list a chip tha
   expect items.filter(item => not early_reasons.has(item.reason))
     == review.list_of(clean, expected, places)
 
-  for bib, own in race.reads.group_by(read => read.bib) {
+  for bib, own in race.reads.group_by(read => read.chip) {
     last = own.map(read => read.time).max() else panic("it was read")
     listed = items
       .filter(item => early_reasons.has(item.reason) and item.bibs.has(bib))
@@ -317,7 +317,7 @@ test "whoever wore it, a chip that a detail names was read as the detail says" {
     for bib in Bib.all {
       time = rng.choice([10_000.0, 30_000.0, 1_000_000.0]) else panic("there's a choice")
       if rng.chance(0.5) {
-        recorded.reads.push(Read { bib: bib.name, time: reading(time) })
+        recorded.reads.push(Read { chip: bib.name, time: reading(time) })
       }
     }
 
@@ -325,7 +325,7 @@ test "whoever wore it, a chip that a detail names was read as the detail says" {
     for item in review.list_of(race, results.work_out(race, tolerance), places) {
       for chip in chips_named(item.detail) {
         reasons.add(item.reason)
-        reads = recorded.reads.filter(read => read.bib == chip).map(read => Int(read.time))
+        reads = recorded.reads.filter(read => read.chip == chip).map(read => Int(read.time))
         (first, last) = (reads.filter(time => time >= opening).min(), reads.max())
         listed = item.time.map(time => time + gun)
         expect match item.reason {
