@@ -33,7 +33,9 @@ pub spec fn could_affect_prize(
 }
 
 spec fn is_clear_of(other: Finish, doubted: Set<Text>, cutoff: Int) -> Bool {
-  other.source is :chip | :official and other.time < cutoff and not doubted.has(other.bib)
+  other.source is :chip | :swapped_chip | :official
+    and other.time < cutoff
+    and not doubted.has(other.bib)
 }
 
 pub proof fn more_doubt_frees_more_places(
@@ -180,7 +182,7 @@ pub fn at_stake(
       are_among(known, race, finishes[..done + 1], group, doubted)
     }
 
-    if not finish.source.is_own_time() or doubted.has(finish.bib) { continue }
+    if not finish.source.is_own_time or doubted.has(finish.bib) { continue }
 
     groups = groups_of(race, finish)
     for counted, group in groups {

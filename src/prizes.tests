@@ -51,7 +51,7 @@ test "a group is at stake just when too few of its runners are surely ahead" (
   for at, entry in entries {
     var ahead = List<Entry>(), expected = List<Group>()
     for n, other in entries {
-      is_sure = other.source is :chip | :official and not other.is_doubted
+      is_sure = other.source is :chip | :swapped_chip | :official and not other.is_doubted
       if is_sure and finishes[n].time + margin < finishes[at].time { ahead.push(other) }
     }
 

@@ -3,7 +3,7 @@ import csv
 import ./backup_clock { BackupClock }
 import ./race { Race }
 import ./race_time
-import ./results { Finish, Results, Source }
+import ./results { Finish, Results }
 import ./review_item { Item, Reason }
 
 // Lists the finishers, and then the runners who have no time.
@@ -22,7 +22,7 @@ pub fn results_csv(race: Race, finishes: [Finish], items: [Item]) -> Text {
       runner.name,
       runner.categories.join(";"),
       race_time.show(finish.time),
-      shown_source(race, finish).name,
+      finish.source.shown,
       finish.press.map(press => "{press + 1}") else "",
       reason_names(reasons, finish.bib),
     ])
@@ -37,15 +37,6 @@ pub fn results_csv(race: Race, finishes: [Finish], items: [Item]) -> Text {
   }
 
   sheet.take_text()
-}
-
-// A chip that the officials gave to its wearer counts as that runner's own everywhere but here.
-fn shown_source(race: Race, finish: Finish) -> Source {
-  if finish.source == :chip and race.swaps.has(finish.bib) {
-    :exchanged_chip
-  } else {
-    finish.source
-  }
 }
 
 spec fn has_reason(reasons: Map<Text, List<Reason>>, bib: Text, reason: Reason) -> Bool {

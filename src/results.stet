@@ -1,15 +1,23 @@
 // Works out who finished when, and where each time came from.
 import ./alignment { Crossing, Estimate }
 import ./backup_clock { BackupClock, Guess }
-import ./chips { Chips, has_valid_read, is_official_time, is_valid_read, is_valid_time, wearer }
+import ./chips {
+  Chip, Chips, has_valid_read, is_official_time, is_valid_read, is_valid_time, wearer,
+}
 import ./exchanges { Exchanges }
 import ./notes { Note, is_missed }
 import ./race { Race, are_in_order }
 
-pub type Source = chip | exchanged_chip | backup | official
-
-// For prizes, an official time is as good as the runner's own chip time.
-pub fn Source.is_own_time(self) -> Bool { self is :chip | :official }
+// A `swapped_chip` is one that a swap row gives to its wearer, and an `exchanged_chip` is one that
+// the program does. results.csv shows both alike, but only the first is trusted like the runner's
+// own chip time, as an official time is.
+pub table Source | shown: Str       | is_own_time: Bool {
+  chip           | "chip"           | true
+  swapped_chip   | "exchanged_chip" | true
+  exchanged_chip | "exchanged_chip" | false
+  backup         | "backup"         | false
+  official       | "official"       | true
+}
 
 // The time counts from the gun. `press` is the position of the press that supports it.
 pub data Finish { bib: Text, time: Int, source: Source, press: Size? }
@@ -50,7 +58,7 @@ spec fn is_ranked(finishes: [Finish]) -> Bool {
 // The time really came from where the finish says that it did.
 spec fn has_true_source(race: Race, finish: Finish) -> Bool {
   match finish.source {
-    :chip => is_valid_time(race, finish.bib, finish.time)
+    :chip | :swapped_chip => is_valid_time(race, finish.bib, finish.time)
     :exchanged_chip => any read in race.reads {
       wearer(race, read) != finish.bib and is_valid_time(race, wearer(race, read), finish.time)
     }
@@ -97,7 +105,14 @@ spec fn is_from_worn_chip(valid: Chips, exchanged: Exchanges, finish: Finish) ->
   chip = valid.list.get(worn) else return false
   chip.time == finish.time
     and if worn == issued {
-      finish.source == if chip.is_official { Source.official } else { Source.chip }
+      finish.source
+        == if chip.is_official {
+          Source.official
+        } else if chip.name == chip.bib {
+          Source.chip
+        } else {
+          Source.swapped_chip
+        }
     } else {
       finish.source == :exchanged_chip
     }
@@ -142,7 +157,8 @@ pub fn work_out(race: Race, tolerance: Int) -> Results {
   claim every read in race.reads {
     if is_valid_read(race, read) and race.runners.has(wearer(race, read)) {
       any finish in result.finishes {
-        finish.bib == wearer(race, read) and finish.source is :chip | :exchanged_chip
+        finish.bib == wearer(race, read)
+          and finish.source is :chip | :swapped_chip | :exchanged_chip
       }
     }
   }
@@ -257,7 +273,7 @@ fn find_clock(race: Race, valid: Chips, tolerance: Int) -> BackupClock? {
 // This is `has_true_source` in terms of the valid chips.
 spec fn is_from(race: Race, valid: Chips, finish: Finish) -> Bool {
   match finish.source {
-    :chip | :official => any chip in valid.list {
+    :chip | :swapped_chip | :official => any chip in valid.list {
       chip.bib == finish.bib
         and chip.time == finish.time
         and chip.is_official == (finish.source == :official)
@@ -384,8 +400,7 @@ fn name_finishers(
     if crossing.chip is some(chip) {
       issued = exchanged.partner(chip)
       bib = valid.list[issued].bib
-      own: Source = if valid.list[chip].is_official { :official } else { :chip }
-      source: Source = if issued == chip { own } else { :exchanged_chip }
+      source: Source = if issued == chip { own_source(valid.list[chip]) } else { :exchanged_chip }
       if race.runners.has(bib) { finishes.push(Finish { bib, time, source, press }) }
     } else if press is some(at) and race.presses[at].bib is some(bib) {
       is_missing = race.runners.has(bib) and not valid.positions.has(bib) and not recovered.has(bib)
@@ -403,4 +418,9 @@ fn name_finishers(
   }
 
   finishes
+}
+
+// The source of a time that the program leaves with the chip's own runner.
+fn own_source(chip: Chip) -> Source {
+  if chip.is_official { :official } else if chip.name == chip.bib { :chip } else { :swapped_chip }
 }

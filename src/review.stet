@@ -41,7 +41,7 @@ spec fn lists_unseen_winners(
   places: Prizes,
 ) -> Bool {
   every at, finish in finishes {
-    if finish.source is :chip | :official
+    if finish.source is :chip | :swapped_chip | :official
         and finish.press is none
         and wins_prize(race, finishes[..at], finish, places) {
       has_item(items, :no_press, finish.bib)
@@ -181,12 +181,11 @@ fn no_press_items(race: Race, standings: Standings) -> List<Item> {
   Standings { contenders, wins, .. } = standings
   var items = List<Item>()
   for at, finish in contenders {
-    if not finish.source.is_own_time() or finish.press is not none or wins[at].is_empty() {
-      continue
-    }
+    if not finish.source.is_own_time or finish.press is not none or wins[at].is_empty() { continue }
 
     names = wins[at].map(group => group.describe()).join(" and ")
-    detail = "No press supports this {finish.source.name} time, which wins a prize {names}."
+    kind = if finish.source == :official { "official" } else { "chip" }
+    detail = "No press supports this {kind} time, which wins a prize {names}."
     items.push(Item { reason: :no_press, time: finish.time, bibs: [finish.bib], detail })
   }
 

@@ -253,6 +253,7 @@ test "the rules hold in a muddle" (
     reasons = items.filter(item => item.bibs.has(bib)).map(item => item.reason)
     match finish.source {
       :chip => expect first_read == finish.time
+      :swapped_chip => panic("a muddle has no swap rows")
       :exchanged_chip => expect first_read is not none and reasons.has(:exchanged_chips)
       :official => expect official == finish.time and not reasons.has(:possible_exchange)
       :backup => {

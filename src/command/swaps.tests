@@ -95,6 +95,8 @@ test "a winner by a swap needs a press, as with their own chip" {
       "swap,5,,6,Both confirmed it",
     ])
     expect results().having("bib", "6").show("source press review") == "exchanged_chip - no_press"
+    expect review().having("reason", "no_press").show("detail")
+      == "No press supports this chip time, which wins a prize overall."
   })
 }
 
