@@ -160,6 +160,8 @@ fn prize_items(
     }
   }
 
+  if not finishes.any(finish => finish.source == :backup) { return [] }
+
   // One tolerance is for the press, and the other for the clock and the hold between neighbors.
   margin = 2 * tolerance
   stakes = prizes.at_stake(race, finishes, places, doubted, margin)
