@@ -2,15 +2,13 @@
 # Runs the built program on races of 60,000 runners that are awkward to review. Each takes about a
 # second, and far longer than the limit if the work for one runner grows with the size of the field.
 set -eu
+helpers=$(cat "$(dirname "$0")/helpers.awk")
 
 # Each runner is in three categories, and there are about $1 of each kind. $2 says which chips the
 # mat reads. Every bib is noted, and one in $3 of them is wrong.
 make_race() {
-  awk -v kinds="$1" -v mat="$2" -v wrong="$3" '
-  function clock(t) { return sprintf("%d:%02d:%02d.%02d", t / 3600, t / 60 % 60, t % 60, t * 100 % 100) }
-  function draw() { seed = seed * 16807 % 2147483647; return seed / 2147483647 }
+  awk -v kinds="$1" -v mat="$2" -v wrong="$3" "$helpers"'
   BEGIN {
-    seed = 1
     time = 7400
     print "bib,name,category" > "runners.csv"
     print "bib,time" > "chips.csv"

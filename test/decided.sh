@@ -3,12 +3,11 @@
 # settles every item of the whole list, as it's listed. Each run takes under a second, and far longer
 # than the limit if every row is tried on every read or item.
 set -eu
+helpers=$(cat "$(dirname "$0")/helpers.awk")
 
 # The mat misses every 50th runner, and 3,000 of the presses are slips after the last finisher.
-awk 'function clock(t) { return sprintf("%d:%02d:%02d.%02d", t / 3600, t / 60 % 60, t % 60, t * 100 % 100) }
-function draw() { seed = seed * 16807 % 2147483647; return seed / 2147483647 }
+awk "$helpers"'
 BEGIN {
-  seed = 1
   print "bib,name,category" > "runners.csv"
   print "bib,time" > "chips.csv"
   print "action,bib,time,value,note" > "decisions.csv"

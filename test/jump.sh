@@ -2,11 +2,10 @@
 # Runs the built program on 60,000 runners, with a timer that jumps 40 s ahead after two thirds of
 # them. Only the runners whom the mat missed are noted, so no bib shows where the clock is wrong.
 set -eu
+helpers=$(cat "$(dirname "$0")/helpers.awk")
 
-awk 'function clock(t) { return sprintf("%d:%02d:%02d.%02d", t / 3600, t / 60 % 60, t % 60, t * 100 % 100) }
-function draw() { seed = seed * 16807 % 2147483647; return seed / 2147483647 }
+awk "$helpers"'
 BEGIN {
-  seed = 1
   print "bib,name,category" > "runners.csv"
   print "bib,time" > "chips.csv"
   for (n = 1; n <= 60000; n++) {

@@ -2,8 +2,9 @@
 # Runs the built program on a made-up race of 60,000 runners, as large as any marathon has been.
 # The mat misses every 50th runner and the button every 37th, and every 7th bib is noted.
 set -eu
+helpers=$(cat "$(dirname "$0")/helpers.awk")
 
-awk 'function clock(t) { return sprintf("%d:%02d:%02d.%02d", t / 3600, t / 60 % 60, t % 60, t * 100 % 100) }
+awk "$helpers"'
 BEGIN {
   srand(1)
   print "bib,name,category" > "runners.csv"

@@ -2,20 +2,20 @@
 # Runs the built program on 20,000 runners and on 60,000, with a timer that only runs from 3:30:00 to
 # 4:30:00. The crew notes the runners whom the mat missed in that hour, and two whose chips were read.
 set -eu
+helpers=$(cat "$(dirname "$0")/helpers.awk")
 
 for size in 20000 60000; do
-  awk -v size=$size 'function clock(t) { return sprintf("%d:%02d:%05.2f", t / 360000, t / 6000 % 60, t % 6000 / 100) }
-  function draw() { seed = seed * 16807 % 2147483647; return seed / 2147483647 }
+  awk -v size=$size "$helpers"'
   BEGIN {
-    seed = 1; notes = 2
+    notes = 2
     print "bib,name,category" > "runners.csv"
     print "bib,time" > "chips.csv"
     for (n = 1; n <= size; n++) {
-      t = int(740000 + 450000 * (draw() + draw() + draw() + draw()))
+      t = 7400 + 4500 * (draw() + draw() + draw() + draw())
       print n ",Runner " n "," > "runners.csv"
       if (n % 50) print n "," clock(t) > "chips.csv"
-      if (t < 1260000 || t >= 1620000) continue
-      print clock(t - 1200000) "," (n % 50 == 0 || notes-- > 0 ? n : "") > "unsorted"
+      if (t < 12600 || t >= 16200) continue
+      print clock(t - 12000) "," (n % 50 == 0 || notes-- > 0 ? n : "") > "unsorted"
       if (n % 50 == 0) print n "," clock(t) "0" > "missed"
     }
   }'
