@@ -12,7 +12,7 @@ test "extra and missed presses stand alone" {
     == "0/0@100 1/-@104 2/-@200 -/1@300 3/2@400"
 }
 
-test "either side may be empty" {
+test "there may be no presses, or no chips" {
   expect aligned([], [5]) == "-/0@5" and aligned(plain([5]), []) == "0/-@5"
   expect aligned([], []) == ""
 }

@@ -2,6 +2,9 @@
 //
 // Guesses at which press goes with which chip time vote for a rough clock. The true guesses all
 // vote for the same one, and the rest scatter. Least squares then refines the winner.
+//
+// If that clock isn't convincing, as when the timer only covers part of the race, `find_by_bibs`
+// looks for one that all the noted bibs agree on.
 
 import ./race_time { Reading }
 

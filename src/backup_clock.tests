@@ -51,7 +51,7 @@ test "bibs that agree on a clock give one, whichever part of the race the timer 
   expect noted.all(guess => clock.fits(guess, tolerance))
 }
 
-test "they agree if each is within the tolerance of it, however near or far apart they are" {
+test "bibs agree on a clock if each is within the tolerance of it, however far apart they are" {
   var rng = random.new(1)
   (allowed, span) = (each(20, tolerance, 60_000), each(5000, 600_000, 20_000_000))
   for _ in 0..40 {

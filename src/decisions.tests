@@ -61,7 +61,7 @@ test "a row that runs on is refused with its first line, whatever follows and wh
   expect parse(text, race_with("", "")) fails BadInput { line: 3, .. }
 }
 
-test "so is a header that runs on" {
+test "a header that runs on is refused with its first line" {
   text = "{each("", "\u{feff}")}\"by\ndq,a,,,Why\",action,bib,time,value,note\n"
   expect parse(text, race_with("", "")) fails BadInput { line: 1, .. }
 }

@@ -46,14 +46,17 @@ test "a time has up to three decimals" {
   expect parse("999:59:59.999") == 3_599_999_999
 }
 
-test "anything else is refused" {
+test "a time that isn't H:MM:SS with up to three decimals is refused" {
   expect parse(each("", "41:07", "2:60:00", "2:00:60", "2:1:07", "-1:00:00", ":00:00")) is none
   expect parse(each("1000:00:00", "2:41:07.", "2:41:07.1234", "2:41:07.-1", "1:2:41:07")) is none
 }
 
 test "a time reads back as it was printed" (time: Reading) { expect parse(show(time)) == time }
 
-test "so does the time of any press" (press: Reading, offset: Reading) {
+test "any press's time on the race clock reads back as it was printed" (
+  press: Reading,
+  offset: Reading,
+) {
   time = each(press + offset, press - offset)
   expect parse_shown(show(time)) == time
 }

@@ -139,11 +139,12 @@ pub fn work_out(race: Race, tolerance: Int) -> Results {
     }
   }
 
-  // Times are only ever swapped, between two runners who were each noted at the other's.
+  // Whoever has a chip has the time of the one that they wore, and its source says which that was.
   claim every finish in result.finishes {
     is_from_worn_chip(result.chips, result.exchanged, finish)
   }
 
+  // Times are only ever swapped, between two runners who were each noted at the other's.
   claim every finish in result.finishes {
     if finish.source == :exchanged_chip {
       any other in result.finishes {
@@ -178,7 +179,7 @@ pub fn work_out(race: Race, tolerance: Int) -> Results {
     }
   }
 
-  // If there's a clock, so has every runner who was noted from the earliest finish on.
+  // If there's a clock, every runner who was noted from the earliest finish on has a result.
   claim every press in race.presses {
     if result.clock is some(found)
         and found.race_time(press.time) >= race.earliest_finish

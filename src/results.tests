@@ -112,7 +112,7 @@ test "official times don't find a clock, but stand without one" {
   expect finishers(race) == "a@900.0 official, b@1000.0 official, x@1250.0 official"
 }
 
-test "nor do they move one" {
+test "official times don't move the clock" {
   race = race_with("", "a@900 @1000")
   expect work_out(with_official(race, "a@901 b@1001"), tolerance).clock
     == work_out(race, tolerance).clock

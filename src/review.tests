@@ -62,12 +62,12 @@ test "a bib that's noted at another's chip is a possible exchange" {
   expect reviewed(race_with("a@900 x@1500", "x@900 @1500")) == "possible_exchange x a"
 }
 
-test "so is a missed runner beside a chip that has no press" {
+test "a missed runner beside a chip that has no press is a possible exchange" {
   expect reviewed(race_with("a@900", "b@900")) == "possible_exchange b a"
   expect reviewed(race_with("a@900", "@900 b@900.5")) == ""
 }
 
-test "that chip may be up to the tolerance away, on either side" {
+test "a missed runner may have worn a chip that's up to the tolerance away, on either side" {
   expect reviewed(race_with(each("a@898.5", "a@901.5"), "b@900")) == "possible_exchange b a"
   expect reviewed(race_with(each("a@898.499", "a@901.501"), "b@900")) == ""
 }
@@ -110,12 +110,12 @@ test "a time that's recovered after the timer jumped is listed" {
   expect reviewed(race) == "unsure_clock b, unclaimed_press, unclaimed_press"
 }
 
-test "so is one where the presses pair up, but the noted bibs don't" {
+test "a recovered time is unsure where the presses pair up, but the noted bibs don't" {
   race = race_with("a@2600 x@2620", "b@2570 a@2620")
   expect reviewed(race) == "possible_exchange a x, unsure_clock b"
 }
 
-test "so is one where a clock that's a tolerance away fits the presses as well" {
+test "a recovered time is unsure where a clock that's a tolerance away fits as well" {
   // The presses on one side of b are each near a chip, but all early or all late.
   (reads, presses, expected) = each(
     ("a@2600 x@2620", "b@2570 @2600.3 @2620.3", ""),
@@ -126,20 +126,20 @@ test "so is one where a clock that's a tolerance away fits the presses as well" 
   expect reviewed(race_with(reads, presses)) == expected
 }
 
-test "so is one that a neighbor's chip moves by over a third of the tolerance" {
+test "a recovered time is unsure if a neighbor's chip moves it by over a third of the tolerance" {
   expect reviewed(race_with("a@900.5", "@900 b@900")) == ""
   expect reviewed(race_with("a@900.6", "@900 b@900")) == "unsure_clock b"
   expect reviewed(race_with("a@899.4", "b@900 @900")) == "unsure_clock b"
 }
 
-test "so is one before the first press that pairs with a chip, or after the last" {
+test "a recovered time is unsure before the first press that has a chip, or after the last" {
   // The steady finishers run from 100 s to 2,350 s.
   expect reviewed(race_with("", each("a@100.001", "a@2349.999"))) == ""
   expect reviewed(race_with("", each("a@5", "a@99.999", "a@2350.001", "a@4500", "a@4700")))
     == "unsure_clock a"
 }
 
-test "that goes by the order of the presses, even if their times are equal" {
+test "the first and last presses that have chips go by order, even if times are equal" {
   expect reviewed(race_with("x@50 y@2400", "x@50 a@50 b@2400 y@2400")) == ""
   expect reviewed(race_with("x@50 y@2400", "a@50 x@50 y@2400 b@2400"))
     == "unsure_clock a, unsure_clock b"
@@ -150,7 +150,7 @@ test "a chip confirms the clock only if it has a press, but needn't be a runner'
   expect reviewed(race_with("q@2500", "a@2400 @2500")) == "unknown_chip q"
 }
 
-test "so is one beside a few presses with no chip, however well the rest fit" {
+test "a recovered time is unsure beside a few presses with no chip, however well the rest fit" {
   // Twenty more finishers on each side outweigh those presses.
   times = List.filled_by(40, n => 500 + 7 * n + if n < 20 { 0 } else { 1000 })
   reads = times.map(time => "q{time}@{time}").join(" ")
@@ -165,7 +165,7 @@ test "so is one beside a few presses with no chip, however well the rest fit" {
   expect details(race_with(reads, "{presses} {strays} b@900"), :unsure_clock).size == expected
 }
 
-test "so is one of five presses in a row with no chip, whoever was noted or has an official time" {
+test "five presses with no chip make a time unsure, whoever was noted or has an official time" {
   (run, expected) = each(("a@900 b@910 x@920", 0), ("a@900 b@910 x@920 y@930", 1))
   (press, official) = each(("", ""), ("z", ""), ("a", ""), ("q", ""), ("", "z"), ("z", "z"))
   time = each(905, 935)
@@ -174,7 +174,7 @@ test "so is one of five presses in a row with no chip, whoever was noted or has 
   expect reviewed(decided).count("unsure_clock b") == expected
 }
 
-test "a chip breaks such a run only if it has a press" {
+test "a chip breaks a run of presses with no chip only if it has a press" {
   presses = "a@900 b@910 x@920 y@930 z@940"
   expect details(race_with("q@915", presses), :unsure_clock).size == 5
   expect details(race_with("q@915", "{presses} @915"), :unsure_clock).size == 0
@@ -375,7 +375,7 @@ test "an official time doesn't confirm the clock" {
   expect reviewed(with_official(race_with("", presses), times)) == "unsure_clock b"
 }
 
-test "nor does it by leaving a chip to a later press, or by taking a chip's only press" {
+test "an official time that moves or takes a chip's press doesn't confirm the clock" {
   race = race_with("x@2400.2", "@2400 b@2400.1 @2400.6")
   expect details(race, :unsure_clock).size == 1
   expect details(with_official(race, "a@2400"), :unsure_clock).size == 1
@@ -385,7 +385,7 @@ test "nor does it by leaving a chip to a later press, or by taking a chip's only
   expect reviewed(with_official(race_after, "a@2500")) == "unsure_clock b"
 }
 
-test "nor does it by shortening a run with no chip, and it may join two runs into one" {
+test "an official time never shortens a run with no chip, but may join two runs into one" {
   // With a's time, the chip is left to the second of six presses.
   race = race_with("q@900.1", "@900 @900.5 b@910 x@920 y@930 z@940")
   expect details(race, :unsure_clock).size == 4

@@ -115,13 +115,30 @@ fn Simulation.recoveries(self) -> List<Recovery>? {
   })
 }
 
-test "when the timer jumps, no wrong time escapes review" {
-  jump = Jump { at: each(12_000_000, 16_000_000), ahead: -40_000.0 }
-  found = simulate_race(each(1..=4), 3000, :a_fifth, jump).recoveries() else panic("no clock")
-  expect found.filter(it => it.error.abs() > tolerance and not it.is_unsure) == []
+// Some of the times have to be out by more than the tolerance, and all of those have to be unsure.
+// Nothing shows how late a missed runner's own press was, so a test may leave that part out.
+fn expect_no_wrong_time_escapes(found: [Recovery], ignores_delay: Bool = false) {
+  wrong = found.filter(it => {
+    (F64(it.error) - if ignores_delay { it.delay } else { 0.0 }).abs() > F64(tolerance)
+  })
+
+  expect wrong.size > 0
+  expect wrong.filter(it => not it.is_unsure) == []
 }
 
-test "nor does one where only the runners whom the mat missed were noted" {
+test "when the timer jumps, no wrong time escapes review" {
+  set_time_limit(120s)
+  jump = Jump { at: each(12_000_000, 16_000_000), ahead: -40_000.0 }
+
+  // The races are judged together, since one may have no recovered time after the jump.
+  found = [1, 2, 3, 4].flat_map(seed => {
+    simulate_race(seed, 3000, :a_fifth, jump).recoveries() else panic("no clock")
+  })
+
+  expect_no_wrong_time_escapes(found)
+}
+
+test "no wrong time escapes a jump where only the runners whom the mat missed were noted" {
   set_time_limit(120s)
   (size, races) = each((3000, 6), (20_000, 2))
   seeds = List.filled_by(races, n => n + 1)
@@ -133,14 +150,10 @@ test "nor does one where only the runners whom the mat missed were noted" {
 
   // A race that's split evenly may fit no clock, and then no time is recovered.
   found = seeds.flat_map(seed => simulate_race(seed, size, :missed_only, jump).recoveries() else [])
-
-  // Nothing shows how late a missed runner's own press was, so that part of the error is left out.
-  wrong = found.filter(it => (F64(it.error) - it.delay).abs() > F64(tolerance))
-  expect wrong.size > 0
-  expect wrong.filter(it => not it.is_unsure) == []
+  expect_no_wrong_time_escapes(found, ignores_delay: true)
 }
 
-test "nor does one where the timer jumps before the mat works, or after it fails for good" {
+test "no wrong time escapes a jump before the mat works, or after it fails for good" {
   (mat_from, mat_until, jump_at) = each(
     (13_000_000, 99_000_000, 12_900_000),
     (0, halfway, 14_500_000),
@@ -155,22 +168,16 @@ test "nor does one where the timer jumps before the mat works, or after it fails
     simulation.race.presses.retain(press => press.bib is not none)
   }
 
-  found = simulation.recoveries() else panic("no clock")
-  wrong = found.filter(it => it.error.abs() > tolerance)
-  expect wrong.size > 0
-  expect wrong.filter(it => not it.is_unsure) == []
+  expect_no_wrong_time_escapes(simulation.recoveries() else panic("no clock"))
 }
 
-test "nor does one where it jumps while the mat is down, and that passes for drift" {
+test "no wrong time escapes a jump while the mat is down, which passes for drift" {
   jump = Jump { at: each(13_000_000, 16_000_000), ahead: each(-20_000.0, 5000.0) }
   var simulation = simulate_race(each(1, 2), 300, :a_fifth, jump)
   simulation.race.reads.retain(read => not (11_500_000 <= read.time < 18_000_000))
   simulation.race.presses.retain(press => press.bib is not none)
 
-  found = simulation.recoveries() else panic("no clock")
-  wrong = found.filter(it => it.error.abs() > tolerance)
-  expect wrong.size > 0
-  expect wrong.filter(it => not it.is_unsure) == []
+  expect_no_wrong_time_escapes(simulation.recoveries() else panic("no clock"))
 }
 
 test "official times that are copied from a timer that jumped don't vouch for it" {

@@ -70,9 +70,9 @@ test "five recovered times in a row are unsure, and four aren't" {
 // are 3 to 9 in the middle third, which the timer covers, and 15 to 35 on either side of it. So
 // nearly all of the 400 most isolated chips, which vote for the clock, have no press.
 //
-// The numbers have no pattern, but aren't just any. This is the race in which that bug was
-// reported, and here the vote really does settle on no clock, which leaves it to `find_by_bibs`.
-// With others, the two bibs might win the vote, and the test would pass without trying that.
+// The numbers have no pattern, but aren't just any. They're from a race that once got no clock,
+// because the vote gives no convincing one. So it takes `find_by_bibs`. With other numbers the two
+// bibs might win the vote, and the test would pass without it.
 const gaps = """
   19 33 17 23 18 30 29 30 35 27 21 18 30 15 27 28 34 15 29 23 22 33 18 25 15 15 15 35 32 15 27 21 28
   15 31 22 29 30 32 22 26 22 22 29 24 15 28 32 35 18 20 35 24 18 25 31 28 31 21 24 24 33 30 31 27 33

@@ -148,7 +148,7 @@ test "a category's winners still go to review after the cut-off" {
   })
 }
 
-test "so does an unsure time that may have cost its runner a prize" {
+test "an unsure time that may have cost its runner a prize stays after the cut-off" {
   on_empty_disk(() => {
     // The timer jumps a minute ahead, so the winner of F70 is recovered behind the runner-up.
     expect run_race(
@@ -163,7 +163,7 @@ test "so does an unsure time that may have cost its runner a prize" {
   })
 }
 
-test "so does every item that lists a winner" {
+test "every item that lists a winner stays after the cut-off" {
   on_empty_disk(() => {
     // Runner 1 wins, but is noted last. Runner 7 wins F70 with no press, in a crowd that's settled.
     run = run_race(

@@ -7,7 +7,7 @@ import ./helpers {
 
 with scenarios
 
-test "the example race" {
+test "the example race gives the summary and the files that README.md shows" {
   with_example(() => {
     expect run_command(example_command) == CommandResult {
       stdout: """

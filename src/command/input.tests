@@ -22,7 +22,7 @@ test "bad input is refused, and nothing is written" {
   })
 }
 
-test "any other option may be repeated, and an operand may look like that one" {
+test "any option but --decisions may be repeated, and an operand may look like --decisions" {
   with_example(() => {
     write_file("decisions.csv", decisions_csv)
     write_file("--decisions", presses_csv)

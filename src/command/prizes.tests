@@ -55,7 +55,7 @@ test "a winner whom the crew never saw is listed, and doesn't safely fill a plac
   })
 }
 
-test "so is the winner of two categories, once, but not a runner who wins nothing" {
+test "an unseen winner of two categories is listed once, and a runner who wins nothing isn't" {
   on_empty_disk(() => {
     expect run_race(
       ["M", "M", "M", "M", "F;F40", "F", "M"],
