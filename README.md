@@ -1,7 +1,12 @@
 # chiptimes
 
-Aligns a marathon's chip reads with a hand-pressed backup timer. It estimates the backup clock's
-offset and drift, recovers the times of runners whom the mat missed, and spots exchanged chips.
+A marathon's finish mat misses some runners' timing chips. So the crew also presses a button on a
+backup timer for each finisher, and notes some of their bibs. chiptimes lines those presses up with
+the chip reads, allowing for the backup clock's offset and drift. It recovers the times of runners
+whom the mat missed, and spots runners who wore each other's chips. It then writes the results, and a
+list of what an official should review before they're final.
+
+To try it, build it and run it on the example race, from this folder:
 
     stet build
     tmp/main example/runners.csv example/chips.csv example/presses.csv --gun 9:00:00 --out tmp/race
@@ -14,11 +19,16 @@ That writes results.csv and review.csv in tmp/race, as in [example/expected](exa
     Runners with no time: 1
     Items to review: 5
 
-To settle an item, record [a decision](#decisions) and run it again. 60,000 runners take under a
-second, with or without 5,000 decisions.
+An official goes through review.csv, records [a decision](#decisions) for each item, and runs the
+command again. A race of 60,000 runners takes about a second, with or without 5,000 decisions.
+
+An empty review list doesn't mean that every time is right, so read [the limits](#limits) before you
+publish results. The last sections say [what's proved](#whats-proved) and
+[what's only tested](#whats-only-tested).
 
 ## Input
-Three CSV files in UTF-8, each with a header. Times are H:MM:SS, with up to three decimals.
+The command reads three CSV files in UTF-8, each with a header. Times are H:MM:SS, with up to
+three decimals.
 
 | File | Columns | |
 |-|-|-|
@@ -41,12 +51,6 @@ If an option other than `--decisions` is repeated, its last value is used.
 The exit code is 0 if both files were written, 1 if they were but no clock fitted the presses (even
 if that item is settled), 2 for bad input, and 3 if they couldn't be written. If only the summary
 couldn't be printed, it's 101, or 141 for a closed pipe.
-
-Two or more noted bibs with chip times are enough to find a clock if they all agree on one, however
-little of the race the timer covers. But so few can give a rough clock, and recovered times far from
-them may be out by several seconds. So note more, from the timer's first minutes to its last. If the
-timer covers only part of a large race, and there's only one such bib or they disagree, a clock may
-not be found.
 
 ## Output
 results.csv has each runner's place, time and source, the number of the press that supports them,
@@ -157,8 +161,49 @@ Four items no longer arise, and the crowd stays in the list as settled. The file
     Items settled: 1
     Disqualified: 1
 
+## Limits
+These can leave a result wrong with little or no warning.
+
+**Finding the clock**
+- Note bibs from the timer's first minutes to its last. Two or more with chip times are enough to find
+  a clock if they all agree on one, however little of the race the timer covers. But so few can give a
+  rough clock, and recovered times far from them may be out by several seconds.
+- One or two noted bibs can confirm a wrong clock, even for another race's presses.
+- If the timer covers only part of a large race, and only one noted bib has a chip time or they
+  disagree, a clock may not be found.
+
+**A timer that jumps or is paused**
+- `unsure_clock` goes by how the presses around a recovered time fit, so it lists many right times too.
+- A jump can be missed if only a chip or two cross before or after it, and one of them still pairs with
+  a press. So can a jump that's soon undone, or one of a few seconds in a race of a few dozen, where it
+  looks like drift.
+- A run of four or fewer presses with no chip isn't listed for its length, however long it lasts. A
+  pause in one can pass for drift, and put its times out by up to the length of the pause, with no
+  item. A pause of 20 s in a run that lasts an hour, for example, looks like a drift of about 0.5%.
+
+**Recovered times**
+- Nothing shows how late a missed runner's own press was.
+- `prize` goes by the estimate. If that's out by over twice the tolerance, as after the timer jumps, it
+  can cost its runner a prize and have no `prize` item.
+- A runner who never finished, but whose bib was noted by mistake, keeps that time until the presses
+  are corrected. A `dq` only takes away the place.
+
+**Exchanged chips**
+- If the mat missed one of two exchanged chips in a dense finish, the exchange is often not found.
+- A runner who wears an absent runner's chip can leave no item, even in a sparse finish, if the button
+  is pressed twice. The absent runner then has a time, and may win with it.
+
+**Settling and cutting off the list**
+- A settled `prize` stays settled when a later `dq` brings another prize into play. So look at those
+  items again after a `dq`.
+- A `reject` can change a long crowd's pieces, and so leave many `settle` rows unused. Settle crowds
+  last.
+- `--review-until` goes by the winners as the results stand. A late item about anybody else can be left
+  out, even if a decision on it would make them a winner.
+
 ## What's proved
-These hold for any race, whichever clock is found. They share some limits:
+The compiler proves the rules below for any race, whichever clock is found. Read them with these four
+points in mind:
 - They don't show that it's the right clock, or that a run can't crash.
 - They start from the rows that were read, and stop before the files are written. So the place
   numbers, and the rest of the files' text, are only tested.
@@ -193,8 +238,7 @@ overall or in one of their categories.
   - is ahead by more than twice the tolerance, and
   - isn't listed for `no_press`, `possible_exchange`, `bib_conflict` or `read_again`.
 
-  This goes by the estimate. If that's further out, as after the timer jumps, it can cost its runner
-  a prize and have no `prize` item.
+  This goes by the estimate, which [may itself be out](#limits).
 - A backup time goes to review as `unsure_clock` unless an earlier press and a later one each pair
   with a chip that the mat read, with at most four presses between the two. Noted and blank presses
   both count, and so do those of official times.
@@ -222,46 +266,38 @@ overall or in one of their categories.
 - It never leaves out an item that lists a winner. The winners are proved to be worked out rightly,
   and handing them to the cut-off is only tested.
 
-The winners are those of the results as they stand. A late item about anybody else can be left out,
-even if a decision on it would make them a winner.
-
 ## What's only tested
-All the test races are made up.
+The tests check the following on made-up races, and no proof covers them. [The limits](#limits) say
+where they're known to fall short.
 
-- Reading the input files and the options, passing them on, and writing the output and the summary.
-  That includes never leaving results beside another run's review list, through kills and disk faults.
-  The one exception is a proof that presses which are out of order never reach the alignment.
-- That the clock is found, and that missed runners are recovered to within about a second. This is
-  tried on simulated races of up to 60,000 runners.
-- That two or more noted bibs which agree give a clock, even if the timer covers little of the race.
-  Such a clock may be [rougher than that](#input).
-- That when the timer jumps once, a recovered time that it puts out by more than the tolerance is
-  `unsure_clock`, even if only missed runners were noted. That's judged from how the presses around it
-  fit, so many right times are listed too. A jump can be missed if only a chip or two cross before or
-  after it and one of them still pairs with a press. So can a jump that's soon undone, or one of a
-  few seconds in a race of a few dozen, where it looks like drift. Nothing shows how late a missed
-  runner's own press was.
-
-  A run of four or fewer presses with no chip isn't listed for its length, however long it lasts. A
-  pause in one can pass for drift, and put its times out by up to the length of the pause, with no
-  item. A pause of 20 s in a run that lasts an hour, for example, looks like a drift of about 0.5%.
-- That a read before the earliest finish has no part in the clock or in the review list, except as
+- The input files and the options are read and passed on rightly, and the output and the summary are
+  written rightly. Results are never left beside another run's review list, through kills and disk
+  faults. One part of this is proved: presses that are out of order never reach the alignment.
+- The clock is found, and missed runners are recovered to within about a second. This is tried on
+  races of up to 60,000 runners.
+- Two or more noted bibs that agree give a clock, even if the timer covers little of the race.
+- When the timer jumps once, a recovered time that it puts out by more than the tolerance is
+  `unsure_clock`, even if only missed runners were noted.
+- A read before the earliest finish has no part in the clock or in the review list, except as
   `read_before_gun` or `read_too_early`.
-- That the alignment is the best one that keeps the order, against a search of all of them.
-- That exchanges are found, that none is made if a third runner fits, and finding all the other
-  reasons for review, including crowds and the doubts about chips. If the mat missed one of two
-  exchanged chips in a dense finish, the exchange is often not found.
-- That a recovered time isn't listed for a prize that it can't affect, against a plain model.
-- That a winner is listed for `no_press` only once, and nobody else is.
-- That the disqualified are marked `DQ` and get no `prize` or `no_press` item, that those behind move
-  up, and that a time from a `swap` row is shown as `exchanged_chip`.
-- That an official time doesn't help to find or confirm the clock, apart from the proof above, that it
-  has no part in a possible exchange, and that it comes after the chips with the same time.
-- That a chip which a detail names is the one that the mat read, even after a `swap`.
-- That a `settle` which matches an item isn't also listed as unused, against a plain model.
-- That `--review-until` changes no place, time, source or press, nor the exit code, nor what a `settle`
+- The alignment is the best one that keeps the order. It's compared with a search of all of them.
+- Exchanges are found, and none is made if a third runner fits. All the other reasons for review are
+  found, including crowds and the doubts about chips.
+- A recovered time isn't listed for a prize that it can't affect. That's compared with a plain model.
+- A winner is listed for `no_press` only once, and nobody else is.
+- The disqualified are marked `DQ` and get no `prize` or `no_press` item, and those behind move up.
+- A time from a `swap` row is shown as `exchanged_chip`, and a chip that a detail names is the one that
+  the mat read, even after a `swap`.
+- An official time doesn't help to find or confirm the clock, apart from what's proved above. It has no
+  part in a possible exchange, and it comes after the chips with the same time.
+- A `settle` that matches an item isn't also listed as unused. That's compared with a plain model.
+- `--review-until` changes no place, time, source or press, nor the exit code, nor what a `settle`
   matches.
 
+`stet prove` checks the proofs, and `stet test --scripts` runs the tests. Those in src/command run the
+whole command on a simulated machine, with a file for each subject. The scripts in test run the built
+program, mostly on the largest races.
+
 ## What's checked at run time
-That a fitted clock's offset and drift are within the wide bounds that the proofs assume, and that the
-tolerance isn't negative. No input is known to fail either check.
+Each run checks that a fitted clock's offset and drift are within the wide bounds that the proofs
+assume, and that the tolerance isn't negative. No input is known to fail either check.
