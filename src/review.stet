@@ -124,7 +124,6 @@ proof fn lists_prizes_with_fewer_doubts(
     }
   } by {
     spec margin = 2 * tolerance
-    prove every bib in thrown_out { doubted.has(bib) }
     prove every at, finish in finishes {
       if finish.source == :backup
           and could_affect_prize(race, finishes[..at], finish, places, thrown_out, margin) {
